@@ -1,14 +1,22 @@
-// Logging in and out.
+// Logging in and out, changing a password and leaving. companies.stet has joining.
+import json { Json }
+import server/account
 import server/http { Anyone, NoLimit, Request, Response, SignedIn }
 import server/members
 import server/verbs { Verbs }
-import ./state { database }
+import ./state { database, State }
 
 pub fn add_routes(edit router: http.Router<Text>) {
   router.write("POST /logout", log_out)
 
   // These hash a password, so they get a longer time limit.
-  router.with(members.slow, group => { group.write("POST /login", log_in) })
+  router.with(members.slow, group => {
+    group.write("POST /login", log_in)
+    group.write("PUT /me/password", change_password)
+    group.write("DELETE /me", leave)
+  })
+
+  members.on_removed(edit router, database, State.remove_member)
 }
 
 // server/members limits how often this is called.
@@ -18,4 +26,19 @@ fn log_in(_: Anyone<NoLimit>, request: Request) -> Response {
 
 fn log_out(caller: SignedIn<Text>, request: Request) -> Response {
   members.log_out(request, caller, database)
+}
+
+data Passwords is Json { password: account.Password, new_password: account.Password }
+
+// This ends every session, and the library adds a new token to the reply.
+fn change_password(caller: SignedIn<Text>, request: Request, sent: Passwords) -> Response {
+  members.new_password(request, caller, sent.password, sent.new_password, database, (_, member) => {
+    member.to_response()
+  })
+}
+
+// Ten minutes after logging in, a member has to send their password to do this.
+fn leave(caller: SignedIn<Text>, request: Request) -> Response {
+  password = account.password_if_sent(request)
+  members.delete_account(request, caller, password, database, password_grace: 600s)
 }

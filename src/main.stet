@@ -10,11 +10,13 @@ import server/http
 import server/members
 import server/saved_state
 import ./accounts
+import ./companies
 import ./rounds
 import ./state { database, operator_role }
 
 fn add_routes(edit router: http.Router<Text>) {
   accounts.add_routes(edit router)
+  companies.add_routes(edit router)
   rounds.add_routes(edit router)
   router.health("/healthz", () => true)
 }

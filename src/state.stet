@@ -1,17 +1,51 @@
 // The stored data, and the rules that every change to it follows.
+import unicode
 import server/saved_state { Tx }
 import server/store
 import ./terms { Terms }
 
 pub const operator_role = 1
 
+pub type CompanyName = Text where not it.is_blank() and it.size <= 200, "must be 1 to 200 bytes"
+pub data Company { name: CompanyName }
+pub data CompanyIndexes { name: store.Index<Text> }
+
+pub CompanyIndexes is store.Indexes<Text, Company> {
+  fn add_keys(edit self, _id: Text, company: Company) {
+    @name.add_unique(unicode.name_key(company.name))
+  }
+}
+
+pub data Invitation { company: CompanyName, code_hash: [u8; 32], expires_at: Moment }
+pub data InvitationIndexes { code_hash: store.Index<[u8; 32]> }
+
+pub InvitationIndexes is store.Indexes<Text, Invitation> {
+  fn add_keys(edit self, _name_key: Text, invitation: Invitation) {
+    @code_hash.add_unique(invitation.code_hash)
+  }
+}
+
 pub type Status = open | closing | published
 pub data Round { terms: Terms, status: Status }
 
-pub type State { pub rounds: store.Table<Text, Round> = store.Table() }
+pub type State {
+  // By the id of the company's account.
+  pub companies: store.Table<Text, Company, store.InMemory, CompanyIndexes> = store.Table(),
+  // By the `unicode.name_key` of the company's name.
+  pub invitations: store.Table<Text, Invitation, store.InMemory, InvitationIndexes> = store.Table(),
+  pub rounds: store.Table<Text, Round> = store.Table(),
+}
+
 pub State is store.Tables
 
 pub const database = saved_state.Database<State>.new()
+
+// Deletes a removed member's rows. The library calls it as that member.
+pub fn State.remove_member(edit self, edit tx: Tx, _member_id: Str) {
+  // A new table won't compile until it's listed here.
+  State { companies: _, invitations: _, rounds: _ } = self
+  @companies.remove(tx.user_id)
+}
 
 pub State is saved_state.Stored {
   keeps_members = true
@@ -19,7 +53,7 @@ pub State is saved_state.Stored {
   // This runs after every change, whichever route or job made it. If a rule is broken, nothing is
   // saved.
   fn rules(before: State, after: State, edit tx: Tx) {
-    State { rounds } = after
+    State { companies: _, invitations: _, rounds } = after
 
     terms_stay = rounds.all_changes(before.rounds, (_, old_round, new_round) => {
       old_round is none or new_round?.terms == old_round?.terms
