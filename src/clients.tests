@@ -24,5 +24,7 @@ pub fn new_member(operator: TestClient, name: Str) -> TestClient {
 
 // Returns the new round's path.
 pub fn open_round(operator: TestClient) -> Text {
-  "/rounds/{operator.post("/rounds", samples.terms_json).text_at("id")}"
+  round = "/rounds/{operator.post("/rounds", samples.terms_json).text_at("id")}"
+  expect operator.post("{round}/parts", samples.catalog_json).status() == 204
+  round
 }

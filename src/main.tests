@@ -97,3 +97,20 @@ test "a round with unsafe or impossible terms is refused" {
     }
   })
 }
+
+test "a catalog can gain aliases, but a contradiction saves nothing" {
+  with_server(() => {
+    operator = log_in("operator")
+    path = "{open_round(operator)}/parts"
+    with_alias = `{"parts":[{"number":"MCU-32","family":"chips","aliases":["497-32"]}]}`
+    expect operator.post(path, with_alias).status() == 204
+
+    stolen = `{"parts":[{"number":"A1","family":"a"},{"number":"r10k/tr","family":"a"}]}`
+    expect operator.post(path, stolen).text_at("message") == "parts[1] contradicts a listed part"
+    expect operator.get(path).int_at("parts.size") == 7
+
+    first = operator.get("{path}?limit=1")
+    expect first.text_at("parts.0.number") == "R-10K"
+    expect operator.get("{path}?from={first.text_at("next")}").text_at("parts.0.number") == "MCU-32"
+  })
+}

@@ -39,5 +39,5 @@ fn list(_: SignedIn<Text>, request: Request) -> RoundsReply {
 }
 
 fn show(_: SignedIn<Text>, request: Request, id: Str) -> RoundReply {
-  database.read(request, state => reply_for(id, error.found(state.rounds.get(id))))
+  database.read(request, state => reply_for(id, state.round(id)))
 }

@@ -8,3 +8,10 @@ pub const terms_json = `{"year":2026,"closes_at":"2027-03-08T00:00:00Z","currenc
   + `"thresholds":{"min_companies":3,"max_share_percent":50}}`
 
 pub fn sample_terms() -> Terms { json.decode<Terms>(terms_json) }
+
+pub const catalog_json = `{"parts":[`
+  + `{"number":"R-10K","family":"passives/resistors","reel_size":5000,"aliases":["311-10K-ND"]},`
+  + `{"number":"R-22K","family":"passives/resistors"},`
+  + `{"number":"R-47K","family":"passives/resistors"},`
+  + `{"number":"C-100N","family":"passives/capacitors"},`
+  + `{"number":"MCU-32","family":"chips"}]}`

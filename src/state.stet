@@ -1,7 +1,9 @@
 // The stored data, and the rules that every change to it follows.
+import error
 import unicode
 import server/saved_state { Tx }
 import server/store
+import ./parts { Part }
 import ./terms { Terms }
 
 pub const operator_role = 1
@@ -34,16 +36,26 @@ pub type State {
   // By the `unicode.name_key` of the company's name.
   pub invitations: store.Table<Text, Invitation, store.InMemory, InvitationIndexes> = store.Table(),
   pub rounds: store.Table<Text, Round> = store.Table(),
+  // By round and `parts.spelling_key`. A part has a row for its number, and one for each alias.
+  pub parts: store.Table<(Text, Text), Part> = store.Table(),
 }
 
 pub State is store.Tables
 
 pub const database = saved_state.Database<State>.new()
 
+pub fn State.round(self, id: Str) -> Round { error.found(@rounds.get(id)) }
+
+pub fn State.open_round(self, id: Str) -> Round {
+  round = @round(id)
+  if round.status != :open { fail error.conflict("the round has closed", code: "closed") }
+  round
+}
+
 // Deletes a removed member's rows. The library calls it as that member.
 pub fn State.remove_member(edit self, edit tx: Tx, _member_id: Str) {
   // A new table won't compile until it's listed here.
-  State { companies: _, invitations: _, rounds: _ } = self
+  State { companies: _, invitations: _, rounds: _, parts: _ } = self
   @companies.remove(tx.user_id)
 }
 
@@ -53,12 +65,15 @@ pub State is saved_state.Stored {
   // This runs after every change, whichever route or job made it. If a rule is broken, nothing is
   // saved.
   fn rules(before: State, after: State, edit tx: Tx) {
-    State { companies: _, invitations: _, rounds } = after
+    State { companies: _, invitations: _, rounds, parts: catalog } = after
 
     terms_stay = rounds.all_changes(before.rounds, (_, old_round, new_round) => {
       old_round is none or new_round?.terms == old_round?.terms
     })
 
     tx.guard_rule("a round's terms never change", terms_stay)
+
+    parts_stay = catalog.all_old_rows(before.parts, _ => false)
+    tx.guard_rule("a part number never changes its meaning", parts_stay)
   }
 }

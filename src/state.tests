@@ -6,6 +6,7 @@ import ./samples { sample_terms }
 fn is_allowed(status: Status, user_id: Str, make_edit: fn(edit State)) -> Bool {
   var before = State {}
   before.rounds.put("r", Round { terms: sample_terms(), status })
+  before.parts.put(("r", "R1"), Part { number: "R1", family: "resistors", reel_size: none })
   var after = copy before, tx = saved_state.fake_tx(user_id, Moment.epoch())
   make_edit(edit after)
   saved_state.run_rules(before, after, edit tx)
@@ -19,4 +20,10 @@ test "a round's terms never change" {
   expect not is_allowed(status, "", state => {
     _ = state.rounds.update("r", round => { round.terms.thresholds.max_share_percent = 99 })
   })
+}
+
+test "a part number never changes its meaning" {
+  other = Part { number: "C1", family: "capacitors", reel_size: none }
+  expect is_allowed(:open, "", state => state.parts.put(("r", "C1"), other))
+  expect not is_allowed(:open, "", state => state.parts.put(("r", "R1"), other))
 }

@@ -1,0 +1,67 @@
+// A round's catalog, which says what each part number means. It can grow while the round is open,
+// but a spelling never changes its meaning, so earlier uploads stay right.
+import error
+import json { Json }
+import server/http { Request, Response, SignedIn, Staff }
+import server/verbs { Verbs }
+import ./parts { Family, Part, PartNumber, ReelSize }
+import ./state { database }
+
+// Other writers wait while a request's spellings are saved.
+const max_spellings_per_request = 10_000
+
+pub fn add_routes(edit router: http.Router<Text>) {
+  router.read("GET /rounds/:id/parts", list)
+  router.with(http.Options { max_body: 4 << 20, cpu: 2s }, group => {
+    group.write("POST /rounds/:id/parts", add)
+  })
+}
+
+data Listing {
+  number: PartNumber,
+  family: Family,
+  reel_size: ReelSize?,
+  aliases: List<PartNumber> = [],
+}
+
+data NewParts is Json { parts: List<Listing> }
+
+fn add(caller: Staff<Text>, request: Request, id: Str, new: NewParts) -> Response {
+  if new.parts.sum(listing => 1 + listing.aliases.size) > max_spellings_per_request {
+    fail error.new(413, "send at most {max_spellings_per_request} numbers and aliases at a time")
+  }
+
+  database.write(request, caller, (state, _) => {
+    _ = state.open_round(id)
+    for index, listing in new.parts {
+      part = Part { number: listing.number, family: listing.family, reel_size: listing.reel_size }
+      for spelling in listing.aliases + [listing.number] {
+        key = parts.spelling_key(spelling)
+        match state.parts.get((id, key)) {
+          none => state.parts.insert((id, key), part)
+          some(listed) => if listed != part {
+            fail error.conflict("parts[{index}] contradicts a listed part", code: "part_conflict")
+          }
+        }
+      }
+    }
+
+    http.empty(204)
+  })
+}
+
+type PageSize = Int where 1 <= it <= 1000
+data Wanted is http.Query { from: Text = "", limit: PageSize = 100 }
+data Spelling { spelling: Text, number: Text, family: Text, reel_size: Int? }
+data CatalogReply is Json { parts: List<Spelling>, next: Text? }
+
+fn list(_: SignedIn<Text>, request: Request, id: Str, wanted: Wanted) -> CatalogReply {
+  database.read(request, state => {
+    _ = state.round(id)
+    page = state.parts.all().under(id).page(wanted.from, wanted.limit, ((_, spelling), part) => {
+      Spelling { spelling, number: part.number, family: part.family, reel_size: part.reel_size }
+    })
+
+    CatalogReply { parts: page.items, next: page.next }
+  })
+}

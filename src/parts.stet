@@ -1,0 +1,37 @@
+// Parts, their families, and which spellings of a part number mean the same part.
+import unicode
+
+// A path from the broadest family to the narrowest, such as "passives/resistors/0603".
+pub type Family = Text
+  where is_family(it), "must be a lower-case path such as passives/resistors, of up to 100 bytes"
+
+fn is_family(path: Str) -> Bool {
+  path.size <= 100
+    and path.bytes.all(byte => byte is 'a'..='z' | '0'..='9' | '-' | '.' | '/')
+    and path.split('/').all(name => not name.is_empty())
+}
+
+pub type PartNumber = Text
+  where it.size <= 100 and it.bytes.any(byte => byte.is_letter() or byte.is_digit()),
+    "must have a letter or a digit, and be up to 100 bytes"
+
+pub type ReelSize = Int where 1 <= it <= 1_000_000
+
+pub data Part { number: PartNumber, family: Family, reel_size: ReelSize? }
+
+// A point isn't a separator, since 1.5K and 15K are different parts.
+const separators = ascii_set(" \t-_/#,+")
+
+// Endings that only say how a part is packed, plated or sold. CT isn't among them, since it can
+// mean a center tap as well as cut tape.
+const packaging_codes: List<Text> = [
+  "TR", "T&R", "REEL", "REEL7", "REEL13", "TUBE", "TRAY", "BULK", "PBF", "TRPBF", "NOPB", "ND",
+]
+
+// Spellings have the same key if they differ only in case, separators or packaging codes.
+pub fn spelling_key(spelling: Str) -> Text {
+  upper = unicode.trim(spelling).upper_ascii()
+  var words = upper.split_in(separators).filter(word => not word.is_empty())
+  while words.size > 1 and packaging_codes.has(words[words.size - 1]) { _ = words.pop() }
+  words.join("")
+}

@@ -1,0 +1,15 @@
+test "case, separators and packaging codes don't change a part" {
+  spelling = each("LM358DR", " lm358-dr ", "LM358 DR/TR", "LM358DR#TRPBF", "LM358DR-TR-ND")
+  expect spelling_key(spelling) == "LM358DR"
+}
+
+test "different parts keep different keys" {
+  expect spelling_key("R-1.5K") != spelling_key("R-15K")
+  expect spelling_key("C-1µF") != spelling_key("C-1F")
+  expect spelling_key("MBR20100-CT") != spelling_key("MBR20100")
+  expect spelling_key("ADTR") != spelling_key("AD")
+  expect spelling_key("TR") == "TR"
+}
+
+expect is_family(each("passives", "passives/resistors/0603", "ldo/3.3-volt"))
+expect not is_family(each("", "/", "passives/", "a//b", "Passives"))
