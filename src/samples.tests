@@ -7,7 +7,9 @@ pub const terms_json = `{"year":2026,"closes_at":"2027-03-08T00:00:00Z","currenc
   + `"rates":{"EUR":[1.25],"GBP":[1,1,1,1,1,1,2,2,2,2,2,2]},`
   + `"thresholds":{"min_companies":3,"max_share_percent":50}}`
 
-pub fn sample_terms() -> Terms { json.decode<Terms>(terms_json) }
+pub fn sample_terms() -> Terms {
+  json.try_decode<Terms>(terms_json) else panic("they are valid")
+}
 
 pub const catalog_json = `{"parts":[`
   + `{"number":"R-10K","family":"passives/resistors","reel_size":5000,"aliases":["311-10K-ND"]},`
@@ -15,3 +17,7 @@ pub const catalog_json = `{"parts":[`
   + `{"number":"R-47K","family":"passives/resistors"},`
   + `{"number":"C-100N","family":"passives/capacitors"},`
   + `{"number":"MCU-32","family":"chips"}]}`
+
+pub fn csv_of(rows: [Text]) -> Text {
+  "order,date,part,quantity,unit,price,currency,reel_size\n{rows.join("\n")}\n"
+}

@@ -1,0 +1,54 @@
+// Puts the lines of each order back together. Everything after this sees only whole orders, so it
+// can't matter how many lines an order came in.
+import time { Date }
+import ./parts { Family }
+
+pub type Pieces = Int where it >= 1
+
+// An amount of the round's currency, in steps that are fine enough for any price (6 places) times
+// any rate (8 places). If lines were rounded, splitting an order could change its cost.
+pub type Cost = i128 where it >= 1
+pub const cost_steps_per_unit = 100_000_000_000_000
+
+pub data Order { part: Text, family: Family, date: Date, pieces: Pieces, cost: Cost }
+
+// An order, or some of one. `order_number` is empty if the buyer gave none.
+pub data Line { order_number: Text, bought: Order }
+
+// Lines for the same part are one order if they have the same order number, and it's dated by the
+// earliest. Orders for the same part on the same day are one order too, so that giving each line a
+// number of its own changes nothing.
+pub fn merge(lines: [Line]) -> List<Order> {
+  var orders = add_up(dated_by_order(lines))
+  orders.sort_by(order => (order.part[..], order.date))
+  orders
+}
+
+fn dated_by_order(lines: [Line]) -> List<Order> {
+  var first_dates = Map<(Text, Text), Date>()
+  for line in lines {
+    if line.order_number.is_empty() { continue }
+    edit first = first_dates.get_or_insert((line.bought.part, line.order_number), line.bought.date)
+    if line.bought.date < first { first = line.bought.date }
+  }
+
+  lines.map(line => Order {
+    ..line.bought,
+    date: first_dates.get((line.bought.part, line.order_number)) else line.bought.date,
+  })
+}
+
+fn add_up(purchases: [Order]) -> List<Order> {
+  var orders = Map<(Text, Date), Order>()
+  for purchase in purchases {
+    key = (purchase.part, purchase.date)
+    if edit orders.get(key) is some(order) {
+      order.pieces += purchase.pieces
+      order.cost += purchase.cost
+    } else {
+      orders[key] = purchase
+    }
+  }
+
+  orders.values()
+}

@@ -1,0 +1,98 @@
+// Reads a member's CSV file as lines in catalog parts, single pieces and the round's currency.
+// Refusals are logged, so they name a line and never quote it.
+import csv
+import error
+import time { Date }
+import ./orders { Line, Order }
+import ./parts { Part, ReelSize }
+import ./terms { Terms }
+
+// These keep the sum of a whole file within an Int of cents.
+const max_lines = 50_000
+const max_line_cost = 1_000_000_000_000
+
+const max_columns = 200
+
+type Quantity = Int where 1 <= it <= 1_000_000_000
+type Price = Decimal(6) where 0 < it <= 1_000_000_000
+type Unit = piece | hundred | thousand | reel
+
+// `quantity` counts units, and `price` is for one of them.
+data Row is csv.Csv {
+  order: Text,
+  date: Date,
+  part: Text,
+  quantity: Quantity,
+  unit: Unit,
+  price: Price,
+  currency: Text,
+  reel_size: ReelSize?,
+}
+
+// `unmatched_lines` has the numbers of the lines whose part isn't in the catalog.
+pub data PurchaseFile { lines: List<Line> = [], unmatched_lines: List<Int> = [] }
+
+// `find_part` looks up a `parts.spelling_key`. Fails with 400 at the first line that's wrong.
+pub fn parse(bytes: [u8], terms: Terms, find_part: fn(Str) -> Part?) -> PurchaseFile {
+  text = bytes.utf8() else fail error.bad_request("the file must be CSV, in UTF-8")
+  rows = decode_rows(text) catch failure {
+    match failure {
+      csv.ParseError(e) => fail e.error()
+      csv.RecordError(e) => fail e.error()
+      error.Error(e) => fail e
+    }
+  }
+
+  var file = PurchaseFile {}
+  for (line_number, row) in rows {
+    match find_part(parts.spelling_key(row.part)) {
+      none => file.unmatched_lines.push(line_number)
+      some(part) => {
+        bought = unify(row, part, terms) catch problem {
+          fail error.bad_request("{problem.message}, on line {line_number}")
+        }
+
+        file.lines.push(Line { order_number: row.order.upper_ascii(), bought })
+      }
+    }
+  }
+
+  file
+}
+
+// Returns each row with its line number.
+fn decode_rows(text: Str) -> List<(Int, Row)> {
+  options = csv.RecordOptions { allow_missing: ["reel_size"], trim_cells: true }
+  var reader = csv.named_reader(text, ',', max_columns), rows = List<(Int, Row)>()
+  reader.rename_columns(name => name.trim().lower_ascii().replace(" ", "_"))
+  while reader.next() {
+    if reader.row.all(cell => cell.is_blank()) { continue }
+    if rows.size == max_lines { fail error.new(413, "a file may have {max_lines} lines") }
+    rows.push((reader.line, reader.decode<Row>(options)))
+  }
+
+  rows
+}
+
+table Problem  | message: Literal {
+  other_year   | "date: isn't in the round's year"
+  no_rate      | "currency: has no rate in this round"
+  no_reel_size | "reel_size: is needed, since the catalog has none for this part"
+  too_costly   | "price: makes the line cost more than a trillion"
+}
+
+fn unify(row: Row, part: Part, terms: Terms) -> Order {
+  if row.date.year != terms.year { fail Problem.other_year }
+  rate = terms.rate(row.currency.upper_ascii(), row.date.month) else fail Problem.no_rate
+  pieces_per_unit = match row.unit {
+    :piece => 1
+    :hundred => 100
+    :thousand => 1000
+    :reel => row.reel_size else part.reel_size else fail Problem.no_reel_size
+  }
+
+  cost = i128(row.quantity) * row.price.units * rate.units
+  if cost > i128(max_line_cost) * orders.cost_steps_per_unit { fail Problem.too_costly }
+  pieces = row.quantity * pieces_per_unit
+  Order { part: part.number, family: part.family, date: row.date, pieces, cost }
+}

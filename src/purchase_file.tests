@@ -1,0 +1,65 @@
+import ./samples { csv_of, sample_terms }
+
+fn find_sample_part(key: Str) -> Part? {
+  match key {
+    "R10K" => Part { number: "R-10K", family: "resistors", reel_size: 5000 }
+    "MCU32" => Part { number: "MCU-32", family: "chips", reel_size: none }
+    else => none
+  }
+}
+
+fn parse_text(text: Str) -> PurchaseFile { parse(text, sample_terms(), find_sample_part) }
+
+test "the same purchase counts the same in any spelling, unit and currency" {
+  row = each(
+    "PO1,2026-07-01,R-10K,10000,piece,0.01,USD,",
+    "PO1,2026-07-01,r10k/tr,2,reel,50,usd,",
+    "PO1,2026-07-01,R 10K,4,reel,20,EUR,2500",
+    "PO1, 2026-07-01, R-10K, 10, thousand, 5, GBP,",
+    "PO1,2026-07-01,R-10K,100,hundred,0.8,EUR,",
+  )
+
+  bought = parse_text(csv_of([row])).lines[0].bought
+  expect bought.part == "R-10K" and bought.family == "resistors"
+  expect bought.pieces == 10_000 and bought.cost == i128(100) * orders.cost_steps_per_unit
+}
+
+test "a line is converted at its month's rate" {
+  bought = parse_text(csv_of(["PO1,2026-06-30,R-10K,1,piece,1,GBP,"])).lines[0].bought
+  expect bought.cost == orders.cost_steps_per_unit
+}
+
+test "columns are found by name, and unlisted parts are reported" {
+  file = parse_text("""
+    Part,Supplier,Order,Date,Quantity,Unit,Price,Currency
+    GLUE,Acme,,2026-01-01,1,piece,3,CHF
+    ,,,,,,,
+    MCU-32,"Bolt, Inc",po7,2026-01-01,1,piece,3,USD
+    """)
+  expect file.unmatched_lines == [2]
+  expect file.lines.map(line => line.order_number) == ["PO7"]
+}
+
+test "a wrong line is refused by its column and number" {
+  (row, column) = each(
+    ("PO1,2025-12-31,R-10K,1,piece,1,USD,", "date"),
+    ("PO1,2026-02-30,R-10K,1,piece,1,USD,", "date"),
+    ("PO1,2026-01-01,R-10K,0,piece,1,USD,", "quantity"),
+    ("PO1,2026-01-01,R-10K,1,box,1,USD,", "unit"),
+    ("PO1,2026-01-01,R-10K,1,piece,0,USD,", "price"),
+    ("PO1,2026-01-01,R-10K,1000000000,piece,1000000000,USD,", "price"),
+    ("PO1,2026-01-01,R-10K,1,piece,1,JPY,", "currency"),
+    ("PO1,2026-01-01,MCU-32,1,reel,1,USD,", "reel_size"),
+  )
+
+  _ = parse_text(csv_of([row])) catch e {
+    message = e.public_message()
+    expect e.status == 400 and message.starts_with("{column}: ") and message.ends_with("line 2")
+    return
+  }
+
+  panic("the line was accepted")
+}
+
+expect parse_text("order,date\nPO1,2026-01-01") fails error.Error { status: 400, .. }
+expect parse([0xff], sample_terms(), find_sample_part) fails error.Error { status: 400, .. }
