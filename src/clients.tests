@@ -28,3 +28,16 @@ pub fn open_round(operator: TestClient) -> Text {
   expect operator.post("{round}/parts", samples.catalog_json).status() == 204
   round
 }
+
+pub fn oldest_round(client: TestClient) -> Text {
+  listed = client.get("/rounds")
+  last = listed.int_at("rounds.size") - 1
+  "/rounds/{listed.text_at("rounds.{last}.id")}"
+}
+
+pub fn upload(member: TestClient, round: Str, rows: [Text]) -> Reply {
+  member.put("{round}/purchases", samples.csv_of(rows), :text)
+}
+
+// A row for an order of 1,000 pieces, at a price in dollars.
+pub fn row(part: Str, price: Str) -> Text { "PO1,2026-05-01,{part},1000,piece,{price},USD," }

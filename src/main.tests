@@ -1,7 +1,10 @@
 // These tests run the real server on a simulated network, disk and clock.
 import tasks
+import server/access_test { Customer }
+import server/request_search
 import server/scenarios { anonymous, day, kill, start, wait }
-import ./clients { invite, join, log_in, new_member, open_round }
+import server/two_worlds
+import ./clients { invite, join, log_in, new_member, oldest_round, open_round, row, upload }
 import ./samples { terms_json }
 
 with scenarios
@@ -112,5 +115,90 @@ test "a catalog can gain aliases, but a contradiction saves nothing" {
     first = operator.get("{path}?limit=1")
     expect first.text_at("parts.0.number") == "R-10K"
     expect operator.get("{path}?from={first.text_at("next")}").text_at("parts.0.number") == "MCU-32"
+  })
+}
+
+// ## Purchases
+
+test "an upload is unified, replaced by the next, and can be withdrawn" {
+  with_server(() => {
+    operator = log_in("operator")
+    (round, ann) = (open_round(operator), new_member(operator, "ann"))
+    rows = [row("R-10K", "0.02"), row("GLUE", "9"), "PO1,2026-06-01,311-10K-ND,2,reel,40,EUR,"]
+    expect upload(ann, round, rows).body
+      == `{"matched_lines":2,"orders":1,"spend":120.00,"unmatched_lines":[3]}`
+    expect ann.get("{round}/purchases").body
+      == `{"orders":[{"part":"R-10K","date":"2026-05-01","pieces":11000,"spend":120.00}]}`
+
+    expect upload(ann, round, [row("MCU-32", "2")]).status() == 200
+    expect ann.get("{round}/purchases").body
+      == `{"orders":[{"part":"MCU-32","date":"2026-05-01","pieces":1000,"spend":2000.00}]}`
+
+    expect ann.delete("{round}/purchases").status() == 204
+    expect ann.get("{round}/purchases").status() == 404
+  })
+}
+
+test "a refused upload leaves the earlier one alone" {
+  with_server(() => {
+    operator = log_in("operator")
+    (round, ann) = (open_round(operator), new_member(operator, "ann"))
+    expect upload(ann, round, [row("MCU-32", "2")]).status() == 200
+    expect upload(ann, round, [row("R-10K", "1"), row("R-22K", "-1")]).status() == 400
+    expect upload(ann, round, [row("GLUE", "1")]).status() == 400
+    expect upload(operator, round, [row("R-10K", "1")]).status() == 403
+    expect ann.get("{round}/purchases").text_at("orders.0.part") == "MCU-32"
+  })
+}
+
+// ## Secrecy
+
+// A round belongs to no member, so it's opened before any of them is set up.
+fn with_open_round(scene: fn()) {
+  with_server(() => {
+    _ = open_round(log_in("operator"))
+    scene()
+  })
+}
+
+// The next two tests find every route by themselves, starting from these requests.
+fn set_up_customer(name: Str) -> Customer {
+  operator = log_in("operator")
+  (member, spare) = (new_member(operator, name), log_in(name))
+  round = oldest_round(member)
+  expect upload(member, round, [row("R-10K", "0.02")]).status() == 200
+  Customer {
+    people: [member],
+    staff: [operator],
+    staff_only: ["/invitations", "/companies/*", "POST /rounds", "POST /rounds/:id/*"],
+    leavers: [(spare, spare.new_request("POST", "/logout", ""))],
+  }
+}
+
+test "each route keeps members apart" {
+  set_time_limit(5m)
+
+  // An unused invitation works for whoever the operator hands it to.
+  access_test.run(with_open_round, set_up_customer, [:shared_input("POST /join", "invitation")])
+}
+
+test "no sequence of requests breaks a rule" (seed: request_search.Seed) {
+  request_search.run(with_open_round, seed, set_up_customer)
+}
+
+test "while a round is open, not even the operator can tell that Ann has uploaded" {
+  two_worlds.run(with_server, worlds => {
+    operator = log_in("operator")
+    (ann, bo) = (new_member(operator, "ann"), new_member(operator, "bo"))
+    round = open_round(operator)
+    _ = worlds.secretly(
+      owner: ann,
+      outsiders: [bo, operator, anonymous()],
+      () => upload(ann, round, [row("R-10K", "0.02")]),
+    )
+    _ = upload(bo, round, [row("R-10K", "0.03")])
+    for outsider in [bo, operator, anonymous()] {
+      _ = outsider.put("/me/password", `{"password":"a wrong guess","new_password":"a better one"}`)
+    }
   })
 }

@@ -10,6 +10,14 @@ pub type Pieces = Int where it >= 1
 pub type Cost = i128 where it >= 1
 pub const cost_steps_per_unit = 100_000_000_000_000
 
+// An amount of the round's currency, as it's shown to members.
+pub type Money = Decimal(2)
+
+pub fn to_money(cost: i128) -> Money {
+  cents = cost.div_round(cost_steps_per_unit / 100, :half_even) else panic("the divisor isn't 0")
+  Money.units(Int(cents))
+}
+
 pub data Order { part: Text, family: Family, date: Date, pieces: Pieces, cost: Cost }
 
 // An order, or some of one. `order_number` is empty if the buyer gave none.

@@ -7,8 +7,9 @@ import ./orders { Line, Order }
 import ./parts { Part, ReelSize }
 import ./terms { Terms }
 
-// These keep the sum of a whole file within an Int of cents.
+// These keep a whole file's pieces, and its cost in cents, within an Int.
 const max_lines = 50_000
+const max_line_pieces = 1_000_000_000_000
 const max_line_cost = 1_000_000_000_000
 
 const max_columns = 200
@@ -78,6 +79,7 @@ table Problem  | message: Literal {
   other_year   | "date: isn't in the round's year"
   no_rate      | "currency: has no rate in this round"
   no_reel_size | "reel_size: is needed, since the catalog has none for this part"
+  too_many     | "quantity: comes to more than a trillion pieces"
   too_costly   | "price: makes the line cost more than a trillion"
 }
 
@@ -94,5 +96,6 @@ fn unify(row: Row, part: Part, terms: Terms) -> Order {
   cost = i128(row.quantity) * row.price.units * rate.units
   if cost > i128(max_line_cost) * orders.cost_steps_per_unit { fail Problem.too_costly }
   pieces = row.quantity * pieces_per_unit
+  if pieces > max_line_pieces { fail Problem.too_many }
   Order { part: part.number, family: part.family, date: row.date, pieces, cost }
 }

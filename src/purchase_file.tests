@@ -45,6 +45,7 @@ test "a wrong line is refused by its column and number" {
     ("PO1,2025-12-31,R-10K,1,piece,1,USD,", "date"),
     ("PO1,2026-02-30,R-10K,1,piece,1,USD,", "date"),
     ("PO1,2026-01-01,R-10K,0,piece,1,USD,", "quantity"),
+    ("PO1,2026-01-01,R-10K,1000000000,reel,1,USD,", "quantity"),
     ("PO1,2026-01-01,R-10K,1,box,1,USD,", "unit"),
     ("PO1,2026-01-01,R-10K,1,piece,0,USD,", "price"),
     ("PO1,2026-01-01,R-10K,1000000000,piece,1000000000,USD,", "price"),

@@ -1,8 +1,10 @@
 // The stored data, and the rules that every change to it follows.
 import error
 import unicode
+import server/private_rows { Private }
 import server/saved_state { Tx }
 import server/store
+import ./orders { Order }
 import ./parts { Part }
 import ./terms { Terms }
 
@@ -30,6 +32,9 @@ pub InvitationIndexes is store.Indexes<Text, Invitation> {
 pub type Status = open | closing | published
 pub data Round { terms: Terms, status: Status }
 
+// One member's purchases in one round. The file itself isn't kept.
+pub data Contribution { orders: List<Order> }
+
 pub type State {
   // By the id of the company's account.
   pub companies: store.Table<Text, Company, store.InMemory, CompanyIndexes> = store.Table(),
@@ -38,6 +43,8 @@ pub type State {
   pub rounds: store.Table<Text, Round> = store.Table(),
   // By round and `parts.spelling_key`. A part has a row for its number, and one for each alias.
   pub parts: store.Table<(Text, Text), Part> = store.Table(),
+  // By company and round.
+  pub contributions: store.Table<(Text, Text), Private<Contribution>> = store.Table(),
 }
 
 pub State is store.Tables
@@ -55,8 +62,9 @@ pub fn State.open_round(self, id: Str) -> Round {
 // Deletes a removed member's rows. The library calls it as that member.
 pub fn State.remove_member(edit self, edit tx: Tx, _member_id: Str) {
   // A new table won't compile until it's listed here.
-  State { companies: _, invitations: _, rounds: _, parts: _ } = self
+  State { companies: _, invitations: _, rounds: _, parts: _, contributions: _ } = self
   @companies.remove(tx.user_id)
+  _ = @contributions.remove_range(:under(tx.user_id))
 }
 
 pub State is saved_state.Stored {
@@ -65,7 +73,7 @@ pub State is saved_state.Stored {
   // This runs after every change, whichever route or job made it. If a rule is broken, nothing is
   // saved.
   fn rules(before: State, after: State, edit tx: Tx) {
-    State { companies: _, invitations: _, rounds, parts: catalog } = after
+    State { companies: _, invitations: _, rounds, parts: catalog, contributions } = after
 
     terms_stay = rounds.all_changes(before.rounds, (_, old_round, new_round) => {
       old_round is none or new_round?.terms == old_round?.terms
@@ -75,5 +83,18 @@ pub State is saved_state.Stored {
 
     parts_stay = catalog.all_old_rows(before.parts, _ => false)
     tx.guard_rule("a part number never changes its meaning", parts_stay)
+
+    only_own = contributions.all_changes(before.contributions, ((company, _), _, saved) => {
+      company == tx.user_id and (saved is none or saved?.owner == company)
+    })
+
+    tx.guard_rule("a member can change only its own purchases", only_own)
+
+    // Removal is allowed at any time, since a member that leaves takes its purchases with it.
+    in_time = contributions.all_changes(before.contributions, ((company, round), _, saved) => {
+      saved is none or (before.companies.has(company) and before.rounds.get(round)?.status == :open)
+    })
+
+    tx.guard_rule("purchases come only from a company, while the round is open", in_time)
   }
 }

@@ -7,10 +7,16 @@ fn is_allowed(status: Status, user_id: Str, make_edit: fn(edit State)) -> Bool {
   var before = State {}
   before.rounds.put("r", Round { terms: sample_terms(), status })
   before.parts.put(("r", "R1"), Part { number: "R1", family: "resistors", reel_size: none })
+  for name in ["ann", "bo"] { before.companies.put(name, Company { name }) }
+  contribute(edit before, "ann", "ann")
   var after = copy before, tx = saved_state.fake_tx(user_id, Moment.epoch())
   make_edit(edit after)
   saved_state.run_rules(before, after, edit tx)
   tx.broken_rule is none
+}
+
+fn contribute(edit state: State, company: Str, owner: Str) {
+  state.contributions.put((company, "r"), Private(owner, Contribution { orders: [] }))
 }
 
 test "a round's terms never change" {
@@ -26,4 +32,24 @@ test "a part number never changes its meaning" {
   other = Part { number: "C1", family: "capacitors", reel_size: none }
   expect is_allowed(:open, "", state => state.parts.put(("r", "C1"), other))
   expect not is_allowed(:open, "", state => state.parts.put(("r", "R1"), other))
+}
+
+test "a member can change only its own purchases" {
+  expect is_allowed(:open, "ann", state => state.contributions.remove(("ann", "r")))
+  expect not is_allowed(:open, "bo", state => state.contributions.remove(("ann", "r")))
+  expect not is_allowed(:open, "ann", state => contribute(edit state, "bo", "bo"))
+  expect not is_allowed(:open, "bo", state => contribute(edit state, "bo", "ann"))
+}
+
+test "purchases come only from a company, while the round is open" {
+  status = each(Status.all)
+  expect is_allowed(status, "bo", state => contribute(edit state, "bo", "bo")) == (status == :open)
+  expect not is_allowed(status, "cy", state => contribute(edit state, "cy", "cy"))
+}
+
+test "a removed member's purchases are deleted, and nobody else's are" {
+  var state = State {}, tx = saved_state.fake_tx("ann", Moment.epoch())
+  for name in ["ann", "anna"] { contribute(edit state, name, name) }
+  state.remove_member(edit tx, "ann")
+  expect state.contributions.all().keys() == [("anna", "r")]
 }

@@ -1,0 +1,75 @@
+// The routes for a member's own purchases.
+import error
+import json { Json }
+import time { Date }
+import server/http { Request, Response, SignedIn }
+import server/private_rows { Private }
+import server/verbs { Verbs }
+import ./access
+import ./orders { Money }
+import ./purchase_file
+import ./state { Contribution, database }
+
+pub fn add_routes(edit router: http.Router<Text>) {
+  router.write("DELETE /rounds/:id/purchases", withdraw)
+  router.with(http.Options { cpu: 2s }, group => group.read("GET /rounds/:id/purchases", show))
+  router.with(http.Options { max_body: 16 << 20, cpu: 2s }, group => {
+    group.write("PUT /rounds/:id/purchases", upload)
+  })
+}
+
+data Receipt is Json { matched_lines: Int, orders: Int, spend: Money, unmatched_lines: List<Int> }
+
+// A file replaces the member's earlier one, so sending it twice doesn't count it twice.
+fn upload(caller: SignedIn<Text>, request: Request, id: Str, body: http.Body) -> Response {
+  // This is done before the change, so that other writers needn't wait for it. That's safe because
+  // terms and listed parts never change.
+  (contribution, receipt) = database.read(request, state => {
+    access.check_company(state, caller.id)
+    terms = state.open_round(id).terms
+    file = purchase_file.parse(body.bytes, terms, key => state.parts.get((id, key)))
+    error.check(not file.lines.is_empty(), "no line has a part that's in the round's catalog")
+    merged = orders.merge(file.lines)
+    summary = Receipt {
+      matched_lines: file.lines.size,
+      orders: merged.size,
+      spend: orders.to_money(merged.sum(order => order.cost)),
+      unmatched_lines: file.unmatched_lines,
+    }
+
+    (Contribution { orders: merged }, summary)
+  })
+
+  database.write(request, caller, (state, tx) => {
+    access.check_company(state, tx.user_id)
+    _ = state.open_round(id)  // It may have closed while the file was being read.
+    state.contributions.put((tx.user_id, id), Private(tx.user_id, contribution))
+    http.json_of(200, receipt)
+  })
+}
+
+data OrderReply { part: Text, date: Date, pieces: Int, spend: Money }
+data OrdersReply is Json { orders: List<OrderReply> }
+
+fn show(caller: SignedIn<Text>, request: Request, id: Str) -> OrdersReply {
+  database.read(request, state => {
+    own = error.found(access.viewer_for(state, caller).contribution(state, id))
+    OrdersReply {
+      orders: own.orders.map(order => OrderReply {
+        part: order.part,
+        date: order.date,
+        pieces: order.pieces,
+        spend: orders.to_money(order.cost),
+      }),
+    }
+  })
+}
+
+fn withdraw(caller: SignedIn<Text>, request: Request, id: Str) -> Response {
+  database.write(request, caller, (state, tx) => {
+    _ = state.open_round(id)
+    if not state.contributions.has((tx.user_id, id)) { fail error.not_found() }
+    state.contributions.remove((tx.user_id, id))
+    http.empty(204)
+  })
+}
