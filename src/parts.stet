@@ -11,6 +11,12 @@ fn is_family(path: Str) -> Bool {
     and path.split('/').all(name => not name.is_empty())
 }
 
+// Returns none for a family at the top.
+pub fn parent(family: Family) -> Family? {
+  end = try family.find_last('/')
+  Family(family[..end])
+}
+
 pub type PartNumber = Text
   where it.size <= 100 and it.bytes.any(byte => byte.is_letter() or byte.is_digit()),
     "must have a letter or a digit, and be up to 100 bytes"

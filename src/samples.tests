@@ -1,5 +1,8 @@
 // Values that several modules' tests start from.
 import json
+import time
+import ./orders { Order, Pieces }
+import ./parts { Family }
 import ./terms { Terms }
 
 // A scene starts on 2027-03-01, so this round closes within a week.
@@ -20,4 +23,14 @@ pub const catalog_json = `{"parts":[`
 
 pub fn csv_of(rows: [Text]) -> Text {
   "order,date,part,quantity,unit,price,currency,reel_size\n{rows.join("\n")}\n"
+}
+
+// What `pieces` cost at `price` each, which is rounded to six places.
+pub fn cost_of(pieces: Pieces, price: F64) -> orders.Cost {
+  millionths = (price * 1e6).round().to_int() else panic("tests use everyday prices")
+  i128(pieces) * millionths * (orders.cost_steps_per_unit / 1_000_000)
+}
+
+pub fn order_of(family: Family, part: Str, pieces: Pieces, price: F64) -> Order {
+  Order { part, family, date: time.date(Moment.epoch()), pieces, cost: cost_of(pieces, price) }
 }
