@@ -18,6 +18,10 @@ pub fn to_money(cost: i128) -> Money {
   Money.units(Int(cents))
 }
 
+pub fn price_per_piece(cost: i128, pieces: Int) -> F64 {
+  F64(cost) / F64(cost_steps_per_unit) / F64(pieces)
+}
+
 pub data Order { part: Text, family: Family, date: Date, pieces: Pieces, cost: Cost }
 
 // An order, or some of one. `order_number` is empty if the buyer gave none.

@@ -1,0 +1,151 @@
+// Fits a curve of price against order size. It's a straight line through their logarithms, so each
+// doubling of an order takes the same share off its price.
+import ./orders { Pieces }
+import ./pools { Purchase }
+
+// An order of n pieces costs `price_at_1000 * (n / 1000) ^ exponent` a piece. `spread_percent` is
+// how far prices typically are from that.
+pub data Curve { price_at_1000: F64, exponent: F64, spread_percent: F64 }
+
+pub fn Curve.price_at(self, pieces: Pieces) -> F64 {
+  @price_at_1000 * (@exponent * log_size(pieces)).exp()
+}
+
+fn log_size(pieces: Pieces) -> F64 { (F64(pieces) / 1000.0).ln() }
+
+// The weight that each company has in a fit, however much it buys.
+const company_weight = 1_000_000_000_000
+
+// A company's weight is shared among its orders by their pieces. So even if an order is disguised
+// as several, they weigh no more than it would have.
+fn order_weight(pieces: Pieces, company_volume: i128) -> Int {
+  require pieces <= company_volume
+
+  Int(i128(pieces) * company_weight / company_volume)
+}
+
+// A larger order never costs more a piece, nor less in all.
+const steepest_slope = -1.0
+const starting_slopes = 20
+const refinements = 30
+
+// However closely most buyers agree, a price within about 10% of theirs is ordinary.
+const min_deviation = 0.1
+
+data Point { log_size: F64, log_price: F64, weight: Int }
+data Line { level: F64, slope: F64 }
+
+fn Line.residual(self, point: Point) -> F64 { point.log_price - @level - @slope * point.log_size }
+
+pub fn fit(purchases: [Purchase]) -> Curve {
+  require not purchases.is_empty()
+
+  volumes = pools.volumes_by_company(purchases)
+  points = purchases.map(purchase => Point {
+    log_size: log_size(purchase.pieces),
+    log_price: orders.price_per_piece(purchase.cost, purchase.pieces).ln(),
+    weight: order_weight(purchase.pieces, volumes[purchase.company]),
+  })
+
+  is_sloped = sizes_vary(purchases)
+  (start, deviation) = starting_line(points, is_sloped)
+  var line = start
+  for _ in 0..refinements { line = refined(line, points, deviation, is_sloped) }
+
+  weights = discounted_weights(line, points, deviation)
+  spread = mean(points, weights, point => line.residual(point).powi(2)).sqrt()
+  Curve {
+    price_at_1000: round_price(line.level.exp()),
+    exponent: round_to(line.slope, 3),
+    spread_percent: round_to((spread.exp() - 1.0) * 100.0, 0),
+  }
+}
+
+// Whether one order is at least twice another, whichever company is left out. Otherwise a slope
+// would be noise, or would just trace one company's prices.
+fn sizes_vary(purchases: [Purchase]) -> Bool {
+  smallest = purchases.min_by(purchase => purchase.pieces) else return false
+  largest = purchases.max_by(purchase => purchase.pieces) else return false
+  [smallest.company, largest.company].all(left_out => {
+    sizes = purchases.filter(it => it.company != left_out).map(it => it.pieces)
+    sizes.min() is some(least) and sizes.max() is some(most) and most / 2 >= least
+  })
+}
+
+// Returns a rough line, and how far ordinary prices are from it. Both come from medians, which a
+// minority can't drag however wild its prices are.
+fn starting_line(points: [Point], is_sloped: Bool) -> (Line, F64) {
+  lines = List.filled_by(if is_sloped { starting_slopes + 1 } else { 1 }, step => {
+    slope = steepest_slope * F64(step) / F64(starting_slopes)
+    Line { level: median(points, point => point.log_price - slope * point.log_size), slope }
+  })
+
+  misses = lines.map(line => median(points, point => line.residual(point).abs()))
+  least_miss = misses.min_by(miss => miss) else panic("there's always a flat line")
+
+  // The factor turns a median deviation into a standard one.
+  deviation = max(1.4826 * least_miss, min_deviation)
+  best = lines.max_by(line => {
+    points.sum(point => F64(point.weight) * agreement(line.residual(point), deviation))
+  })
+
+  (best else panic("there's always a flat line"), deviation)
+}
+
+// This is 1 on the line, and a half at four deviations from it.
+fn agreement(residual: F64, deviation: F64) -> F64 {
+  1.0 / (1.0 + (residual / (4.0 * deviation)).powi(2))
+}
+
+// Geman-McClure weights, which fade an outlier smoothly.
+fn discounted_weights(line: Line, points: [Point], deviation: F64) -> List<F64> {
+  points.map(point => F64(point.weight) * agreement(line.residual(point), deviation).powi(2))
+}
+
+// One step of reweighted least squares. The medians aren't published, since a median is one
+// company's exact price.
+fn refined(line: Line, points: [Point], deviation: F64, is_sloped: Bool) -> Line {
+  weights = discounted_weights(line, points, deviation)
+  size = mean(points, weights, point => point.log_size)
+  price = mean(points, weights, point => point.log_price)
+  variance = mean(points, weights, point => (point.log_size - size).powi(2))
+  covariance = mean(points, weights, point => (point.log_size - size) * (point.log_price - price))
+
+  // A smaller variance may be nothing but rounding error.
+  can_refit = is_sloped and variance > 1e-12
+  slope = if can_refit { (covariance / variance).clamp(steepest_slope, 0.0) } else { line.slope }
+  Line { level: price - slope * size, slope }
+}
+
+fn mean(points: [Point], weights: [F64], value: fn(Point) -> F64) -> F64 {
+  var total = 0.0
+  for index, point in points { total += weights[index] * value(point) }
+  total / weights.sum()
+}
+
+// The least value that has more than half of the weight at or below it.
+fn median(points: [Point], value: fn(Point) -> F64) -> F64 {
+  var ranked = points.map(point => (value(point), point.weight))
+  ranked.sort_by(((amount, _)) => amount)
+  half = points.sum(point => point.weight) / 2
+  var passed = 0
+  for (amount, weight) in ranked {
+    passed += weight
+    if passed > half { return amount }
+  }
+
+  panic("a company's largest order has some weight")
+}
+
+// Adding zero turns -0 into 0.
+pub fn round_to(value: F64, places: Int) -> F64 {
+  scale = F64(10).powi(places.abs())
+  (if places >= 0 { (value * scale).round() / scale } else { (value / scale).round() * scale })
+    + 0.0
+}
+
+// Rounds to four significant digits.
+pub fn round_price(price: F64) -> F64 {
+  magnitude = price.log10().floor().to_int() else panic("a price is positive and finite")
+  round_to(price, 3 - magnitude)
+}

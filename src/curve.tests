@@ -1,0 +1,84 @@
+import random
+import ./samples { cost_of }
+
+fn bought(company: Int, pieces: Pieces, price: F64) -> Purchase {
+  Purchase { company, pieces, cost: cost_of(pieces, price) }
+}
+
+fn fair_price(pieces: Pieces) -> F64 { 2.0 * (F64(pieces) / 1000.0).pow(-0.17) }
+
+fn fair_market() -> List<Purchase> {
+  List.filled_by(5, company => {
+    pieces = 100 * 5.pow(company)
+    bought(company, pieces, fair_price(pieces))
+  })
+}
+
+fn is_within(percent: F64, found: F64, expected: F64) -> Bool {
+  (found / expected - 1.0).abs() * 100.0 <= percent
+}
+
+expect fit(fair_market()) == Curve { price_at_1000: 2.0, exponent: -0.17, spread_percent: 0.0 }
+
+test "one company's wild prices barely move the curve, at any size and in any number" {
+  (pieces, factor) = (each(1, 100, 3000, 1_000_000), each(0.001, 0.1, 10.0, 1000.0))
+  wild = List.filled(each(1, 200), bought(9, pieces, fair_price(pieces) * factor))
+  curve = fit(fair_market() + wild)
+  for size in [100, 2500, 62_500] {
+    expect is_within(1.0, curve.price_at(size), fair_price(size))
+  }
+}
+
+test "a noisy market's curve is found, though a quarter of its buyers pay five times too much" {
+  var rng = random.new(u64(each(0..20))), purchases = List<Purchase>()
+  for company in 0..20 {
+    for _ in 0..4 {
+      pieces = 10.pow(1 + company % 5) * (1 + rng.below(9))
+      factor = (0.9 + 0.2 * rng.float()) * if company % 4 == 0 { 5.0 } else { 1.0 }
+      purchases.push(bought(company, pieces, fair_price(pieces) * factor))
+    }
+  }
+
+  curve = fit(purchases)
+  for size in [100, 100_000] {
+    expect is_within(5.0, curve.price_at(size), fair_price(size))
+  }
+}
+
+test "the curve is a blend, and not the middle company's price" {
+  curve = fit([bought(0, 1000, 1.0), bought(1, 1000, 1.02), bought(2, 1000, 1.1)])
+  expect curve == Curve { price_at_1000: 1.039, exponent: 0.0, spread_percent: 4.0 }
+}
+
+test "the curve is flat if only one company's sizes differ" {
+  curve = fit([bought(0, 1000, 1.0), bought(1, 1500, 1.0), bought(2, each(10, 9000), 1.3)])
+  expect curve.exponent == 0.0
+}
+
+test "a larger order never costs more a piece, nor less in all" {
+  (power, exponent) = each((0.2, 0.0), (-1.3, -1.0))
+  purchases = List.filled_by(5, i => bought(i, 2.pow(i), F64(2.pow(i)).pow(power)))
+  expect fit(purchases).exponent == exponent
+}
+
+test "an order that's disguised as a hundred pulls no harder" {
+  others = List.filled_by(3, company => bought(company, 1000, 1.0))
+  expect fit(others + List.filled(100, bought(9, 10, 1.2))) == fit(others + [bought(9, 1000, 1.2)])
+}
+
+type Company = Int where 0 <= it < 5
+type Magnitude = Int where 0 <= it <= 15
+
+test "any sizes and costs give a usable curve" (drawn: List<(Company, Magnitude, Magnitude)>) {
+  purchases = drawn.map(((company, size, cost)) => {
+    Purchase { company, pieces: 10.pow(size), cost: i128(10.pow(cost)) * 10.pow(cost) }
+  })
+
+  curve = fit(purchases + [bought(0, 1, 1.0)])
+  expect -1.0 <= curve.exponent <= 0.0 and 0.0 <= curve.spread_percent < F64.infinity()
+  for purchase in purchases {
+    expect 0.0 < curve.price_at(purchase.pieces) < F64.infinity()
+  }
+}
+
+expect round_price(0.00123456) == 0.001235 and round_price(123_456.0) == 123_500.0
