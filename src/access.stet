@@ -2,6 +2,9 @@
 import error
 import server/http
 import server/private_rows { Reader }
+import ./benchmark { Benchmark }
+import ./orders { Order }
+import ./parts
 import ./state { Contribution, State }
 
 // A signed-in company. The field is private, so that a handler can't read a row by itself.
@@ -25,4 +28,26 @@ pub fn viewer_for(state: State, caller: http.SignedIn<Text>) -> Viewer {
 pub fn Viewer.contribution(self, state: State, round_id: Str) -> Contribution? {
   stored = try state.contributions.get((@reader.owner, round_id))
   stored.read(@reader)
+}
+
+// All that one member may know of a round.
+pub data Results { own_orders: List<Order>, benchmarks: List<Benchmark> }
+
+pub fn Viewer.results(self, state: State, round_id: Str) -> Results {
+  _ = state.round(round_id)
+  publication = state.publications.get(round_id)
+    else fail error.conflict("the round's benchmarks aren't published yet", code: "not_published")
+  own = @contribution(state, round_id) else Contribution { orders: [] }
+  benchmarks = visible_to(own.orders, publication.benchmarks)
+  Results { own_orders: own.orders, benchmarks }
+}
+
+// Buying a part contributes to its own family, and to each broader one.
+fn visible_to(own_orders: [Order], benchmarks: [Benchmark]) -> List<Benchmark> {
+  var contributed = Set<Text>()
+  for family in Set.of(own_orders.map(order => order.family)) {
+    contributed.extend(parts.lineage(family))
+  }
+
+  benchmarks.filter(it => contributed.has(it.scope.family))
 }

@@ -10,6 +10,9 @@ import ./state { database }
 // Other writers wait while a request's spellings are saved.
 const max_spellings_per_request = 10_000
 
+// This keeps a round's benchmarks small enough to be saved in one change.
+const max_spellings_per_round = 200_000
+
 pub fn add_routes(edit router: http.Router<Text>) {
   router.read("GET /rounds/:id/parts", list)
   router.with(http.Options { max_body: 4 << 20, cpu: 2s }, group => {
@@ -31,8 +34,8 @@ fn add(caller: Staff<Text>, request: Request, id: Str, new: NewParts) -> Respons
     fail error.new(413, "send at most {max_spellings_per_request} numbers and aliases at a time")
   }
 
-  database.write(request, caller, (state, _) => {
-    _ = state.open_round(id)
+  database.write(request, caller, (state, tx) => {
+    _ = state.open_round(id, tx.now)
     for index, listing in new.parts {
       part = Part { number: listing.number, family: listing.family, reel_size: listing.reel_size }
       for spelling in listing.aliases + [listing.number] {
@@ -44,6 +47,13 @@ fn add(caller: Staff<Text>, request: Request, id: Str, new: NewParts) -> Respons
           }
         }
       }
+    }
+
+    if state.parts.count_under(id) > max_spellings_per_round {
+      fail error.conflict(
+        "a catalog holds {max_spellings_per_round} numbers and aliases",
+        code: "catalog_full",
+      )
     }
 
     http.empty(204)

@@ -1,6 +1,6 @@
 // The steps that scenes take as the operator and as members.
 import json
-import server/scenarios { Reply, TestClient, anonymous, as_user }
+import server/scenarios { Reply, TestClient, anonymous, as_user, becomes_true }
 import ./samples
 
 pub fn log_in(name: Str) -> TestClient {
@@ -41,3 +41,12 @@ pub fn upload(member: TestClient, round: Str, rows: [Text]) -> Reply {
 
 // A row for an order of 1,000 pieces, at a price in dollars.
 pub fn row(part: Str, price: Str) -> Text { "PO1,2026-05-01,{part},1000,piece,{price},USD," }
+
+pub fn await_benchmarks(client: TestClient, round: Str) {
+  expect becomes_true(15m, () => client.get(round).text_at("status") == "published")
+}
+
+pub fn close_round(operator: TestClient, round: Str) {
+  expect operator.post("{round}/close", "").status() == 202
+  await_benchmarks(operator, round)
+}

@@ -13,13 +13,16 @@ import server/saved_state
 import ./access
 import ./accounts
 import ./catalog
+import ./closing
 import ./companies
 import ./purchases
+import ./results
 import ./rounds
 import ./state { database, operator_role }
 
-// A request can only read the purchases of the member who sent it.
-claim never uses private_rows.read_as except [access.viewer_for]
+// A request can only read the purchases of the member who sent it. The closing job reads them all,
+// and returns only benchmarks.
+claim never uses private_rows.read_as except [access.viewer_for, closing.work_out_benchmarks]
 
 fn add_routes(edit router: http.Router<Text>) {
   accounts.add_routes(edit router)
@@ -27,6 +30,8 @@ fn add_routes(edit router: http.Router<Text>) {
   rounds.add_routes(edit router)
   catalog.add_routes(edit router)
   purchases.add_routes(edit router)
+  closing.add_routes(edit router)
+  results.add_routes(edit router)
   router.health("/healthz", () => true)
 }
 

@@ -1,10 +1,15 @@
 // These tests run the real server on a simulated network, disk and clock.
+import json
 import tasks
 import server/access_test { Customer }
 import server/request_search
-import server/scenarios { anonymous, day, kill, start, wait }
+import server/scenarios { TestClient, anonymous, day, kill, start, wait }
 import server/two_worlds
-import ./clients { invite, join, log_in, new_member, oldest_round, open_round, row, upload }
+import ./clients {
+  await_benchmarks, close_round, invite, join, log_in, new_member, oldest_round, open_round, row,
+  upload,
+}
+import ./pools { Scope }
 import ./samples { terms_json }
 
 with scenarios
@@ -56,6 +61,8 @@ test "a company that's removed loses access, and can be invited again" {
     operator = log_in("operator")
     ann = new_member(operator, "ann")
     id = operator.get("/companies").text_at("companies.0.id")
+    expect new_member(operator, "bo").delete("/companies/{id}").status() == 403
+    expect anonymous().delete("/companies/{id}").status() == 401
     expect operator.delete("/companies/{id}").status() == 204
     expect ann.get("/rounds").status() == 401
     wait(1m)
@@ -151,6 +158,116 @@ test "a refused upload leaves the earlier one alone" {
   })
 }
 
+// ## Closing
+
+data Market { operator: TestClient, round: Text, ann: TestClient, bo: TestClient, cy: TestClient }
+
+// Three members buy the same resistor and chip, and a different passive each.
+fn three_buyers() -> Market {
+  operator = log_in("operator")
+  round = open_round(operator)
+  (ann, bo, cy) =
+    (new_member(operator, "ann"), new_member(operator, "bo"), new_member(operator, "cy"))
+  for (member, passive) in [(ann, "R-22K"), (bo, "R-47K"), (cy, "C-100N")] {
+    rows = [row("R-10K", "0.01"), row("MCU-32", "2"), row(passive, "0.02")]
+    expect upload(member, round, rows).status() == 200
+  }
+
+  Market { operator, round, ann, bo, cy }
+}
+
+// The part or family of each benchmark that the member can see.
+fn seen_by(member: TestClient, round: Str) -> List<Text> {
+  listed = member.get("{round}/benchmarks").json_at("benchmarks")
+  benchmarks = json.try_decode<List<Seen>>(listed) else panic("it's a list of benchmarks")
+  benchmarks.map(it => it.scope.part else it.scope.family)
+}
+
+data Seen is json.Json { scope: Scope }
+
+test "a round closes at its deadline, and then takes no changes" {
+  with_server(() => {
+    Market { operator, round, ann, .. } = three_buyers()
+    wait(day * 6)
+    expect ann.get("{round}/benchmarks").text_at("error") == "not_published"
+    kill()
+    wait(day)
+    start([])
+    expect upload(ann, round, [row("R-10K", "1")]).text_at("error") == "closed"
+    await_benchmarks(ann, round)
+    expect seen_by(ann, round) == ["MCU-32", "passives", "R-10K"]
+    expect ann.delete("{round}/purchases").status() == 409
+    expect operator.post("{round}/parts", samples.catalog_json).status() == 409
+    expect operator.post("{round}/close", "").status() == 409
+  })
+}
+
+test "a member sees benchmarks only for families that it contributed to in that round" {
+  with_server(() => {
+    Market { operator, round, .. } = three_buyers()
+    others = ["di", "ed", "flo", "gus"].map(name => new_member(operator, name))
+    for index, part in ["MCU-32", "C-100N", "R-10K"] {
+      expect upload(others[index], round, [row(part, "1")]).status() == 200
+    }
+
+    expect upload(others[3], open_round(operator), [row("MCU-32", "1")]).status() == 200
+    close_round(operator, round)
+    expect seen_by(others[0], round) == ["MCU-32"]
+    expect seen_by(others[1], round) == ["passives"]
+    expect seen_by(others[2], round) == ["passives", "R-10K"]
+    expect seen_by(others[3], round) == []
+    expect operator.get("{round}/benchmarks").status() == 403
+  })
+}
+
+test "a member that leaves before closing isn't counted, and one that leaves after changes nothing" {
+  is_before = each(true, false)
+  with_server(() => {
+    Market { operator, round, ann, cy, .. } = three_buyers()
+    if is_before { expect cy.delete("/me").status() == 204 }
+    close_round(operator, round)
+    if not is_before { expect cy.delete("/me").status() == 204 }
+    wait(1m)
+    expect seen_by(ann, round).size == if is_before { 0 } else { 3 }
+  })
+}
+
+test "uploads that race with closing are either counted or refused" {
+  with_server(() => {
+    Market { operator, round, ann, .. } = three_buyers()
+    late = [new_member(operator, "di"), new_member(operator, "ed")]
+    statuses = simulate(only: [], () => tasks.map_index(3, i => {
+      if i == 2 { return operator.post("{round}/close", "").status() }
+      upload(late[i], round, [row("MCU-32", "2")]).status()
+    }))
+
+    await_benchmarks(ann, round)
+    expect statuses[..2].all(status => status is 200 | 409)
+    accepted = statuses.count(status => status == 200)
+    expect ann.get("{round}/benchmarks").int_at("benchmarks.0.companies") == 3 + accepted
+  })
+}
+
+test "whatever fails, an acknowledged upload is counted and an acknowledged closing finishes" {
+  set_time_limit(5m)
+  with_server(() => {
+    Market { operator, round, ann, .. } = three_buyers()
+    di = new_member(operator, "di")
+    (uploaded, closed) = simulate(() => {
+      replies = (upload(di, round, [row("MCU-32", "2")]), operator.post("{round}/close", ""))
+      wait(2s)
+      replies
+    })
+
+    if closed.end is not :status(202) { _ = operator.post("{round}/close", "") }
+    await_benchmarks(ann, round)
+    is_saved = di.get("{round}/purchases").status() == 200
+    if uploaded.end is :status(200) { expect is_saved }
+    counted = ann.get("{round}/benchmarks").int_at("benchmarks.0.companies")
+    expect counted == if is_saved { 4 } else { 3 }
+  })
+}
+
 // ## Secrecy
 
 // A round belongs to no member, so it's opened before any of them is set up.
@@ -178,8 +295,12 @@ fn set_up_customer(name: Str) -> Customer {
 test "each route keeps members apart" {
   set_time_limit(5m)
 
-  // An unused invitation works for whoever the operator hands it to.
-  access_test.run(with_open_round, set_up_customer, [:shared_input("POST /join", "invitation")])
+  // An unused invitation works for whoever the operator hands it to. Removing a company would end
+  // the sessions that this test goes on to use, so scenes above test who may do that.
+  access_test.run(with_open_round, set_up_customer, [
+    :shared_input("POST /join", "invitation"),
+    :untested("DELETE /companies/:id"),
+  ])
 }
 
 test "no sequence of requests breaks a rule" (seed: request_search.Seed) {

@@ -17,6 +17,16 @@ pub fn parent(family: Family) -> Family? {
   Family(family[..end])
 }
 
+// The family, and each broader one that it's in.
+pub fn lineage(family: Str) -> List<Text> {
+  var families: List<Text> = [family]
+  for end, byte in family.bytes {
+    if byte == '/' { families.push(family[..end]) }
+  }
+
+  families
+}
+
 pub type PartNumber = Text
   where it.size <= 100 and it.bytes.any(byte => byte.is_letter() or byte.is_digit()),
     "must have a letter or a digit, and be up to 100 bytes"

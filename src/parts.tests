@@ -13,3 +13,4 @@ test "different parts keep different keys" {
 
 expect is_family(each("passives", "passives/resistors/0603", "ldo/3.3-volt"))
 expect not is_family(each("", "/", "passives/", "a//b", "Passives"))
+expect lineage("ab/c/d").sorted() == ["ab", "ab/c", "ab/c/d"]

@@ -22,11 +22,13 @@ data Receipt is Json { matched_lines: Int, orders: Int, spend: Money, unmatched_
 
 // A file replaces the member's earlier one, so sending it twice doesn't count it twice.
 fn upload(caller: SignedIn<Text>, request: Request, id: Str, body: http.Body) -> Response {
+  now = Clock.now()
+
   // This is done before the change, so that other writers needn't wait for it. That's safe because
   // terms and listed parts never change.
   (contribution, receipt) = database.read(request, state => {
     access.check_company(state, caller.id)
-    terms = state.open_round(id).terms
+    terms = state.open_round(id, now).terms
     file = purchase_file.parse(body.bytes, terms, key => state.parts.get((id, key)))
     error.check(not file.lines.is_empty(), "no line has a part that's in the round's catalog")
     merged = orders.merge(file.lines)
@@ -42,7 +44,7 @@ fn upload(caller: SignedIn<Text>, request: Request, id: Str, body: http.Body) ->
 
   database.write(request, caller, (state, tx) => {
     access.check_company(state, tx.user_id)
-    _ = state.open_round(id)  // It may have closed while the file was being read.
+    _ = state.open_round(id, tx.now)  // It may have closed while the file was being read.
     state.contributions.put((tx.user_id, id), Private(tx.user_id, contribution))
     http.json_of(200, receipt)
   })
@@ -67,7 +69,7 @@ fn show(caller: SignedIn<Text>, request: Request, id: Str) -> OrdersReply {
 
 fn withdraw(caller: SignedIn<Text>, request: Request, id: Str) -> Response {
   database.write(request, caller, (state, tx) => {
-    _ = state.open_round(id)
+    _ = state.open_round(id, tx.now)
     if not state.contributions.has((tx.user_id, id)) { fail error.not_found() }
     state.contributions.remove((tx.user_id, id))
     http.empty(204)

@@ -4,6 +4,7 @@ import unicode
 import server/private_rows { Private }
 import server/saved_state { Tx }
 import server/store
+import ./benchmark { Benchmark }
 import ./orders { Order }
 import ./parts { Part }
 import ./terms { Terms }
@@ -31,20 +32,31 @@ pub InvitationIndexes is store.Indexes<Text, Invitation> {
 
 pub type Status = open | closing | published
 pub data Round { terms: Terms, status: Status }
+pub data RoundIndexes { deadline: store.Due }
+
+pub RoundIndexes is store.Indexes<Text, Round> {
+  fn add_keys(edit self, _id: Text, round: Round) {
+    if round.status == :open { @deadline.add(round.terms.closes_at) }
+  }
+}
 
 // One member's purchases in one round. The file itself isn't kept.
 pub data Contribution { orders: List<Order> }
+
+pub data Publication { benchmarks: List<Benchmark> }
 
 pub type State {
   // By the id of the company's account.
   pub companies: store.Table<Text, Company, store.InMemory, CompanyIndexes> = store.Table(),
   // By the `unicode.name_key` of the company's name.
   pub invitations: store.Table<Text, Invitation, store.InMemory, InvitationIndexes> = store.Table(),
-  pub rounds: store.Table<Text, Round> = store.Table(),
+  pub rounds: store.Table<Text, Round, store.InMemory, RoundIndexes> = store.Table(),
   // By round and `parts.spelling_key`. A part has a row for its number, and one for each alias.
   pub parts: store.Table<(Text, Text), Part> = store.Table(),
   // By company and round.
   pub contributions: store.Table<(Text, Text), Private<Contribution>> = store.Table(),
+  // By round. Handlers read this only through `access.Viewer.results`.
+  pub publications: store.Table<Text, Publication> = store.Table(),
 }
 
 pub State is store.Tables
@@ -53,33 +65,57 @@ pub const database = saved_state.Database<State>.new()
 
 pub fn State.round(self, id: Str) -> Round { error.found(@rounds.get(id)) }
 
-pub fn State.open_round(self, id: Str) -> Round {
+// The step that closes a round can run late, so this checks the deadline too.
+pub fn State.open_round(self, id: Str, now: Moment) -> Round {
   round = @round(id)
-  if round.status != :open { fail error.conflict("the round has closed", code: "closed") }
+  if round.status != :open or now >= round.terms.closes_at {
+    fail error.conflict("the round has closed", code: "closed")
+  }
+
   round
 }
 
 // Deletes a removed member's rows. The library calls it as that member.
 pub fn State.remove_member(edit self, edit tx: Tx, _member_id: Str) {
   // A new table won't compile until it's listed here.
-  State { companies: _, invitations: _, rounds: _, parts: _, contributions: _ } = self
+  State { companies: _, invitations: _, rounds: _, parts: _, contributions: _, publications: _ } =
+    self
   @companies.remove(tx.user_id)
   _ = @contributions.remove_range(:under(tx.user_id))
 }
 
 pub State is saved_state.Stored {
   keeps_members = true
+  keeps_jobs = true
 
   // This runs after every change, whichever route or job made it. If a rule is broken, nothing is
   // saved.
   fn rules(before: State, after: State, edit tx: Tx) {
-    State { companies: _, invitations: _, rounds, parts: catalog, contributions } = after
+    State { companies: _, invitations: _, rounds, parts: catalog, contributions, publications } =
+      after
 
     terms_stay = rounds.all_changes(before.rounds, (_, old_round, new_round) => {
       old_round is none or new_round?.terms == old_round?.terms
     })
 
     tx.guard_rule("a round's terms never change", terms_stay)
+
+    moves_forward = rounds.all_changes(before.rounds, (_, old_round, new_round) => {
+      match (old_round?.status, new_round?.status) {
+        (none, some(:open)) | (some(:open), some(:closing)) | (some(:closing), some(:published)) =>
+          true
+        (old_status, new_status) => old_status == new_status
+      }
+    })
+
+    tx.guard_rule("a round never opens again", moves_forward)
+
+    // Comparing two versions of a benchmark would give away the purchases that differ.
+    published_once = publications.all_changes(before.publications, (id, earlier, _) => {
+      earlier is none and before.rounds.get(id)?.status == :closing
+    })
+
+    tx.guard_rule("benchmarks are published once, at closing", published_once)
 
     parts_stay = catalog.all_old_rows(before.parts, _ => false)
     tx.guard_rule("a part number never changes its meaning", parts_stay)
@@ -91,8 +127,11 @@ pub State is saved_state.Stored {
     tx.guard_rule("a member can change only its own purchases", only_own)
 
     // Removal is allowed at any time, since a member that leaves takes its purchases with it.
-    in_time = contributions.all_changes(before.contributions, ((company, round), _, saved) => {
-      saved is none or (before.companies.has(company) and before.rounds.get(round)?.status == :open)
+    in_time = contributions.all_changes(before.contributions, ((company, id), _, saved) => {
+      is_open = before.rounds.get(id) is some(round)
+        and round.status == :open
+        and tx.now < round.terms.closes_at
+      saved is none or (before.companies.has(company) and is_open)
     })
 
     tx.guard_rule("purchases come only from a company, while the round is open", in_time)

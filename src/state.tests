@@ -9,6 +9,7 @@ fn is_allowed(status: Status, user_id: Str, make_edit: fn(edit State)) -> Bool {
   before.parts.put(("r", "R1"), Part { number: "R1", family: "resistors", reel_size: none })
   for name in ["ann", "bo"] { before.companies.put(name, Company { name }) }
   contribute(edit before, "ann", "ann")
+  if status == :published { before.publications.put("r", Publication { benchmarks: [] }) }
   var after = copy before, tx = saved_state.fake_tx(user_id, Moment.epoch())
   make_edit(edit after)
   saved_state.run_rules(before, after, edit tx)
@@ -52,4 +53,21 @@ test "a removed member's purchases are deleted, and nobody else's are" {
   for name in ["ann", "anna"] { contribute(edit state, name, name) }
   state.remove_member(edit tx, "ann")
   expect state.contributions.all().keys() == [("anna", "r")]
+}
+
+test "a round never opens again" {
+  (earlier, later) = (each(Status.all), each(Status.all))
+  is_moved = is_allowed(earlier, "", state => state.rounds.put("r", Round {
+    terms: sample_terms(),
+    status: later,
+  }))
+
+  expect is_moved == (Int(later) - Int(earlier) is 0 | 1)
+}
+
+test "benchmarks are published once, at closing" {
+  publication = Publication { benchmarks: [] }
+  expect is_allowed(:closing, "", state => state.publications.put("r", publication))
+  expect not is_allowed(:open, "", state => state.publications.put("r", publication))
+  expect not is_allowed(:published, "", state => state.publications.remove("r"))
 }

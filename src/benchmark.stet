@@ -1,0 +1,18 @@
+// All that a round reveals of its purchases. It has no names, no volumes and no single prices.
+import ./curve { Curve }
+import ./pools { Market, Scope }
+import ./terms { Thresholds }
+
+pub data Benchmark { scope: Scope, companies: Int, curve: Curve }
+
+pub fn all_for(take market: Market, thresholds: Thresholds) -> List<Benchmark> {
+  var benchmarks = market.publishable_pools(thresholds).map(pool => Benchmark {
+    scope: pool.scope,
+    companies: pools.volumes_by_company(pool.purchases).size,
+    curve: curve.fit(pool.purchases),
+  })
+
+  // The pools are in an order that hints at which parts the first company bought.
+  benchmarks.sort_by(it => (it.scope.family[..], it.scope.part else ""))
+  benchmarks
+}
