@@ -268,12 +268,57 @@ test "whatever fails, an acknowledged upload is counted and an acknowledged clos
   })
 }
 
+// ## Reports
+
+test "a member learns where it overpays, in the round's currency" {
+  with_server(() => {
+    Market { operator, round, .. } = three_buyers()
+    di = new_member(operator, "di")
+    rows = [row("MCU-32", "2"), "PO2,2026-03-01,311-10K-ND,1,reel,800,EUR,1000"]
+    expect upload(di, round, rows).status() == 200
+    expect di.get("{round}/report").text_at("error") == "not_published"
+    close_round(operator, round)
+
+    reply = di.get("{round}/report")
+    expect reply.json_at("totals")
+      == `{"spend":3000.00,"part_savings":990.00,"family_savings":0.00}`
+    expect reply.text_at("parts.0.part") == "R-10K"
+    expect reply.text_at("parts.0.benchmark.position") == "high"
+    expect reply.text_at("parts.1.benchmark.position") == "typical"
+  })
+}
+
+test "splitting an order across a hundred lines changes nobody's results" {
+  with_server(() => {
+    Market { operator, ann, bo, cy, .. } = three_buyers()
+    split = List.filled_by(100, i => "PO{i % 7},2026-0{5 + i / 20}-01,MCU-32,10,piece,2.3,USD,")
+    var results = List<List<Text>>()
+    for rows in [split, [row("MCU-32", "2.3")]] {
+      round = open_round(operator)
+      expect upload(ann, round, rows).status() == 200
+      for other in [bo, cy] {
+        expect upload(other, round, [row("MCU-32", "2")]).status() == 200
+      }
+
+      close_round(operator, round)
+      expect seen_by(bo, round) == ["MCU-32"]
+      results.push(
+        [ann, bo].map(it => it.get("{round}/benchmarks").body + it.get("{round}/report").body)
+      )
+    }
+
+    expect results[0] == results[1]
+  })
+}
+
 // ## Secrecy
 
-// A round belongs to no member, so it's opened before any of them is set up.
-fn with_open_round(scene: fn()) {
+// Rounds belong to no member, so an open one and a published one are there before any is set up.
+fn with_rounds(scene: fn()) {
   with_server(() => {
     _ = open_round(log_in("operator"))
+    Market { operator, round, .. } = three_buyers()
+    close_round(operator, round)
     scene()
   })
 }
@@ -297,14 +342,21 @@ test "each route keeps members apart" {
 
   // An unused invitation works for whoever the operator hands it to. Removing a company would end
   // the sessions that this test goes on to use, so scenes above test who may do that.
-  access_test.run(with_open_round, set_up_customer, [
+  access_test.run(with_rounds, set_up_customer, [
     :shared_input("POST /join", "invitation"),
     :untested("DELETE /companies/:id"),
   ])
 }
 
 test "no sequence of requests breaks a rule" (seed: request_search.Seed) {
-  request_search.run(with_open_round, seed, set_up_customer)
+  request_search.run(with_rounds, seed, set_up_customer)
+}
+
+// two_worlds tries every other route by itself, but can't make up this request.
+fn guess_passwords(outsiders: [TestClient]) {
+  for outsider in outsiders {
+    _ = outsider.put("/me/password", `{"password":"a wrong guess","new_password":"a better one"}`)
+  }
 }
 
 test "while a round is open, not even the operator can tell that Ann has uploaded" {
@@ -318,8 +370,25 @@ test "while a round is open, not even the operator can tell that Ann has uploade
       () => upload(ann, round, [row("R-10K", "0.02")]),
     )
     _ = upload(bo, round, [row("R-10K", "0.03")])
-    for outsider in [bo, operator, anonymous()] {
-      _ = outsider.put("/me/password", `{"password":"a wrong guess","new_password":"a better one"}`)
-    }
+    guess_passwords([bo, operator, anonymous()])
+  })
+}
+
+test "after closing, nobody can tell what Ann paid in a family that has no benchmark" {
+  set_time_limit(5m)
+  two_worlds.run(with_server, worlds => {
+    Market { operator, round, ann, bo, cy } = three_buyers()
+
+    // This leaves two chip buyers.
+    expect upload(cy, round, [row("R-10K", "0.01")]).status() == 200
+    _ = worlds.secretly_either(
+      owner: ann,
+      outsiders: [bo, operator],
+      () => upload(ann, round, [row("R-10K", "0.01"), row("MCU-32", "2")]),
+      () => upload(ann, round, [row("MCU-32", "3"), row("R-10K", "0.01")]),
+    )
+    close_round(operator, round)
+    guess_passwords([bo, operator])
+    for outsider in [bo, operator] { _ = outsider.delete("{round}/purchases") }
   })
 }
