@@ -1,5 +1,6 @@
 // Fits a curve of price against order size. It's a straight line through their logarithms, so each
 // doubling of an order takes the same share off its price.
+import ./moments { Moments }
 import ./orders { Pieces }
 import ./pools { Purchase }
 
@@ -32,7 +33,7 @@ const refinements = 30
 // However closely most buyers agree, a price within about 10% of theirs is ordinary.
 const min_deviation = 0.1
 
-data Point { log_size: F64, log_price: F64, weight: Int }
+data Point { company: Int, log_size: F64, log_price: F64, weight: Int }
 data Line { level: F64, slope: F64 }
 
 fn Line.residual(self, point: Point) -> F64 { point.log_price - @level - @slope * point.log_size }
@@ -42,6 +43,7 @@ pub fn fit(purchases: [Purchase]) -> Curve {
 
   volumes = pools.volumes_by_company(purchases)
   points = purchases.map(purchase => Point {
+    company: purchase.company,
     log_size: log_size(purchase.pieces),
     log_price: orders.price_per_piece(purchase.cost, purchase.pieces).ln(),
     weight: order_weight(purchase.pieces, volumes[purchase.company]),
@@ -50,13 +52,16 @@ pub fn fit(purchases: [Purchase]) -> Curve {
   is_sloped = sizes_vary(purchases)
   (start, deviation) = starting_line(points, is_sloped)
   var line = start
-  for _ in 0..refinements { line = refined(line, points, deviation, is_sloped) }
+  if is_sloped {
+    line = refined(line, points, deviation, may_tilt: true)
+    line = line_through_median(points, round_to(supported_slope(line, points, deviation), 3))
+  }
 
-  weights = discounted_weights(line, points, deviation)
-  spread = mean(points, weights, point => line.residual(point).powi(2)).sqrt()
+  line = refined(line, points, deviation, may_tilt: false)
+  spread = discounted(points, line, deviation).scatter(line.slope)
   Curve {
     price_at_1000: round_price(line.level.exp()),
-    exponent: round_to(line.slope, 3),
+    exponent: line.slope + 0.0,  // This turns -0 into 0.
     spread_percent: round_to((spread.exp() - 1.0) * 100.0, 0),
   }
 }
@@ -76,8 +81,7 @@ fn sizes_vary(purchases: [Purchase]) -> Bool {
 // minority can't drag however wild its prices are.
 fn starting_line(points: [Point], is_sloped: Bool) -> (Line, F64) {
   lines = List.filled_by(if is_sloped { starting_slopes + 1 } else { 1 }, step => {
-    slope = steepest_slope * F64(step) / F64(starting_slopes)
-    Line { level: median(points, point => point.log_price - slope * point.log_size), slope }
+    line_through_median(points, steepest_slope * F64(step) / F64(starting_slopes))
   })
 
   misses = lines.map(line => median(points, point => line.residual(point).abs()))
@@ -92,35 +96,56 @@ fn starting_line(points: [Point], is_sloped: Bool) -> (Line, F64) {
   (best else panic("there's always a flat line"), deviation)
 }
 
+fn line_through_median(points: [Point], slope: F64) -> Line {
+  Line { level: median(points, point => point.log_price - slope * point.log_size), slope }
+}
+
 // This is 1 on the line, and a half at four deviations from it.
 fn agreement(residual: F64, deviation: F64) -> F64 {
   1.0 / (1.0 + (residual / (4.0 * deviation)).powi(2))
 }
 
-// Geman-McClure weights, which fade an outlier smoothly.
-fn discounted_weights(line: Line, points: [Point], deviation: F64) -> List<F64> {
-  points.map(point => F64(point.weight) * agreement(line.residual(point), deviation).powi(2))
+// Sums the points with Geman-McClure weights, which fade an outlier smoothly.
+fn discounted(points: [Point], line: Line, deviation: F64) -> Moments {
+  var sums = Moments()
+  for point in points {
+    weight = F64(point.weight) * agreement(line.residual(point), deviation).powi(2)
+    sums.add(point.log_size, point.log_price, weight)
+  }
+
+  sums
 }
 
-// One step of reweighted least squares. The medians aren't published, since a median is one
-// company's exact price.
-fn refined(line: Line, points: [Point], deviation: F64, is_sloped: Bool) -> Line {
-  weights = discounted_weights(line, points, deviation)
-  size = mean(points, weights, point => point.log_size)
-  price = mean(points, weights, point => point.log_price)
-  variance = mean(points, weights, point => (point.log_size - size).powi(2))
-  covariance = mean(points, weights, point => (point.log_size - size) * (point.log_price - price))
+// Reweighted least squares. A median isn't published, since it's one company's exact price.
+fn refined(take line: Line, points: [Point], deviation: F64, may_tilt: Bool) -> Line {
+  for _ in 0..refinements {
+    sums = discounted(points, line, deviation)
+    if may_tilt and sums.slope() is some(slope) { line.slope = slope.clamp(steepest_slope, 0.0) }
+    line.level = sums.level(line.slope)
+  }
 
-  // A smaller variance may be nothing but rounding error.
-  can_refit = is_sloped and variance > 1e-12
-  slope = if can_refit { (covariance / variance).clamp(steepest_slope, 0.0) } else { line.slope }
-  Line { level: price - slope * size, slope }
+  line
 }
 
-fn mean(points: [Point], weights: [F64], value: fn(Point) -> F64) -> F64 {
-  var total = 0.0
-  for index, point in points { total += weights[index] * value(point) }
-  total / weights.sum()
+// A company with unusually small or large orders can tilt a line until its own prices look
+// ordinary. So this leaves out each company in turn, sees when the rest agree best on a slope, and
+// keeps within three standard errors of that.
+fn supported_slope(line: Line, points: [Point], deviation: F64) -> F64 {
+  by_company = points.group_by(point => point.company)
+
+  // Some line fits any two companies, so only a third can confirm it.
+  confirming = by_company.size - 3
+  if confirming < 1 { return line.slope }
+
+  everyone = discounted(points, line, deviation)
+  estimates = by_company.filter_map((_, its_points) => {
+    rest = everyone.without(discounted(its_points, line, deviation))
+    slope = try rest.slope()
+    (slope, 3.0 * rest.scatter(slope) / (rest.x_variance() * F64(confirming)).sqrt())
+  })
+
+  (agreed, margin) = estimates.min_by(estimate => estimate.1) else return line.slope
+  line.slope.clamp(agreed - margin, agreed + margin).clamp(steepest_slope, 0.0)
 }
 
 // The least value that has more than half of the weight at or below it.

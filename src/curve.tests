@@ -29,6 +29,13 @@ test "one company's wild prices barely move the curve, at any size and in any nu
   }
 }
 
+test "a company at the edge of the sizes can't tilt the curve to its own price" {
+  others = List.filled_by(4, company => bought(company, 1000 * (company + 2), 1.0))
+  (pieces, price) = each((1000, 2.5), (100, 10.0), (1, 100.0), (1_000_000, 0.1))
+  curve = fit(others + [bought(9, pieces, price)])
+  expect curve.exponent == 0.0 and is_within(1.0, curve.price_at_1000, 1.0)
+}
+
 test "a noisy market's curve is found, though a quarter of its buyers pay five times too much" {
   var rng = random.new(u64(each(0..20))), purchases = List<Purchase>()
   for company in 0..20 {

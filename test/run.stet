@@ -1,20 +1,134 @@
-// Runs the built server, for what a simulation can't show: real sockets and files.
+// Runs a round on the built server with a full catalog and the largest files, which members upload
+// at the same time. The server is killed while it works out the benchmarks.
+import error
 import exec
+import json
 import settings
+import tasks
 import web
+
+const companies = 5
+const parts = 50_000
+const parts_per_request = 2500  // With three aliases each, that's as many as a request takes.
+const password = "a long password"
 
 // Starts the server, and waits until it says that it's ready.
 fn start() -> exec.Child {
   program = settings.program("PROGRAM") else panic("PROGRAM isn't set")
-  options = exec.Start { output: :pipe, error: :inherit, overrides: exec.any_environment() }
+  options = exec.Start {
+    output: :pipe,
+    error: :inherit,
+    overrides: exec.any_environment(),
+    settings: [
+      exec.EnvVar { name: "OPERATOR_NAME", value: "operator" },
+      exec.EnvVar { name: "OPERATOR_PASSWORD", value: password },
+    ],
+  }
+
   :started(server) = exec.start(program, options) else panic("the server didn't start")
   if Exec.stream(server, :output)?.next() is none { panic("the server didn't start") }
   server
 }
 
-fn main() {
+fn sign_in(path: Url, body: json.Whole) -> web.Client {
   url = settings.url("URL") else panic("URL isn't set")
+  var client = web.Client { site: web.site(url), timeout: 60s }
+  token = client.post(path, :json(body)).json().at("token").text()
+  client.auth = web.bearer_from_secret(token, url)
+  client
+}
+
+fn new_member(operator: web.Client, name: Str) -> web.Client {
+  invited = operator.post("/invitations", :json(json.object().put("company", name).finish()))
+  login = json.object().put("name", name).put("password", password)
+  sign_in("/join", login.put("invitation", invited.json().at("code").text()).finish())
+}
+
+fn open_round(operator: web.Client) -> Text {
+  terms = json.object()
+    .put("year", 2020)
+    .put("closes_at", "{Clock.now() + 24h}")
+    .put("currency", "USD")
+    .object("thresholds", json.object().put("min_companies", 5).put("max_share_percent", 40))
+  operator.post("/rounds", :json(terms.finish())).json().at("id").text()
+}
+
+fn part_number(part: Int) -> Text { "P{part.zero_pad(99)}" }
+
+data Listing { number: Text, family: Text, aliases: List<Text> }
+data NewParts is json.Json { parts: List<Listing> }
+
+fn add_parts(operator: web.Client, round: Str, first: Int, count: Size) -> Int {
+  listings = List.filled_by(count, offset => {
+    part = first + offset
+    Listing {
+      number: part_number(part),
+      family: "{"f/".repeat(48)}{part % 1000}",
+      aliases: ["A{part}", "B{part}", "C{part}"],
+    }
+  })
+
+  body = json.encode(NewParts { parts: listings })
+  sent = operator.send("/rounds/{round}/parts", web.Request { method: "POST", body: :json(body) })
+  sent.status() else panic("the catalog got no reply")
+}
+
+// Everyone pays 1 a piece, except that company 0 pays 20 for part 7.
+fn upload(member: web.Client, round: Str, company: Int, lines: Int) -> Int {
+  var file = "order,date,part,quantity,unit,price,currency\n"
+  for part in 0..lines {
+    price = if company == 0 and part == 7 { 20 } else { 1 }
+    pieces = 1000 * (company + 1)
+    file.add("{part.zero_pad(200)},2020-05-01,{part_number(part)},{pieces},piece,{price},USD\n")
+  }
+
+  request = web.Request { method: "PUT", body: :bytes("text/csv", file) }
+  member.send("/rounds/{round}/purchases", request).status() else panic("an upload got no reply")
+}
+
+fn fetch(member: web.Client, path: Url) -> json.Tree {
+  member.request(path, web.Request { max_body: 64 << 20 }).json().root().tree()
+}
+
+fn confirm(what: Literal, holds: Bool) {
+  if not holds { fail error.other("it isn't true that {what}") }
+}
+
+fn main() {
+  var server = start()
+  operator =
+    sign_in("/login", json.object().put("name", "operator").put("password", password).finish())
+  round = open_round(operator)
+  confirm("a long list is refused", add_parts(operator, round, 0, parts_per_request + 1) == 413)
+  for first in 0..parts by parts_per_request {
+    confirm("parts are added", add_parts(operator, round, first, parts_per_request) == 204)
+  }
+
+  confirm("a full catalog takes no more", add_parts(operator, round, parts, 1) == 409)
+
+  members = List.filled_by(companies, company => new_member(operator, "company{company}"))
+  statuses = tasks.map_index(companies, company => upload(members[company], round, company, parts))
+  confirm("the largest files are taken", statuses.all(status => status == 200))
+  confirm("a longer file is refused", upload(members[0], round, 0, parts + 1) == 413)
+
+  _ = operator.post("/rounds/{round}/close", :empty)
+  _ = exec.stop(server, :kill, 0s)
   server = start()
-  _ = web.Client { site: web.site(url) }.get("/healthz")
-  if exec.stop(server, :term, 10s) is not :exited(0) { panic("the server didn't stop cleanly") }
+  deadline = Clock.monotonic() + 2m
+  while fetch(operator, "/rounds/{round}").at("status").text() != "published" {
+    confirm("closing finishes after a kill", Clock.monotonic() < deadline)
+    _ = tasks.sleep(100ms)
+  }
+
+  own = fetch(members[0], "/rounds/{round}/purchases")
+  confirm("every order is kept", own.at("orders").items().count() == parts)
+  visible = fetch(members[0], "/rounds/{round}/benchmarks")
+  confirm("every part has a benchmark", visible.at("benchmarks").items().count() == parts)
+  report = fetch(members[0], "/rounds/{round}/report")
+  confirm(
+    "the overpaid part is first",
+    report.at("parts").item(0).at("part").text() == part_number(7),
+  )
+  confirm("its savings are found", report.at("totals").at("part_savings").float() == 19_000.0)
+  confirm("the server stops cleanly", exec.stop(server, :term, 30s) is :exited(0))
 }
