@@ -5,8 +5,9 @@ import ./orders { Pieces }
 import ./pools { Purchase }
 
 // An order of n pieces costs `price_at_1000 * (n / 1000) ^ exponent` a piece. `spread_percent` is
-// how far prices typically are from that.
-pub data Curve { price_at_1000: F64, exponent: F64, spread_percent: F64 }
+// how far prices typically are from that. If the orders' sizes were too alike to fit a slope, the
+// curve is flat and isn't size adjusted.
+pub data Curve { price_at_1000: F64, exponent: F64, spread_percent: F64, is_size_adjusted: Bool }
 
 pub fn Curve.price_at(self, pieces: Pieces) -> F64 {
   @price_at_1000 * (@exponent * log_size(pieces)).exp()
@@ -63,6 +64,7 @@ pub fn fit(purchases: [Purchase]) -> Curve {
     price_at_1000: round_price(line.level.exp()),
     exponent: line.slope + 0.0,  // This turns -0 into 0.
     spread_percent: round_to((spread.exp() - 1.0) * 100.0, 0),
+    is_size_adjusted: is_sloped,
   }
 }
 

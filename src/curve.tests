@@ -18,7 +18,8 @@ fn is_within(percent: F64, found: F64, expected: F64) -> Bool {
   (found / expected - 1.0).abs() * 100.0 <= percent
 }
 
-expect fit(fair_market()) == Curve { price_at_1000: 2.0, exponent: -0.17, spread_percent: 0.0 }
+expect fit(fair_market())
+  == Curve { price_at_1000: 2.0, exponent: -0.17, spread_percent: 0.0, is_size_adjusted: true }
 
 test "one company's wild prices barely move the curve, at any size and in any number" {
   (pieces, factor) = (each(1, 100, 3000, 1_000_000), each(0.001, 0.1, 10.0, 1000.0))
@@ -54,7 +55,8 @@ test "a noisy market's curve is found, though a quarter of its buyers pay five t
 
 test "the curve is a blend, and not the middle company's price" {
   curve = fit([bought(0, 1000, 1.0), bought(1, 1000, 1.02), bought(2, 1000, 1.1)])
-  expect curve == Curve { price_at_1000: 1.039, exponent: 0.0, spread_percent: 4.0 }
+  expect curve
+    == Curve { price_at_1000: 1.039, exponent: 0.0, spread_percent: 4.0, is_size_adjusted: false }
 }
 
 test "the curve is flat if only one company's sizes differ" {

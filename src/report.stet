@@ -11,6 +11,7 @@ pub type Position = low | typical | high
 pub data Comparison {
   scope: Scope,
   price: F64,
+  is_size_adjusted: Bool,
   premium_percent: F64,
   position: Position,
   savings: Money,
@@ -63,6 +64,7 @@ fn report_on(its_orders: [Order], by_scope: Map<Scope, Benchmark>) -> PartReport
     Comparison {
       scope: found.scope,
       price: curve.round_price(fair_price),
+      is_size_adjusted: found.curve.is_size_adjusted,
       premium_percent: curve.round_to((price / fair_price - 1.0) * 100.0, 1),
       position: position_of(price / fair_price, found.curve.spread_percent),
       savings: savings_of(spend, fair_spend),

@@ -7,7 +7,12 @@ fn benchmark_for(family: Family, part: Text?) -> Benchmark {
   Benchmark {
     scope: Scope { family, part },
     companies: 3,
-    curve: Curve { price_at_1000: 1.0, exponent: -0.5, spread_percent: 10.0 },
+    curve: Curve {
+      price_at_1000: 1.0,
+      exponent: -0.5,
+      spread_percent: 10.0,
+      is_size_adjusted: true,
+    },
   }
 }
 
@@ -16,6 +21,7 @@ test "each order is compared at its own size" {
   expect compare(own, [benchmark_for("a", "X")]).parts[0].benchmark == Comparison {
     scope: Scope { family: "a", part: "X" },
     price: 0.6,
+    is_size_adjusted: true,
     premium_percent: 66.7,
     position: :high,
     savings: 2000,
