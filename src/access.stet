@@ -26,6 +26,10 @@ pub fn viewer_for(state: State, caller: http.SignedIn<Text>) -> Viewer {
 
 // Returns none if the viewer has uploaded nothing to this round.
 pub fn Viewer.contribution(self, state: State, round_id: Str) -> Contribution? {
+  claim if result is not none {
+    state.contributions.row((@reader.owner, round_id))?.owner == @reader.owner
+  }
+
   stored = try state.contributions.get((@reader.owner, round_id))
   stored.read(@reader)
 }
@@ -34,6 +38,10 @@ pub fn Viewer.contribution(self, state: State, round_id: Str) -> Contribution? {
 pub data Results { own_orders: List<Order>, benchmarks: List<Benchmark> }
 
 pub fn Viewer.results(self, state: State, round_id: Str) -> Results {
+  claim if succeeds {
+    every shown in result.benchmarks { is_contributor(result.own_orders, shown.scope.family) }
+  }
+
   _ = state.round(round_id)
   publication = state.publications.get(round_id)
     else fail error.conflict("the round's benchmarks aren't published yet", code: "not_published")
@@ -43,7 +51,14 @@ pub fn Viewer.results(self, state: State, round_id: Str) -> Results {
 }
 
 // Buying a part contributes to its own family, and to each broader one.
+spec fn is_contributor(own_orders: [Order], family: Str) -> Bool {
+  any order in own_orders { parts.is_within(order.family, family) }
+}
+
 fn visible_to(own_orders: [Order], benchmarks: [Benchmark]) -> List<Benchmark> {
+  claim every shown in result { is_contributor(own_orders, shown.scope.family) }
+  claim result.size == benchmarks.count(it => is_contributor(own_orders, it.scope.family))
+
   var contributed = Set<Text>()
   for family in Set.of(own_orders.map(order => order.family)) {
     contributed.extend(parts.lineage(family))

@@ -6,6 +6,8 @@ import ./terms { Thresholds }
 pub data Benchmark { scope: Scope, companies: Int, curve: Curve }
 
 pub fn all_for(take market: Market, thresholds: Thresholds) -> List<Benchmark> {
+  claim before curve.fit(purchases) { pools.meets(purchases, thresholds) }
+
   var benchmarks = market.publishable_pools(thresholds).map(pool => Benchmark {
     scope: pool.scope,
     companies: pools.volumes_by_company(pool.purchases).size,

@@ -22,8 +22,18 @@ const company_weight = 1_000_000_000_000
 // as several, they weigh no more than it would have.
 fn order_weight(pieces: Pieces, company_volume: i128) -> Int {
   require pieces <= company_volume
+  claim result == exact_weight(pieces, company_volume)
 
   Int(i128(pieces) * company_weight / company_volume)
+}
+
+spec fn exact_weight(pieces: Int, company_volume: Int) -> Int {
+  if company_volume > 0 { pieces * company_weight / company_volume } else { 0 }
+}
+
+pub proof fn splitting_adds_no_weight(shares: [Pieces], company_volume: Int) {
+  claim shares.sum(pieces => exact_weight(pieces, company_volume))
+    <= exact_weight(shares.sum(), company_volume)
 }
 
 // A larger order never costs more a piece, nor less in all.

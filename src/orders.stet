@@ -31,12 +31,28 @@ pub data Line { order_number: Text, bought: Order }
 // earliest. Orders for the same part on the same day are one order too, so that giving each line a
 // number of its own changes nothing.
 pub fn merge(lines: [Line]) -> List<Order> {
-  var orders = add_up(dated_by_order(lines))
+  var orders = add_up(dated_by_order(lines)).values()
   orders.sort_by(order => (order.part[..], order.date))
   orders
 }
 
+spec fn is_one_order(a: Line, b: Line) -> Bool {
+  a.order_number != "" and a.order_number == b.order_number and a.bought.part == b.bought.part
+}
+
 fn dated_by_order(lines: [Line]) -> List<Order> {
+  // Only dates change, and all of an order's lines get the same one.
+  claim result.size == lines.size
+  claim every i in 0..lines.size {
+    result[i] == Order { ..lines[i].bought, date: result[i].date }
+  }
+
+  claim every i in 0..lines.size {
+    every j in 0..lines.size {
+      if is_one_order(lines[i], lines[j]) { result[i].date == result[j].date }
+    }
+  }
+
   var first_dates = Map<(Text, Text), Date>()
   for line in lines {
     if line.order_number.is_empty() { continue }
@@ -50,7 +66,22 @@ fn dated_by_order(lines: [Line]) -> List<Order> {
   })
 }
 
-fn add_up(purchases: [Order]) -> List<Order> {
+spec fn pieces_on(purchases: [Order], key: (Text, Date)) -> Int {
+  purchases.sum(it => if (it.part, it.date) == key { it.pieces } else { 0 })
+}
+
+spec fn cost_on(purchases: [Order], key: (Text, Date)) -> Int {
+  purchases.sum(it => if (it.part, it.date) == key { it.cost } else { 0 })
+}
+
+// Returns one order for each part and day.
+fn add_up(purchases: [Order]) -> Map<(Text, Date), Order> {
+  claim every key: (Text, Date) {
+    (result.get(key)?.pieces else 0) == pieces_on(purchases, key)
+  }
+
+  claim every key: (Text, Date) { (result.get(key)?.cost else 0) == cost_on(purchases, key) }
+
   var orders = Map<(Text, Date), Order>()
   for purchase in purchases {
     key = (purchase.part, purchase.date)
@@ -62,5 +93,5 @@ fn add_up(purchases: [Order]) -> List<Order> {
     }
   }
 
-  orders.values()
+  orders
 }

@@ -17,8 +17,15 @@ pub fn parent(family: Family) -> Family? {
   Family(family[..end])
 }
 
+// Whether `family` is `broader`, or is somewhere under it.
+pub spec fn is_within(family: Str, broader: Str) -> Bool {
+  family == broader or (family.starts_with(broader) and family.get(broader.size) == '/')
+}
+
 // The family, and each broader one that it's in.
 pub fn lineage(family: Str) -> List<Text> {
+  claim every broader: Text { result.has(broader) == is_within(family, broader) }
+
   var families: List<Text> = [family]
   for end, byte in family.bytes {
     if byte == '/' { families.push(family[..end]) }

@@ -11,6 +11,25 @@ pub data Purchase { company: Int, pieces: Pieces, cost: Cost }
 
 pub data Pool { scope: Scope, purchases: List<Purchase> }
 
+// Counts each company at its first purchase only.
+spec fn company_count(purchases: [Purchase]) -> Int {
+  last = purchases.last() else return 0
+  earlier = purchases[..purchases.size - 1]
+  company_count(earlier) + if earlier.any(it => it.company == last.company) { 0 } else { 1 }
+}
+
+spec fn volume_of(purchases: [Purchase], company: Int) -> Int {
+  purchases.sum(it => if it.company == company { it.pieces } else { 0 })
+}
+
+// Enough separate companies contributed, and none supplied more than the allowed share.
+pub spec fn meets(purchases: [Purchase], thresholds: Thresholds) -> Bool {
+  company_count(purchases) >= thresholds.min_companies and every company: Int {
+    volume_of(purchases, company) * 100
+      <= purchases.sum(it => it.pieces) * thresholds.max_share_percent
+  }
+}
+
 // Every company's orders, by part.
 pub type Market { by_part: Map<Scope, List<Purchase>>, companies: Int }
 
@@ -40,6 +59,8 @@ fn Scope.depth(self) -> Int {
 // Each order ends up in at most one pool. If a family's pool also held its published parts,
 // comparing their benchmarks would give away the thinly reported ones.
 pub fn Market.publishable_pools(take self, thresholds: Thresholds) -> List<Pool> {
+  claim every pool in result { meets(pool.purchases, thresholds) }
+
   var waiting = take @by_part, pools = List<Pool>()
   deepest = waiting.map((scope, _) => scope.depth()).max() else return []
   for depth in reverse 0..=deepest {
@@ -57,6 +78,8 @@ pub fn Market.publishable_pools(take self, thresholds: Thresholds) -> List<Pool>
 }
 
 fn is_publishable(purchases: [Purchase], thresholds: Thresholds) -> Bool {
+  claim result == meets(purchases, thresholds)
+
   volumes = volumes_by_company(purchases)
   total = purchases.sum(purchase => i128(purchase.pieces))
   volumes.size >= thresholds.min_companies
@@ -64,8 +87,18 @@ fn is_publishable(purchases: [Purchase], thresholds: Thresholds) -> Bool {
 }
 
 pub fn volumes_by_company(purchases: [Purchase]) -> Map<Int, i128> {
+  claim result.size == company_count(purchases)
+  claim every company: Int {
+    (result.get(company) else 0) == volume_of(purchases, company)
+  }
+
   var volumes = Map<Int, i128>()
-  for purchase in purchases {
+  for done, purchase in purchases {
+    invariant volumes.size == company_count(purchases[..done])
+    invariant every company: Int {
+      volumes.has(company) == purchases[..done].any(it => it.company == company)
+    }
+
     volumes.get_or_insert(purchase.company, 0) += purchase.pieces
   }
 

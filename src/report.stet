@@ -87,6 +87,8 @@ fn position_of(ratio: F64, spread_percent: F64) -> Position {
 }
 
 fn savings_of(spend: Money, fair_spend: F64) -> Money {
+  claim if spend >= 0 { 0 <= result <= spend }
+
   fair_cents = (fair_spend * 100.0).round()
   if fair_cents >= F64(spend.units) { return 0 }
   spend - Money.units(fair_cents.to_int(0, spend.units) else panic("a curve's prices are positive"))

@@ -98,7 +98,8 @@ pub State is saved_state.Stored {
       old_round is none or new_round?.terms == old_round?.terms
     })
 
-    tx.guard_rule("a round's terms never change", terms_stay)
+    kept_terms_stay = tx.keeps_rule("a round's terms never change", terms_stay)
+    proved require kept_terms_stay
 
     moves_forward = rounds.all_changes(before.rounds, (_, old_round, new_round) => {
       match (old_round?.status, new_round?.status) {
@@ -108,23 +109,27 @@ pub State is saved_state.Stored {
       }
     })
 
-    tx.guard_rule("a round never opens again", moves_forward)
+    kept_moves_forward = tx.keeps_rule("a round never opens again", moves_forward)
+    proved require kept_moves_forward
 
     // Comparing two versions of a benchmark would give away the purchases that differ.
     published_once = publications.all_changes(before.publications, (id, earlier, _) => {
       earlier is none and before.rounds.get(id)?.status == :closing
     })
 
-    tx.guard_rule("benchmarks are published once, at closing", published_once)
+    kept_published_once = tx.keeps_rule("benchmarks are published once, at closing", published_once)
+    proved require kept_published_once
 
     parts_stay = catalog.all_old_rows(before.parts, _ => false)
-    tx.guard_rule("a part number never changes its meaning", parts_stay)
+    kept_parts_stay = tx.keeps_rule("a part number never changes its meaning", parts_stay)
+    proved require kept_parts_stay
 
     only_own = contributions.all_changes(before.contributions, ((company, _), _, saved) => {
       company == tx.user_id and (saved is none or saved?.owner == company)
     })
 
-    tx.guard_rule("a member can change only its own purchases", only_own)
+    kept_only_own = tx.keeps_rule("a member can change only its own purchases", only_own)
+    proved require kept_only_own
 
     // Removal is allowed at any time, since a member that leaves takes its purchases with it.
     in_time = contributions.all_changes(before.contributions, ((company, id), _, saved) => {
@@ -134,6 +139,8 @@ pub State is saved_state.Stored {
       saved is none or (before.companies.has(company) and is_open)
     })
 
-    tx.guard_rule("purchases come only from a company, while the round is open", in_time)
+    kept_in_time =
+      tx.keeps_rule("purchases come only from a company, while the round is open", in_time)
+    proved require kept_in_time
   }
 }
