@@ -1,7 +1,7 @@
 # Notes
 
 ## Open questions
-- **How many companies are enough, and what share is allowed?** SPEC.md gives no numbers, so the operator sets both for each round. Fewer than three companies are never enough, since either of two could work out the other's price.
+- **How many companies are enough, and what share is allowed?** SPEC.md gives no numbers, so the operator sets both for each round. Fewer than five companies are never enough, since a member could then solve a benchmark for the others' prices.
 - **What is a benchmark's volume?** It's taken to be pieces bought, and not money spent.
 - **Who says that two companies are separate?** The operator, who invites each one. If anyone could sign up, one buyer could pose as several.
 

@@ -87,7 +87,7 @@ test "a round's terms survive a crash, and are only for those who sign in" {
     round = open_round(operator)
     kill()
     start([])
-    expect operator.get(round).int_at("terms.thresholds.min_companies") == 3
+    expect operator.get(round).int_at("terms.thresholds.min_companies") == 5
     expect operator.get("/rounds").text_at("rounds.0.status") == "open"
     expect operator.get("/rounds/other").status() == 404
     expect anonymous().get(round).status() == 401
@@ -98,7 +98,7 @@ test "a round with unsafe or impossible terms is refused" {
   with_server(() => {
     operator = log_in("operator")
     for (good, bad) in [
-      (`"min_companies":3`, `"min_companies":2`),
+      (`"min_companies":5`, `"min_companies":4`),
       (`"max_share_percent":50`, `"max_share_percent":100`),
       (`"year":2026`, `"year":2027`),
       ("2027-03-08", "2027-02-08"),
@@ -160,20 +160,20 @@ test "a refused upload leaves the earlier one alone" {
 
 // ## Closing
 
-data Market { operator: TestClient, round: Text, ann: TestClient, bo: TestClient, cy: TestClient }
+data Market { operator: TestClient, round: Text, ann: TestClient, rivals: List<TestClient> }
 
-// Three members buy the same resistor and chip, and a different passive each.
-fn three_buyers() -> Market {
+// Five members buy the same resistor and chip, and one of three thinly reported passives each.
+fn five_buyers() -> Market {
   operator = log_in("operator")
   round = open_round(operator)
-  (ann, bo, cy) =
-    (new_member(operator, "ann"), new_member(operator, "bo"), new_member(operator, "cy"))
-  for (member, passive) in [(ann, "R-22K"), (bo, "R-47K"), (cy, "C-100N")] {
-    rows = [row("R-10K", "0.01"), row("MCU-32", "2"), row(passive, "0.02")]
-    expect upload(member, round, rows).status() == 200
+  buyers = ["ann", "bo", "cy", "hal", "ida"].map(name => new_member(operator, name))
+  passives = ["R-22K", "R-47K", "C-100N"]
+  for index, buyer in buyers {
+    rows = [row("R-10K", "0.01"), row("MCU-32", "2"), row(passives[index % 3], "0.02")]
+    expect upload(buyer, round, rows).status() == 200
   }
 
-  Market { operator, round, ann, bo, cy }
+  Market { operator, round, ann: buyers[0], rivals: buyers[1..] }
 }
 
 // The part or family of each benchmark that the member can see.
@@ -187,7 +187,7 @@ data Seen is json.Json { scope: Scope }
 
 test "a round closes at its deadline, and then takes no changes" {
   with_server(() => {
-    Market { operator, round, ann, .. } = three_buyers()
+    Market { operator, round, ann, .. } = five_buyers()
     wait(day * 6)
     expect ann.get("{round}/benchmarks").text_at("error") == "not_published"
     kill()
@@ -204,7 +204,7 @@ test "a round closes at its deadline, and then takes no changes" {
 
 test "a member sees benchmarks only for families that it contributed to in that round" {
   with_server(() => {
-    Market { operator, round, .. } = three_buyers()
+    Market { operator, round, .. } = five_buyers()
     others = ["di", "ed", "flo", "gus"].map(name => new_member(operator, name))
     for index, part in ["MCU-32", "C-100N", "R-10K"] {
       expect upload(others[index], round, [row(part, "1")]).status() == 200
@@ -223,10 +223,10 @@ test "a member sees benchmarks only for families that it contributed to in that 
 test "a member that leaves before closing isn't counted, and one that leaves after changes nothing" {
   is_before = each(true, false)
   with_server(() => {
-    Market { operator, round, ann, cy, .. } = three_buyers()
-    if is_before { expect cy.delete("/me").status() == 204 }
+    Market { operator, round, ann, rivals } = five_buyers()
+    if is_before { expect rivals[0].delete("/me").status() == 204 }
     close_round(operator, round)
-    if not is_before { expect cy.delete("/me").status() == 204 }
+    if not is_before { expect rivals[0].delete("/me").status() == 204 }
     wait(1m)
     expect seen_by(ann, round).size == if is_before { 0 } else { 3 }
   })
@@ -234,7 +234,7 @@ test "a member that leaves before closing isn't counted, and one that leaves aft
 
 test "uploads that race with closing are either counted or refused" {
   with_server(() => {
-    Market { operator, round, ann, .. } = three_buyers()
+    Market { operator, round, ann, .. } = five_buyers()
     late = [new_member(operator, "di"), new_member(operator, "ed")]
     statuses = simulate(only: [], () => tasks.map_index(3, i => {
       if i == 2 { return operator.post("{round}/close", "").status() }
@@ -244,14 +244,14 @@ test "uploads that race with closing are either counted or refused" {
     await_benchmarks(ann, round)
     expect statuses[..2].all(status => status is 200 | 409)
     accepted = statuses.count(status => status == 200)
-    expect ann.get("{round}/benchmarks").int_at("benchmarks.0.companies") == 3 + accepted
+    expect ann.get("{round}/benchmarks").int_at("benchmarks.0.companies") == 5 + accepted
   })
 }
 
 test "whatever fails, an acknowledged upload is counted and an acknowledged closing finishes" {
   set_time_limit(5m)
   with_server(() => {
-    Market { operator, round, ann, .. } = three_buyers()
+    Market { operator, round, ann, .. } = five_buyers()
     di = new_member(operator, "di")
     (uploaded, closed) = simulate(() => {
       replies = (upload(di, round, [row("MCU-32", "2")]), operator.post("{round}/close", ""))
@@ -264,7 +264,7 @@ test "whatever fails, an acknowledged upload is counted and an acknowledged clos
     is_saved = di.get("{round}/purchases").status() == 200
     if uploaded.end is :status(200) { expect is_saved }
     counted = ann.get("{round}/benchmarks").int_at("benchmarks.0.companies")
-    expect counted == if is_saved { 4 } else { 3 }
+    expect counted == if is_saved { 6 } else { 5 }
   })
 }
 
@@ -272,7 +272,7 @@ test "whatever fails, an acknowledged upload is counted and an acknowledged clos
 
 test "a member learns where it overpays, in the round's currency" {
   with_server(() => {
-    Market { operator, round, .. } = three_buyers()
+    Market { operator, round, .. } = five_buyers()
     di = new_member(operator, "di")
     rows = [row("MCU-32", "2"), "PO2,2026-03-01,311-10K-ND,1,reel,800,EUR,1000"]
     expect upload(di, round, rows).status() == 200
@@ -290,13 +290,14 @@ test "a member learns where it overpays, in the round's currency" {
 
 test "splitting an order across a hundred lines changes nobody's results" {
   with_server(() => {
-    Market { operator, ann, bo, cy, .. } = three_buyers()
+    Market { operator, ann, rivals, .. } = five_buyers()
+    bo = rivals[0]
     split = List.filled_by(100, i => "PO{i % 7},2026-0{5 + i / 20}-01,MCU-32,10,piece,2.3,USD,")
     var results = List<List<Text>>()
     for rows in [split, [row("MCU-32", "2.3")]] {
       round = open_round(operator)
       expect upload(ann, round, rows).status() == 200
-      for other in [bo, cy] {
+      for other in rivals {
         expect upload(other, round, [row("MCU-32", "2")]).status() == 200
       }
 
@@ -317,7 +318,7 @@ test "splitting an order across a hundred lines changes nobody's results" {
 fn with_rounds(scene: fn()) {
   with_server(() => {
     _ = open_round(log_in("operator"))
-    Market { operator, round, .. } = three_buyers()
+    Market { operator, round, .. } = five_buyers()
     close_round(operator, round)
     scene()
   })
@@ -377,9 +378,10 @@ test "while a round is open, not even the operator can tell that Ann has uploade
 test "after closing, nobody can tell what Ann paid in a family that has no benchmark" {
   set_time_limit(5m)
   two_worlds.run(with_server, worlds => {
-    Market { operator, round, ann, bo, cy } = three_buyers()
+    Market { operator, round, ann, rivals } = five_buyers()
+    (bo, cy) = (rivals[0], rivals[1])
 
-    // This leaves two chip buyers.
+    // This leaves four chip buyers.
     expect upload(cy, round, [row("R-10K", "0.01")]).status() == 200
     _ = worlds.secretly_either(
       owner: ann,

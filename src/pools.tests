@@ -1,6 +1,6 @@
 import ./samples { order_of }
 
-const three_and_half = Thresholds { min_companies: 3, max_share_percent: 50 }
+const five_and_half = Thresholds { min_companies: 5, max_share_percent: 50 }
 
 // Each company's orders are given as a family, a part and a number of pieces.
 fn pools_of(companies: [List<(Family, Text, Pieces)>]) -> List<Pool> {
@@ -9,39 +9,46 @@ fn pools_of(companies: [List<(Family, Text, Pieces)>]) -> List<Pool> {
     market.add_company(bought.map(((family, part, pieces)) => order_of(family, part, pieces, 1.0)))
   }
 
-  market.publishable_pools(three_and_half)
+  market.publishable_pools(five_and_half)
 }
 
-fn summary_of(companies: [List<(Family, Text, Pieces)>]) -> List<Text> {
-  pools_of(companies)
+// Summarizes the pools when four companies each order 5 of part X in family a/b, and a fifth
+// places the given orders.
+fn with_fifth(its_orders: List<(Family, Text, Pieces)>) -> List<Text> {
+  usual: List<(Family, Text, Pieces)> = [("a/b", "X", 5)]
+  pools_of(List.filled(4, usual) + [its_orders])
     .map(pool => "{pool.scope.part else pool.scope.family}: {pool.purchases.size}")
-    .sorted()
 }
 
 test "a part needs enough companies, however many orders they placed" {
-  expect summary_of([]) == []
-  expect summary_of([[("a", "X", 5)], [("a", "X", 5)], [("a", "X", 5)]]) == ["X: 3"]
-  expect summary_of([[("a", "X", 5), ("a", "X", 5)], [("a", "X", 5), ("a", "X", 5)]]) == []
+  expect pools_of([]) == []
+  expect with_fifth([("a/b", "X", 5)]) == ["X: 5"]
+
+  twice: List<(Family, Text, Pieces)> = [("a/b", "X", 5), ("a/b", "X", 5)]
+  expect pools_of(List.filled(4, twice)) == []
 }
 
 test "a company may supply exactly the allowed share, and not a piece more" {
-  expect summary_of([[("a", "X", 60), ("a", "X", 40)], [("a", "X", 50)], [("a", "X", 50)]])
-    == ["X: 4"]
-  expect summary_of([[("a", "X", 60), ("a", "X", 41)], [("a", "X", 50)], [("a", "X", 50)]]) == []
+  expect with_fifth([("a/b", "X", 12), ("a/b", "X", 8)]) == ["X: 6"]
+  expect with_fifth([("a/b", "X", 12), ("a/b", "X", 9)]) == []
 }
 
 test "thin parts roll up to the narrowest family that can be published" {
-  expect summary_of([[("a/b", "X", 5)], [("a/b", "Y", 5)], [("a/b", "Z", 5)]]) == ["a/b: 3"]
-  expect summary_of([[("a/b/c", "X", 5)], [("a/d", "Y", 5)], [("a", "Z", 5)]]) == ["a: 3"]
-  expect summary_of([[("a", "X", 5)], [("a", "Y", 5)], [("ab", "Z", 5)]]) == []
+  expect with_fifth([("a/b", "Y", 5)]) == ["a/b: 5"]
+  expect with_fifth([("a/b/c", "Y", 5)]) == ["a/b: 5"]
+  expect with_fifth([("a/d/e", "Y", 5), ("a", "Z", 5)]) == ["a: 6"]
+  expect with_fifth([("ab", "Y", 5)]) == []
 }
 
 test "a part that one company dominates rolls up too" {
-  expect summary_of([[("a", "X", 9)], [("a", "X", 1)], [("a", "X", 1), ("a", "Y", 8)]]) == ["a: 4"]
+  rival: List<(Family, Text, Pieces)> = [("a", "X", 1), ("a", "Y", 2)]
+  expect pools_of([[("a", "X", 9)], rival, rival, rival, rival])
+      .map(it => (it.scope, it.purchases.size))
+    == [(Scope { family: "a", part: none }, 9)]
 }
 
 test "a published part doesn't give cover to one company's thin part" {
-  expect summary_of([[("a", "X", 9)], [("a", "X", 9)], [("a", "X", 9), ("a", "Y", 1)]]) == ["X: 3"]
+  expect with_fifth([("a/b", "X", 5), ("a/b", "Y", 1)]) == ["X: 5"]
 }
 
 type PartIndex = Int where 0 <= it < 8
@@ -49,7 +56,7 @@ type FewPieces = Int where 1 <= it <= 9
 const families: List<Family> = ["a", "a/b", "a/b/c", "a/d"]
 
 test "each order is in the narrowest pool that covers it, and in no other" (
-  companies: [List<(PartIndex, FewPieces)>; 5],
+  companies: [List<(PartIndex, FewPieces)>; 8],
 ) {
   bought = companies.map(
     its => its.map(((part, pieces)) => (families[part % 4], "P{part}", Pieces(pieces)))

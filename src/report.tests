@@ -6,7 +6,7 @@ import ./samples { order_of }
 fn benchmark_for(family: Family, part: Text?) -> Benchmark {
   Benchmark {
     scope: Scope { family, part },
-    companies: 3,
+    companies: 5,
     curve: Curve {
       price_at_1000: 1.0,
       exponent: -0.5,

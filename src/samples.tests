@@ -8,7 +8,7 @@ import ./terms { Terms }
 // A scene starts on 2027-03-01, so this round closes within a week.
 pub const terms_json = `{"year":2026,"closes_at":"2027-03-08T00:00:00Z","currency":"USD",`
   + `"rates":{"EUR":[1.25],"GBP":[1,1,1,1,1,1,2,2,2,2,2,2]},`
-  + `"thresholds":{"min_companies":3,"max_share_percent":50}}`
+  + `"thresholds":{"min_companies":5,"max_share_percent":50}}`
 
 pub fn sample_terms() -> Terms {
   json.try_decode<Terms>(terms_json) else panic("they are valid")

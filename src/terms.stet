@@ -12,8 +12,9 @@ pub type Rate = Decimal(8) where 0 < it <= 1_000_000
 pub type Rates = List<Rate>
   where it.size == 1 or it.size == 12, "must be one rate for the year, or one for each month"
 
-// With two companies, each could work out the other's price from the benchmark.
-pub type MinCompanies = Int where it >= 3
+// A benchmark publishes three numbers. With fewer than four other companies in it, a member could
+// solve those for the others' prices.
+pub type MinCompanies = Int where it >= 5
 pub type SharePercent = Int where 1 <= it <= 99
 
 // What a benchmark needs before it may appear.

@@ -1,6 +1,6 @@
 fn with_rates(rates: Str) -> Terms {
   start = `{"year":2026,"closes_at":"2027-03-08T00:00:00Z","currency":"USD","rates":`
-  json.decode<Terms>(start + rates + `,"thresholds":{"min_companies":3,"max_share_percent":50}}`)
+  json.decode<Terms>(start + rates + `,"thresholds":{"min_companies":5,"max_share_percent":50}}`)
 }
 
 test "a currency has one rate for the year, or one for each month" {
