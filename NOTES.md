@@ -4,6 +4,9 @@
 - **How many companies are enough, and what share is allowed?** SPEC.md gives no numbers, so the operator sets both for each round. Fewer than five companies are never enough, since a member could then solve a benchmark for the others' prices.
 - **What is a benchmark's volume?** It's taken to be pieces bought, and not money spent.
 - **Who says that two companies are separate?** The operator, who invites each one. If anyone could sign up, one buyer could pose as several.
+- **What if an order is split under different numbers and different dates?** That can't be told from real separate orders. They weigh no more in all, but each is placed on the curve at its own size.
+- **Is one piece enough to have contributed to a family?** It is today, so a token purchase opens that family's benchmarks.
+- **Should a family's benchmark include its well-reported parts?** It doesn't, since comparing it with theirs would expose the thin ones. So some thin parts get no benchmark.
 
 ## Rules that must always hold
 1. Nobody else sees or changes my purchases, not even the operator.
@@ -13,3 +16,17 @@
 5. The terms that I uploaded under never change, and once a round closes, neither do its benchmarks.
 6. The same purchase counts the same, whatever its spelling, reel size or currency.
 7. One company's wild price doesn't drag the benchmark with it.
+
+## Other rules
+- A company has one account. Nobody can reset its password, since they could then read its purchases, so the operator removes the company and invites it again.
+- An invitation works once, for two weeks, and a new one for the same company replaces it. Company names ignore case.
+- A company that leaves or is removed has its purchases deleted. Published benchmarks stay as they are.
+- A round's year must have ended. Purchases can't be replaced or withdrawn once it closes.
+- Only merged orders are kept, and not the file or its order numbers. So a member uploads again to count parts that were added to the catalog later.
+- A file with no catalog part is refused. So are returns, free samples, and a line of over a trillion pieces or a trillion in cost.
+- Each line is converted at its own month's rate, and an order is dated by its first line.
+- Buying a part opens the benchmarks of its family and of each broader one, including those of other parts that are listed directly in them. It doesn't open a sibling family's.
+- A curve is flat, with `is_size_adjusted` false, unless some order is at least twice another whichever company is left out.
+- A price is `high` or `low` if it's further from the curve than the spread, and than 1%.
+- A part's savings are what was spent less what the curve gives for the same orders, so a cheap order offsets a dear one. Savings against a family are totaled apart, since they compare different parts.
+- Prices are shown to four significant digits, and amounts to two places.

@@ -1,2 +1,101 @@
 # Confidential Parts Price Benchmark
-An HTTP service where electronics buyers upload last year's purchases in secret, and learn how their prices compare.
+An HTTP service where electronics buyers upload last year's purchases in secret, and learn how their prices compare, adjusted for order size and currency.
+
+An *operator* invites companies and opens a *round*, with its exchange rates, privacy thresholds and catalog of parts. Each member uploads a CSV file. When the round closes, the service fits a curve of price against order size for each part, and each member gets a report of where it could save most.
+
+## Try it
+    stet build
+    OPERATOR_NAME=operator OPERATOR_PASSWORD='a long password' tmp/main
+
+`HOST` and `PORT` say where it listens (127.0.0.1:8080), `HOSTS` lists its public names, and `DATA` is its folder (data). In another shell:
+
+```sh
+api=http://127.0.0.1:8080
+field() { python3 -c "import json, sys; print(json.load(sys.stdin)['$1'])"; }
+call() { bearer=$1 route=$2; shift 2; curl -s -H "Authorization: Bearer $bearer" "$api$route" "$@"; }
+
+operator=$(curl -s $api/login --json '{"name": "operator", "password": "a long password"}' | field token)
+round=/rounds/$(call $operator /rounds --json '{
+  "year": 2026, "closes_at": "2099-01-01T00:00:00Z", "currency": "USD", "rates": {"EUR": [1.25]},
+  "thresholds": {"min_companies": 5, "max_share_percent": 40}}' | field id)
+call $operator $round/parts --json '{"parts": [{"number": "RC0603FR-0710KL",
+  "family": "passives/resistors", "reel_size": 5000, "aliases": ["311-10.0KHRTR-ND"]}]}'
+
+for purchase in ann,4,reel,40,EUR bo,2,reel,58,USD cy,40,thousand,8.7,USD di,6,reel,46,USD ed,20000,piece,0.02,USD; do
+  name=${purchase%%,*}
+  code=$(call $operator /invitations --json "{\"company\": \"$name Ltd\"}" | field code)
+  member=$(curl -s $api/join --json "{\"name\": \"$name\", \"password\": \"a long password\", \"invitation\": \"$code\"}" | field token)
+  printf 'order,date,part,quantity,unit,price,currency\nPO1,2026-05-04,rc0603fr-0710kl/tr,%s\n' "${purchase#*,}" |
+    call $member $round/purchases -X PUT -H 'Content-Type: text/csv' --data-binary @-
+done
+
+call $operator $round/close -X POST
+sleep 1
+call $member $round/report
+```
+
+The last member paid about twice what the others would have for an order of that size:
+
+```json
+{"currency":"USD","totals":{"spend":400.00,"part_savings":197.16,"family_savings":0.00},
+ "parts":[{"part":"RC0603FR-0710KL","pieces":20000,"spend":400.00,"price":0.02,
+   "benchmark":{"scope":{"family":"passives/resistors","part":"RC0603FR-0710KL"},"price":0.01014,
+     "is_size_adjusted":true,"premium_percent":97.2,"position":"high","savings":197.16}}]}
+```
+
+## Routes
+| Route | Who | What it does |
+|-|-|-|
+| `POST /invitations` | operator | Makes a code with which one company can join |
+| `GET /companies`, `DELETE /companies/:id` | operator | Lists members, or removes one |
+| `POST /rounds` | operator | Opens a round. Each currency has one rate for the year, or twelve monthly ones |
+| `POST /rounds/:id/parts` | operator | Adds parts or aliases to an open round's catalog |
+| `POST /rounds/:id/close` | operator | Closes a round now. Otherwise it closes at `closes_at` |
+| `GET /rounds`, `GET /rounds/:id` | signed in | Terms and status: `open`, `closing` or `published` |
+| `GET /rounds/:id/parts?limit=&from=` | signed in | A page of the catalog. Pass its `next` as `from` |
+| `PUT`, `GET`, `DELETE /rounds/:id/purchases` | member | Replaces, shows or withdraws its own purchases |
+| `GET /rounds/:id/benchmarks` | member | The curves for the families that it contributed to |
+| `GET /rounds/:id/report` | member | Its own prices against those, biggest savings first |
+| `POST /join`, `POST /login`, `GET /healthz` | anyone | |
+| `POST /logout`, `PUT /me/password`, `DELETE /me` | signed in | The second takes `password` and `new_password`, and the third `password` |
+
+A refusal looks like `{"error": "closed", "message": "the round has closed"}`.
+
+## The purchase file
+| Column | Holds |
+|-|-|
+| `order` | The purchase order's number, or nothing |
+| `date` | A day in the round's year, such as 2026-05-04 |
+| `part` | A number or an alias from the catalog. Case, separators and packaging endings such as `/TR` and `#PBF` don't matter |
+| `quantity`, `unit` | How many were bought, by the `piece`, `hundred`, `thousand` or `reel` |
+| `price`, `currency` | The price of one such unit, to six places at most |
+| `reel_size` | Optional: the pieces on a reel, in place of the catalog's |
+
+Other columns are ignored. Lines for parts that aren't in the catalog are left out, and listed in the reply's `unmatched_lines`. Any other wrong line refuses the whole file.
+
+## How a benchmark is made
+1. A member's lines for a part are merged into one order if they have the same order number, and then if they have the same date.
+2. A part with too few companies, or one that's over the allowed share, is pooled with its family's other such parts. If that pool fails too, it moves up to the broader family. Each order counts in one benchmark at most, so benchmarks can't be subtracted from each other.
+3. Every company has the same weight, which is shared among its orders by their pieces.
+4. The curve is `price_at_1000 * (pieces / 1000) ^ exponent`, with an exponent from -1 to 0. Prices far from it are faded out, and its slope is held to what the rest of the companies support without any one. `spread_percent` is how far prices typically are from it.
+
+## What's proved, and what's only tested
+The numbers are those of the rules in NOTES.md. The proofs trust the library's sign-in and storage.
+
+| | Proved | Only tested |
+|-|-|-|
+| 1 | A request can open or change only its sender's purchases. Only the closing job can open everyone's | That a member's upload doesn't show in others' replies, apart from the benchmarks |
+| 2 | A curve is fitted only to orders from enough companies, none of which is over the share. The check passes every pool that meets both | That closing passes it the round's thresholds and each company once, and which pool an order rolls up into |
+| 3 | The benchmarks chosen for a member are all in families that its orders fall under | That the routes send just those |
+| 4 | A part's lines under one order number get one date, and a day's pieces and cost are exactly the sums of its lines. The pieces of a split order never weigh more together than the whole | That a split file gives the same curves and reports |
+| 5 | No route or job changes a round's terms, reopens it, changes a listed part, takes purchases after closing, or changes published benchmarks | That closing finishes after a crash or a failed disk |
+| 6 | | Unifying part numbers, reels and currencies |
+| 7 | | The fit, and how it discounts outliers |
+
+It's also proved that a part's savings are never negative, or more than was spent on it. The rest of a report is only tested.
+
+## What it doesn't protect against
+Members that pool what they know, or an operator that invents companies, can narrow down the remaining members' prices. Nothing checks that an upload is true. Whoever runs the machine can read the data folder, which isn't encrypted, and the log shows who uploaded.
+
+## Size
+A file may have 50,000 lines and 16 MiB. A catalog holds 200,000 numbers and aliases, sent up to 10,000 at a time. The data is held in memory: 100 companies with 50,000 orders each took up to 1.4 GB, and closed in under 20 seconds.

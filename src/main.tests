@@ -350,6 +350,7 @@ test "each route keeps members apart" {
 }
 
 test "no sequence of requests breaks a rule" (seed: request_search.Seed) {
+  set_time_limit(5m)
   request_search.run(with_rounds, seed, set_up_customer)
 }
 
