@@ -87,7 +87,7 @@ The numbers are those of the rules in NOTES.md. The proofs trust the library's s
 | 1 | A request can open or change only its sender's purchases. Only the closing job can open everyone's | That a member's upload doesn't show in others' replies, apart from the benchmarks |
 | 2 | A curve is fitted only to orders from enough companies, none of which is over the share. The check passes every pool that meets both | That closing passes it the round's thresholds and each company once, and which pool an order rolls up into |
 | 3 | The benchmarks chosen for a member are all in families that its orders fall under | That the routes send just those |
-| 4 | A part's lines under one order number get one date, and a day's pieces and cost are exactly the sums of its lines. The pieces of a split order never weigh more together than the whole | That a split file gives the same curves and reports |
+| 4 | A part's lines under one order number get one date, and a day's pieces and cost are exactly the sums of its lines. Even unmerged, they never weigh more together than the whole order would | That a split file gives the same curves and reports |
 | 5 | No route or job changes a round's terms, reopens it, changes a listed part, takes purchases after closing, or changes published benchmarks | That closing finishes after a crash or a failed disk |
 | 6 | | Unifying part numbers, reels and currencies |
 | 7 | | The fit, and how it discounts outliers |
