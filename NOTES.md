@@ -1,12 +1,7 @@
 # Notes
 
 ## Open questions
-- **How many companies are enough, and what share is allowed?** SPEC.md gives no numbers, so the operator sets both for each round. Fewer than five companies are never enough, since a member could then solve a benchmark for the others' prices.
-- **What is a benchmark's volume?** It's taken to be pieces bought, and not money spent.
-- **Who says that two companies are separate?** The operator, who invites each one. If anyone could sign up, one buyer could pose as several.
-- **What if an order is split under different numbers and different dates?** That can't be told from real separate orders. They weigh no more in all, but each is placed on the curve at its own size.
-- **Is one piece enough to have contributed to a family?** It is today, so a token purchase opens that family's benchmarks.
-- **Should a family's benchmark include its well-reported parts?** It doesn't, since comparing it with theirs would expose the thin ones. So some thin parts get no benchmark.
+None.
 
 ## Rules that must always hold
 1. Nobody else sees or changes my purchases, not even the operator.
@@ -18,6 +13,12 @@
 7. One company's wild price doesn't drag the benchmark with it.
 
 ## Other rules
+- The operator sets each round's thresholds: how many companies are enough, and what share is allowed. Fewer than five are never enough, since a member could then solve a benchmark for the others' prices.
+- A benchmark's volume is pieces bought, and not money spent.
+- The operator says which companies are separate, by inviting each one. If anyone could sign up, one buyer could pose as several.
+- An order that's split under different numbers and different dates counts as separate orders. They weigh no more in all, but each is placed on the curve at its own size.
+- One piece is enough to have contributed to a family, so a token purchase opens its benchmarks.
+- A family's benchmark leaves out its well-reported parts, since comparing it with theirs would expose the thin ones. So some thin parts get no benchmark.
 - A company has one account. Nobody can reset its password, since they could then read its purchases, so the operator removes the company and invites it again.
 - An invitation works once, for two weeks, and a new one for the same company replaces it. Company names ignore case.
 - A company that leaves or is removed has its purchases deleted. Published benchmarks stay as they are.
