@@ -23,8 +23,8 @@ pub fn new_member(operator: TestClient, name: Str) -> TestClient {
 }
 
 // Returns the new round's path.
-pub fn open_round(operator: TestClient) -> Text {
-  round = "/rounds/{operator.post("/rounds", samples.terms_json).text_at("id")}"
+pub fn open_round(operator: TestClient, terms: Str = samples.terms_json) -> Text {
+  round = "/rounds/{operator.post("/rounds", terms).text_at("id")}"
   expect operator.post("{round}/parts", samples.catalog_json).status() == 204
   round
 }

@@ -37,6 +37,33 @@ test "a company at the edge of the sizes can't tilt the curve to its own price" 
   expect curve.exponent == 0.0 and is_within(1.0, curve.price_at_1000, 1.0)
 }
 
+// Each order is a different company's.
+fn market_of(purchases: [(Pieces, F64)]) -> List<Purchase> {
+  List.filled_by(purchases.size, i => bought(i, purchases[i].0, purchases[i].1))
+}
+
+// Whether one more company's orders leave the curve where it was, at each size that the market
+// bought.
+fn stays_within(percent: F64, market: List<Purchase>, added: List<Purchase>) -> Bool {
+  (before, after) = (fit(market), fit(market + added))
+  market.all(it => is_within(percent, after.price_at(it.pieces), before.price_at(it.pieces)))
+}
+
+test "a wild small order doesn't prevail, though the larger orders happen to point at it" {
+  market = market_of([(1000, 1.0), (4000, 1.1), (5000, 1.0), (5000, 0.95), (8000, 0.8)])
+  curve = fit(market)
+  expect is_within(1.0, curve.price_at_1000, 1.05)
+  expect market.all(it => 0.75 <= curve.price_at(it.pieces) <= 1.25)
+  expect stays_within(10.0, market, [bought(9, 100, 10.0)])
+}
+
+test "wild orders far smaller or larger than the rest leave the curve where it was" {
+  market = market_of([(2000, 1.05), (3000, 0.9), (4000, 1.1), (5000, 0.95), (6000, 1.0)])
+  expect stays_within(10.0, market, [bought(9, 10, 10.0)])
+  expect stays_within(10.0, market, [bought(9, 10, 10.0), bought(9, 20, 8.0), bought(9, 50, 6.0)])
+  expect stays_within(10.0, market, [bought(9, 100_000, 0.2)])
+}
+
 test "a noisy market's curve is found, though a quarter of its buyers pay five times too much" {
   var rng = random.new(u64(each(0..20))), purchases = List<Purchase>()
   for company in 0..20 {

@@ -288,6 +288,84 @@ test "a member learns where it overpays, in the round's currency" {
   })
 }
 
+// A company for each entry buys chips, in orders of so many pieces at a price, each on its own day.
+// Returns the round once it's published, and its members.
+fn chip_round(purchases: List<List<(Int, F64)>>) -> (Text, List<TestClient>) {
+  operator = log_in("operator")
+  terms = terms_json.replace(`"max_share_percent":50`, `"max_share_percent":90`)
+  round = open_round(operator, terms)
+  members = List.filled_by(purchases.size, i => new_member(operator, "buyer{i}"))
+  for index, own in purchases {
+    rows =
+      List.filled_by(own.size, i => ",2026-05-0{i + 1},MCU-32,{own[i].0},piece,{own[i].1},USD,")
+    expect upload(members[index], round, rows).status() == 200
+  }
+
+  close_round(operator, round)
+  (round, members)
+}
+
+fn position_of(member: TestClient, round: Str) -> Text {
+  member.get("{round}/report").text_at("parts.0.benchmark.position")
+}
+
+test "a buyer in a shortage is counted, and is told that its price was high" {
+  with_server(() => {
+    (round, members) = chip_round([
+      [(1000, 1.0)],
+      [(4000, 1.1)],
+      [(5000, 1.0)],
+      [(5000, 0.95)],
+      [(8000, 0.8)],
+      [(100, 10.0)],
+    ])
+
+    expect members[0].get("{round}/benchmarks").int_at("benchmarks.0.companies") == 6
+    expect position_of(members[5], round) == "high"
+    expect position_of(members[0], round) == "typical"
+  })
+}
+
+test "a wild price at a size of its own is the one that's called high or low" {
+  cases: List<(List<(Int, F64)>, Text)> = [
+    ([(10, 10.0)], "high"),
+    ([(10, 10.0), (20, 8.0), (50, 6.0)], "high"),
+    ([(100_000, 0.2)], "low"),
+  ]
+
+  (wild, position) = each(cases)
+  with_server(() => {
+    (round, members) = chip_round([
+      [(2000, 1.05)],
+      [(3000, 0.9)],
+      [(4000, 1.1)],
+      [(5000, 0.95)],
+      [(6000, 1.0)],
+      wild,
+    ])
+
+    expect position_of(members[5], round) == position
+    expect position_of(members[4], round) == "typical"
+  })
+}
+
+test "a steep curve that the companies agree on is found, and they're all typical" {
+  with_server(() => {
+    (round, members) = chip_round([
+      [(100, 3.162278)],
+      [(400, 1.581139)],
+      [(1000, 1.0)],
+      [(2500, 0.632456)],
+      [(10_000, 0.316228)],
+      [(40_000, 0.158114)],
+    ])
+
+    expect members[0].get("{round}/benchmarks").json_at("benchmarks.0.curve")
+      == `{"price_at_1000":1,"exponent":-0.5,"spread_percent":0,"is_size_adjusted":true}`
+    expect members.all(member => position_of(member, round) == "typical")
+  })
+}
+
 test "splitting an order across a hundred lines changes nobody's results" {
   with_server(() => {
     Market { operator, ann, rivals, .. } = five_buyers()
