@@ -64,6 +64,75 @@ test "wild orders far smaller or larger than the rest leave the curve where it w
   expect stays_within(10.0, market, [bought(9, 100_000, 0.2)])
 }
 
+// Returns a size from `least` to `most`. Each doubling is as likely as any other.
+fn draw_size(edit rng: random.Rng, least: Pieces, most: Pieces) -> Pieces {
+  size = F64(least) * (F64(most) / F64(least)).pow(rng.float())
+  size.round().to_int(least, most) else panic("it's between them")
+}
+
+// Markets whose prices are about `noise` away from a curve that gives 1.00 at 1,000 pieces.
+data MarketKind {
+  companies: Int = 5,
+  orders_each: Int = 1,
+  sizes: (Pieces, Pieces) = (1000, 10_000),
+  exponent: F64 = -0.15,
+  noise: F64 = 0.1,
+}
+
+fn MarketKind.true_price(self, pieces: Pieces) -> F64 { (F64(pieces) / 1000.0).pow(@exponent) }
+
+fn MarketKind.draw(self, edit rng: random.Rng) -> List<Purchase> {
+  List.filled_by(@companies * @orders_each, i => {
+    pieces = draw_size(edit rng, @sizes.0, @sizes.1)
+    bought(i % @companies, pieces, @true_price(pieces) * (@noise * rng.normal()).exp())
+  })
+}
+
+const markets_drawn = 1000
+
+test "a wild price of any size moves the curve by a quarter in under one market in twenty" {
+  set_time_limit(120s)
+  kind = each(
+    MarketKind {},
+    MarketKind { companies: 4 },
+    MarketKind { companies: 8 },
+    MarketKind { orders_each: 3 },
+    MarketKind { sizes: (100, 100_000), exponent: -0.5 },
+  )
+
+  (least, most) = each((1, 10), (10, 100), (100, 1000), (1000, 10_000), (10_000, 1_000_000))
+  factors = each([3.0, 5.0, 10.0], [0.33, 0.2, 0.1])
+  var rng = random.new(1), moved = 0
+  for index in 0..markets_drawn {
+    market = kind.draw(edit rng)
+    pieces = draw_size(edit rng, least, most)
+    wild = bought(99, pieces, kind.true_price(pieces) * factors[index % 3])
+    if not stays_within(25.0, market, [wild]) { moved += 1 }
+  }
+
+  expect moved * 20 < markets_drawn
+}
+
+// How far the fitted curves are from the true one on average, at the sizes that were bought.
+fn MarketKind.miss_percent(self) -> F64 {
+  var rng = random.new(1), misses = List<F64>()
+  for _ in 0..markets_drawn {
+    market = @draw(edit rng)
+    curve = fit(market)
+    misses.extend(market.map(it => (curve.price_at(it.pieces) / @true_price(it.pieces)).ln().abs()))
+  }
+
+  100.0 * misses.sum() / F64(misses.size)
+}
+
+test "with no wild price, the true curve is found, even if it's steep or the prices are scattered" {
+  expect MarketKind {}.miss_percent() < 6.0
+  expect MarketKind { companies: 8, orders_each: 3 }.miss_percent() < 2.8
+  expect MarketKind { sizes: (10, 100_000) }.miss_percent() < 5.7
+  expect MarketKind { sizes: (10, 100_000), exponent: -0.5 }.miss_percent() < 5.9
+  expect MarketKind { sizes: (10, 100_000), companies: 8, noise: 0.5 }.miss_percent() < 22.7
+}
+
 test "a noisy market's curve is found, though a quarter of its buyers pay five times too much" {
   var rng = random.new(u64(each(0..20))), purchases = List<Purchase>()
   for company in 0..20 {
