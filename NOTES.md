@@ -10,7 +10,7 @@ None.
 4. Splitting one order across many lines never increases its influence.
 5. The terms that I uploaded under never change, and once a round closes, neither do its benchmarks.
 6. The same purchase counts the same, whatever its spelling, reel size or currency.
-7. One company's wild price doesn't drag the benchmark with it.
+7. One company's wild price doesn't drag the benchmark with it, whatever the size of its order.
 
 ## Other rules
 - The operator sets each round's thresholds: how many companies are enough, and what share is allowed. Fewer than five are never enough, since a member could then solve a benchmark for the others' prices.
@@ -27,7 +27,7 @@ None.
 - A file with no catalog part is refused. So are returns, free samples, and a line of over a trillion pieces or a trillion in cost.
 - Each line is converted at its own month's rate, and an order is dated by its first line.
 - Buying a part opens the benchmarks of its family and of each broader one, including those of other parts that are listed directly in them. It doesn't open a sibling family's.
-- A curve is flat, with `is_size_adjusted` false, unless some order is at least twice another whichever company is left out.
+- A curve is flat, with `is_size_adjusted` false, unless some order is at least twice another whichever company is left out. A wild company's orders don't count toward that.
 - A price is `high` or `low` if it's further from the curve than the spread, and than 1%.
 - A part's savings are what was spent less what the curve gives for the same orders, so a cheap order offsets a dear one. Savings against a family are totaled apart, since they compare different parts.
 - Prices are shown to four significant digits, and amounts to two places.

@@ -79,6 +79,16 @@ Other columns are ignored. Lines for parts that aren't in the catalog are left o
 3. Every company has the same weight, which is shared among its orders by their pieces.
 4. The curve is `price_at_1000 * (pieces / 1000) ^ exponent`, with an exponent from -1 to 0. Prices far from it are faded out, and its slope is held to what the rest of the companies support without any one. `spread_percent` is how far prices typically are from it.
 
+### A wild price
+One company's price at a size of its own can't be told from a real premium or discount for that size, so the others' prices prevail: **a company whose prices are over twice, or under half, what the other companies' trend gives for its order sizes has no say in the slope.** It still counts in `companies`, and its prices fade like any outlier's.
+
+The rule has limits:
+- A real premium or discount that large is called `high` or `low`, until a second company's prices confirm it. A smaller one can still tilt the curve.
+- The others have to agree: the company must be over five times as far from their trend as they are. So two wild companies can shield each other. If the others' sizes are too alike for a slope, it must be off by double from their flat price too.
+- It sets aside one company at most. If several qualify, that's the one without which the rest agree best. If they agree within about 10% either way, the flatter curve wins.
+
+In drawn markets of five companies, a sixth's order of 10 to 100 pieces, at 3 to 10 times the fair price, moves the curve by over 25% in about one in a hundred.
+
 ## What's proved, and what's only tested
 The numbers are those of the rules in NOTES.md. The proofs trust the library's sign-in and storage.
 
@@ -90,7 +100,7 @@ The numbers are those of the rules in NOTES.md. The proofs trust the library's s
 | 4 | A part's lines under one order number get one date, and a day's pieces and cost are exactly the sums of its lines. Even unmerged, they never weigh more together than the whole order would | That a split file gives the same curves and reports |
 | 5 | No route or job changes a round's terms, reopens it, changes a listed part, takes purchases after closing, or changes published benchmarks | That closing finishes after a crash or a failed disk |
 | 6 | | Unifying part numbers, reels and currencies |
-| 7 | | The fit, and how it discounts outliers |
+| 7 | | The fit, how it discounts outliers, and the rule for a wild price, which is tried on drawn markets |
 
 It's also proved that a part's savings are never negative, or more than was spent on it. The rest of a report is only tested.
 

@@ -44,7 +44,12 @@ const refinements = 30
 // However closely most buyers agree, a price within about 10% of theirs is ordinary.
 const min_deviation = 0.1
 
-data Point { company: Int, log_size: F64, log_price: F64, weight: Int }
+// A wild company's prices are off by more than this factor, and by more than this many times as
+// much as the other companies' are. The second keeps a family of unlike parts from looking wild.
+const wild_factor = 2.0
+const wild_scatters = 5.0
+
+data Point { company: Int, pieces: Pieces, log_size: F64, log_price: F64, weight: Int }
 data Line { level: F64, slope: F64 }
 
 fn Line.residual(self, point: Point) -> F64 { point.log_price - @level - @slope * point.log_size }
@@ -55,19 +60,23 @@ pub fn fit(purchases: [Purchase]) -> Curve {
   volumes = pools.volumes_by_company(purchases)
   points = purchases.map(purchase => Point {
     company: purchase.company,
+    pieces: purchase.pieces,
     log_size: log_size(purchase.pieces),
     log_price: orders.price_per_piece(purchase.cost, purchase.pieces).ln(),
     weight: order_weight(purchase.pieces, volumes[purchase.company]),
   })
 
-  is_sloped = sizes_vary(purchases)
-  (start, deviation) = starting_line(points, is_sloped)
+  wild = wild_company(points)
+  trusted = points.filter(point => point.company != wild)
+  is_sloped = sizes_vary(trusted)
+  (start, deviation) = starting_line(trusted, is_sloped)
   var line = start
   if is_sloped {
-    line = refined(line, points, deviation, may_tilt: true)
-    line = line_through_median(points, round_to(supported_slope(line, points, deviation), 3))
+    line = refined(line, trusted, deviation, may_tilt: true)
+    line = line_through_median(trusted, round_to(supported_slope(line, trusted, deviation), 3))
   }
 
+  // Every company counts toward the level and the spread, where a wild price just fades.
   line = refined(line, points, deviation, may_tilt: false)
   spread = discounted(points, line, deviation).scatter(line.slope)
   Curve {
@@ -80,13 +89,47 @@ pub fn fit(purchases: [Purchase]) -> Curve {
 
 // Whether one order is at least twice another, whichever company is left out. Otherwise a slope
 // would be noise, or would just trace one company's prices.
-fn sizes_vary(purchases: [Purchase]) -> Bool {
-  smallest = purchases.min_by(purchase => purchase.pieces) else return false
-  largest = purchases.max_by(purchase => purchase.pieces) else return false
+fn sizes_vary(points: [Point]) -> Bool {
+  smallest = points.min_by(point => point.pieces) else return false
+  largest = points.max_by(point => point.pieces) else return false
   [smallest.company, largest.company].all(left_out => {
-    sizes = purchases.filter(it => it.company != left_out).map(it => it.pieces)
+    sizes = points.filter(it => it.company != left_out).map(it => it.pieces)
     sizes.min() is some(least) and sizes.max() is some(most) and most / 2 >= least
   })
+}
+
+// Returns the company that gets no say in the slope, since its prices are far from the line through
+// everyone else's. Fading can't find it: at a size of its own, it draws the line through itself.
+fn wild_company(points: [Point]) -> Int? {
+  if not sizes_vary(points) { return none }  // There's no slope to have a say in.
+
+  everyone = moments_of(points)
+  suspects = points.group_by(point => point.company).filter_map((company, its_points) => {
+    own = moments_of(its_points)
+    rest = everyone.without(own)
+    slope = (rest.slope() else 0.0).clamp(steepest_slope, 0.0)
+    scatter = rest.scatter(slope)
+    distance = own.distance_from(rest.level(slope), slope)
+    if distance <= max(wild_factor.ln(), wild_scatters * scatter) { return none }
+
+    // Without this company the curve may be flat, and then a price near that curve isn't wild.
+    is_near_flat = own.distance_from(rest.level(0.0), 0.0) <= wild_factor.ln()
+    if is_near_flat and not sizes_vary(points.filter(it => it.company != company)) { return none }
+    Suspect { company, scatter, slope }
+  })
+
+  // Two companies can each make the other look wild. It's the one without which the rest agree
+  // best, or if they agree either way, the one that leaves the flatter line.
+  suspects.min_by(it => (max(it.scatter, min_deviation), -it.slope))?.company
+}
+
+// `scatter` and `slope` are those of the other companies' line.
+data Suspect { company: Int, scatter: F64, slope: F64 }
+
+fn moments_of(points: [Point]) -> Moments {
+  var sums = Moments()
+  for point in points { sums.add(point.log_size, point.log_price, F64(point.weight)) }
+  sums
 }
 
 // Returns a rough line, and how far ordinary prices are from it. Both come from medians, which a
@@ -139,9 +182,9 @@ fn refined(take line: Line, points: [Point], deviation: F64, may_tilt: Bool) -> 
   line
 }
 
-// A company with unusually small or large orders can tilt a line until its own prices look
-// ordinary. So this leaves out each company in turn, sees when the rest agree best on a slope, and
-// keeps within three standard errors of that.
+// Even a company that isn't wild can tilt a line that the rest agree on closely. So this leaves out
+// each company in turn, sees when the rest agree best on a slope, and keeps within three standard
+// errors of that.
 fn supported_slope(line: Line, points: [Point], deviation: F64) -> F64 {
   by_company = points.group_by(point => point.company)
 

@@ -64,6 +64,32 @@ test "wild orders far smaller or larger than the rest leave the curve where it w
   expect stays_within(10.0, market, [bought(9, 100_000, 0.2)])
 }
 
+test "a company can't hide a wild order behind an ordinary one" {
+  market = market_of([(2000, 1.05), (3000, 0.9), (4000, 1.1), (5000, 0.95), (6000, 1.0)])
+  (pieces, price) = each((10, 10.0), (100, 3.0), (100, 10.0), (100_000, 0.2))
+  ordinary = bought(9, each(10, 100, 300, 1000, 5000, 100_000), 1.0)
+  expect stays_within(10.0, market, [bought(9, pieces, price), ordinary])
+}
+
+test "a wild price isn't blamed on the company with the smallest order" {
+  sizes = [10, 4000, 5000, 6000, 9000]
+  market = List.filled_by(5, i => bought(i, sizes[i], fair_price(sizes[i])))
+  (pieces, factor) = (each(100, 1000, 5000), each(0.1, 3.0, 10.0, 1000.0))
+  expect stays_within(10.0, market, [bought(9, pieces, fair_price(pieces) * factor)])
+}
+
+test "a premium for small orders is believed if two companies pay it, but not if one does" {
+  market = market_of([(2000, 1.05), (3000, 0.9), (4000, 1.1), (5000, 0.95), (6000, 1.0)])
+  expect fit(market + [bought(8, 10, 10.0)]).price_at(10) < 1.5
+  expect is_within(10.0, fit(market + [bought(8, 10, 10.0), bought(9, 20, 8.0)]).price_at(10), 10.0)
+}
+
+test "a steep curve is found, though all but two of its orders are of one size" {
+  sizes = [10, 100, 5000, 5000, 5000]
+  market = List.filled_by(5, i => bought(i, sizes[i], (F64(sizes[i]) / 1000.0).pow(-0.5)))
+  expect fit(market).exponent == -0.5
+}
+
 // Returns a size from `least` to `most`. Each doubling is as likely as any other.
 fn draw_size(edit rng: random.Rng, least: Pieces, most: Pieces) -> Pieces {
   size = F64(least) * (F64(most) / F64(least)).pow(rng.float())

@@ -44,3 +44,8 @@ pub fn Moments.scatter(self, slope: F64) -> F64 {
   square = @y_variance() - 2.0 * slope * @covariance() + slope * slope * @x_variance()
   max(square, 0.0).sqrt()  // Rounding can take a perfect fit just below zero.
 }
+
+// The root mean square of the points' distances from any line.
+pub fn Moments.distance_from(self, level: F64, slope: F64) -> F64 {
+  (@scatter(slope).powi(2) + (@level(slope) - level).powi(2)).sqrt()
+}
