@@ -158,6 +158,31 @@ test "a refused upload leaves the earlier one alone" {
   })
 }
 
+test "freight, rebates and tooling are left out, but a wrong line for a part refuses the file" {
+  with_server(() => {
+    operator = log_in("operator")
+    (round, ann) = (open_round(operator), new_member(operator, "ann"))
+    listing = `{"parts":[{"number":"LM358DR","family":"chips"}]}`
+    expect operator.post("{round}/parts", listing).status() == 204
+    file = """
+      order,date,part,quantity,unit,price,currency
+      PO1,2026-05-04,LM358DR,1000,piece,0.10,USD
+      PO1,2026-05-04,FREIGHT,1,lot,0,USD
+      CN7,2026-06-01,REBATE,-1,piece,50,USD
+      PO2,,TOOLING,,,n/a,
+      """
+    taken = ann.put("{round}/purchases", file, :text)
+    expect taken.status() == 200
+    expect taken.body == `{"matched_lines":1,"orders":1,"spend":100.00,"unmatched_lines":[3,4,5]}`
+
+    refused = ann.put("{round}/purchases", "{file}\nPO3,2026-07-01,LM358DR,1,lot,5,USD", :text)
+    expect refused.status() == 400
+    expect refused.text_at("message") == "unit: must be one of the allowed values, on line 6"
+    expect ann.get("{round}/purchases").body
+      == `{"orders":[{"part":"LM358DR","date":"2026-05-04","pieces":1000,"spend":100.00}]}`
+  })
+}
+
 // ## Closing
 
 data Market { operator: TestClient, round: Text, ann: TestClient, rivals: List<TestClient> }
