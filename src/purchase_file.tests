@@ -40,6 +40,48 @@ test "columns are found by name, and unlisted parts are reported" {
   expect file.lines.map(line => line.order_number) == ["PO7"]
 }
 
+// `cells` are the line's other seven, and `position` is how many lines come before it.
+data UnlistedLine { cells: [Text; 7], position: Position }
+type Position = Int where 0 <= it <= 2
+
+test "whatever a line for an unlisted part holds, it's listed and changes no other line" (
+  unlisted: UnlistedLine,
+) {
+  var rows: List<Text> = [
+    "PO1,2026-07-01,R-10K,2,reel,50,USD,",
+    "PO1,2026-08-01,R-10K,100,piece,0.02,EUR,",
+  ]
+
+  alone = parse_text(csv_of(rows))
+  var cells = unlisted.cells.map(cell => "\"{cell.replace("\"", "\"\"")}\"")
+  cells.insert(2, "FREIGHT")
+  rows.insert(unlisted.position, cells.join(","))
+  expect parse_text(csv_of(rows))
+    == PurchaseFile { lines: alone.lines, unmatched_lines: [unlisted.position + 2] }
+}
+
+test "unlisted lines count toward the limit on lines" {
+  rows: List<Text> = List.filled(max_lines, ",,FREIGHT,,,,,")
+  expect parse_text(csv_of(rows)).unmatched_lines.size == max_lines
+  expect parse_text(csv_of(rows + [rows[0]])) fails error.Error { status: 413, .. }
+}
+
+test "broken CSV refuses the file, even on an unlisted line" {
+  row = each("PO1,2026-05-04,FREIGHT", "PO1,2026-05-04,FREIGHT,1,\"lot,0,USD,")
+  expect parse_text(csv_of([row])) fails error.Error { status: 400, .. }
+}
+
+test "a missing column is named, even if every line is unlisted" {
+  column = each("order", "date", "part", "quantity", "unit", "price", "currency")
+  _ = parse_text(csv_of(["PO1,2026-05-04,GLUE,1,piece,3,USD,"]).replace(column, "other")) catch e {
+    expect e.status == 400
+    expect e.public_message() == "{column}: there's no column with this name, on line 2"
+    return
+  }
+
+  panic("the file was accepted")
+}
+
 test "a wrong line is refused by its column and number" {
   (row, column) = each(
     ("PO1,2025-12-31,R-10K,1,piece,1,USD,", "date"),
