@@ -71,7 +71,7 @@ A refusal looks like `{"error": "closed", "message": "the round has closed"}`.
 | `price`, `currency` | The price of one such unit, to six places at most |
 | `reel_size` | Optional: the pieces on a reel, in place of the catalog's |
 
-Other columns are ignored. Lines for parts that aren't in the catalog are left out, and listed in the reply's `unmatched_lines`. Any other wrong line refuses the whole file.
+Other columns are ignored. A line whose `part` isn't in the catalog, such as freight, tooling or a rebate, is left out whatever its other cells hold, and listed in the reply's `unmatched_lines`. It still counts toward the limit on lines. Broken CSV, a missing column or a wrong line for a catalog part refuses the whole file.
 
 ## How a benchmark is made
 1. A member's lines for a part are merged into one order if they have the same order number, and then if they have the same date.
@@ -101,6 +101,7 @@ The numbers are those of the rules in NOTES.md. The proofs trust the library's s
 | 5 | No route or job changes a round's terms, reopens it, changes a listed part, takes purchases after closing, or changes published benchmarks | That closing finishes after a crash or a failed disk |
 | 6 | | Unifying part numbers, reels and currencies |
 | 7 | | The fit, how it discounts outliers, and the rule for a wild price, which is tried on drawn markets |
+| 8 | | That a line outside the catalog is listed and changes no other, with generated cells |
 
 It's also proved that a part's savings are never negative, or more than was spent on it. The rest of a report is only tested.
 

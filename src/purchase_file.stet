@@ -36,7 +36,7 @@ pub data PurchaseFile { lines: List<Line> = [], unmatched_lines: List<Int> = [] 
 // `find_part` looks up a `parts.spelling_key`. Fails with 400 at the first line that's wrong.
 pub fn parse(bytes: [u8], terms: Terms, find_part: fn(Str) -> Part?) -> PurchaseFile {
   text = bytes.utf8() else fail error.bad_request("the file must be CSV, in UTF-8")
-  rows = decode_rows(text) catch failure {
+  entries = read_entries(text, find_part) catch failure {
     match failure {
       csv.ParseError(e) => fail e.error()
       csv.RecordError(e) => fail e.error()
@@ -45,10 +45,10 @@ pub fn parse(bytes: [u8], terms: Terms, find_part: fn(Str) -> Part?) -> Purchase
   }
 
   var file = PurchaseFile {}
-  for (line_number, row) in rows {
-    match find_part(parts.spelling_key(row.part)) {
-      none => file.unmatched_lines.push(line_number)
-      some(part) => {
+  for (line_number, entry) in entries {
+    match entry {
+      :unlisted => file.unmatched_lines.push(line_number)
+      :listed(part, row) => {
         bought = unify(row, part, terms) catch problem {
           fail error.bad_request("{problem.message}, on line {line_number}")
         }
@@ -61,18 +61,36 @@ pub fn parse(bytes: [u8], terms: Terms, find_part: fn(Str) -> Part?) -> Purchase
   file
 }
 
-// Returns each row with its line number.
-fn decode_rows(text: Str) -> List<(Int, Row)> {
+// Only a catalog part's line is decoded, since one for freight or a rebate may hold anything.
+type Entry = listed(Part, Row) | unlisted
+
+// Returns each entry with its line number.
+fn read_entries(text: Str, find_part: fn(Str) -> Part?) -> List<(Int, Entry)> {
   options = csv.RecordOptions { allow_missing: ["reel_size"], trim_cells: true }
-  var reader = csv.named_reader(text, ',', max_columns), rows = List<(Int, Row)>()
+  var reader = csv.named_reader(text, ',', max_columns), entries = List<(Int, Entry)>()
   reader.rename_columns(name => name.trim().lower_ascii().replace(" ", "_"))
   while reader.next() {
     if reader.row.all(cell => cell.is_blank()) { continue }
-    if rows.size == max_lines { fail error.new(413, "a file may have {max_lines} lines") }
-    rows.push((reader.line, reader.decode<Row>(options)))
+    if entries.is_empty() { check_columns(reader, options) }
+    if entries.size == max_lines { fail error.new(413, "a file may have {max_lines} lines") }
+    spelling = reader.get("part") else panic("the columns were checked")
+    entry: Entry = match find_part(parts.spelling_key(spelling)) {
+      none => :unlisted
+      some(part) => :listed(part, reader.decode<Row>(options))
+    }
+
+    entries.push((reader.line, entry))
   }
 
-  rows
+  entries
+}
+
+// Decoding would find a missing column too, but a file may have no line that's decoded.
+fn check_columns(reader: csv.Reader, options: csv.RecordOptions) {
+  for column in csv.column_names<Row>() {
+    if reader.names.has(column) or options.allow_missing.has(column) { continue }
+    fail csv.RecordError { column, line: reader.line, message: "there's no column with this name" }
+  }
 }
 
 table Problem  | message: Literal {
