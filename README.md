@@ -80,7 +80,7 @@ Other columns are ignored. A line whose `part` isn't in the catalog, such as fre
 4. The curve is `price_at_1000 * (pieces / 1000) ^ exponent`, with an exponent from -1 to 0. Prices far from it are faded out, and its slope is held to what the rest of the companies support without any one. `spread_percent` is how far prices typically are from it.
 
 ### A wild price
-One company's price at a size of its own can't be told from a real premium or discount for that size, so the others' prices prevail: **a company whose prices are over twice, or under half, what the other companies' trend gives for its order sizes has no say in the slope.** It still counts in `companies`, and its prices fade like any outlier's.
+One company's price at a size of its own can't be told from a real premium or discount for that size, so the others' prices prevail: **a company whose prices are over twice, or under half, what the other companies' trend gives for its order sizes has no say in the slope.** Its prices fade from the curve's level like any outlier's. It still counts in `companies` and toward the thresholds, so the slope may rest on one company fewer than they ask for.
 
 The rule has limits:
 - A real premium or discount that large is called `high` or `low`, until a second company's prices confirm it. A smaller one can still tilt the curve.
@@ -95,7 +95,7 @@ The numbers are those of the rules in NOTES.md. The proofs trust the library's s
 | | Proved | Only tested |
 |-|-|-|
 | 1 | A request can open or change only its sender's purchases. Only the closing job can open everyone's | That a member's upload doesn't show in others' replies, apart from the benchmarks |
-| 2 | A curve is fitted only to orders from enough companies, none of which is over the share. The check passes every pool that meets both | That closing passes it the round's thresholds and each company once, and which pool an order rolls up into |
+| 2 | A curve is fitted only to a pool of orders from enough companies, counting any wild one, none of which is over the share. The check passes every pool that meets both | That closing passes it the round's thresholds and each company once, and which pool an order rolls up into |
 | 3 | The benchmarks chosen for a member are all in families that its orders fall under | That the routes send just those |
 | 4 | A part's lines under one order number get one date, and a day's pieces and cost are exactly the sums of its lines. Even unmerged, they never weigh more together than the whole order would | That a split file gives the same curves and reports |
 | 5 | No route or job changes a round's terms, reopens it, changes a listed part, takes purchases after closing, or changes published benchmarks | That closing finishes after a crash or a failed disk |
