@@ -10,7 +10,7 @@ import ./clients {
   upload,
 }
 import ./pools { Scope }
-import ./samples { terms_json }
+import ./samples { terms_asking, terms_json }
 
 with scenarios
 
@@ -227,6 +227,41 @@ test "a round closes at its deadline, and then takes no changes" {
   })
 }
 
+test "each round closes under its own thresholds" {
+  with_server(() => {
+    operator = log_in("operator")
+    (ann, rivals) =
+      (new_member(operator, "ann"), List.filled_by(6, i => new_member(operator, "bo{i}")))
+    rounds = [(8, 25), (7, 25), (7, 24)].map(((companies, share)) => {
+      open_round(operator, terms_asking(companies, share))
+    })
+
+    // Seven companies place eight orders, and Ann's two are a quarter of the pieces.
+    order = row("MCU-32", "2")
+    for round in rounds {
+      expect upload(ann, round, [order, "PO2,2026-06-01,MCU-32,1000,piece,3,USD,"]).status() == 200
+      for rival in rivals { expect upload(rival, round, [order]).status() == 200 }
+    }
+
+    for round in rounds { close_round(operator, round) }
+    expect rounds.map(round => seen_by(ann, round).size) == [0, 1, 0]
+    expect ann.get("{rounds[1]}/benchmarks").int_at("benchmarks.0.companies") == 7
+  })
+}
+
+test "a company counts once, however often it uploads or joins" {
+  with_server(() => {
+    Market { operator, round, ann, rivals } = five_buyers()
+    expect upload(ann, round, [row("MCU-32", "2")]).status() == 200
+    expect rivals[0].delete("/me").status() == 204
+    wait(1m)
+    expect upload(new_member(operator, "bo"), round, [row("MCU-32", "2")]).status() == 200
+    close_round(operator, round)
+    expect seen_by(rivals[1], round) == ["MCU-32"]
+    expect ann.get("{round}/benchmarks").int_at("benchmarks.0.companies") == 5
+  })
+}
+
 test "a member sees benchmarks only for families that it contributed to in that round" {
   with_server(() => {
     Market { operator, round, .. } = five_buyers()
@@ -317,8 +352,7 @@ test "a member learns where it overpays, in the round's currency" {
 // Returns the round once it's published, and its members.
 fn chip_round(purchases: List<List<(Int, F64)>>) -> (Text, List<TestClient>) {
   operator = log_in("operator")
-  terms = terms_json.replace(`"max_share_percent":50`, `"max_share_percent":90`)
-  round = open_round(operator, terms)
+  round = open_round(operator, terms_asking(5, 90))
   members = List.filled_by(purchases.size, i => new_member(operator, "buyer{i}"))
   for index, own in purchases {
     rows =

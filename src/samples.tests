@@ -10,6 +10,13 @@ pub const terms_json = `{"year":2026,"closes_at":"2027-03-08T00:00:00Z","currenc
   + `"rates":{"EUR":[1.25],"GBP":[1,1,1,1,1,1,2,2,2,2,2,2]},`
   + `"thresholds":{"min_companies":5,"max_share_percent":50}}`
 
+// The same terms, with other thresholds.
+pub fn terms_asking(min_companies: Int, max_share_percent: Int) -> Text {
+  terms_json
+    .replace(`"min_companies":5`, "\"min_companies\":{min_companies}")
+    .replace(`"max_share_percent":50`, "\"max_share_percent\":{max_share_percent}")
+}
+
 pub fn sample_terms() -> Terms {
   json.try_decode<Terms>(terms_json) else panic("they are valid")
 }
