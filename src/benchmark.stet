@@ -1,12 +1,24 @@
 // All that a round reveals of its purchases. It has no names, no volumes and no single prices.
 import ./curve { Curve }
+import ./orders { Order }
 import ./pools { Market, Scope }
 import ./terms { Thresholds }
 
 pub data Benchmark { scope: Scope, companies: Int, curve: Curve }
 
+// It names enough companies, and no more than uploaded an order that it covers.
+pub spec fn Benchmark.has_enough_buyers(
+  self,
+  uploads: [List<Order>],
+  thresholds: Thresholds,
+) -> Bool {
+  thresholds.min_companies <= @companies <= pools.buyer_count(@scope, uploads)
+}
+
 pub fn all_for(take market: Market, thresholds: Thresholds) -> List<Benchmark> {
   claim before curve.fit(purchases) { pools.meets(purchases, thresholds) }
+  claim before curve.fit(purchases) { pools.were_uploaded(purchases, old market.uploads) }
+  claim every made in result { made.has_enough_buyers(old market.uploads, thresholds) }
 
   var benchmarks = market.publishable_pools(thresholds).map(pool => Benchmark {
     scope: pool.scope,

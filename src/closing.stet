@@ -5,10 +5,13 @@ import error
 import tasks
 import server/http { Request, Response, Staff }
 import server/jobs
+import server/members { Members }
 import server/private_rows
 import server/saved_state { Tx }
 import server/verbs { Verbs }
 import ./benchmark { Benchmark }
+import ./curve
+import ./orders { Order }
 import ./pools { Market }
 import ./state { database, Publication, State }
 
@@ -47,24 +50,60 @@ fn close(edit state: State, edit tx: Tx, id: Str) {
   Closings {}.add(edit tx, id, id)
 }
 
-// This is the only function that reads every member's purchases.
 fn work_out_benchmarks(job: jobs.Job<Text>) -> List<Benchmark> {
-  (state, accounts, round_id) = (database.state(), database.members(), job.value)
+  claim if succeeds {
+    any benchmarks_for(_, _, round_id) returned made {
+      round_id == job.value and identical(made, result)
+    }
+  }
 
-  // A member that was removed a moment ago may still have its rows.
-  companies = state.companies.all().keys().filter(id => accounts.get(id) is not none)
-  benchmarks = cores.compute(() => {
-    var market = Market()
-    for company in companies {
-      stored = state.contributions.get((company, round_id)) else continue
+  (state, accounts, round_id) = (database.state(), database.members(), job.value)
+  cores.compute(() => benchmarks_for(state, accounts, round_id))
+    else fail error.unavailable("the fitting was interrupted")
+}
+
+// One entry for each company, which is empty if it has uploaded nothing or has lost its account.
+spec fn uploads_to(state: State, accounts: Members, round_id: Str) -> [List<Order>] {
+  state.companies.entries().map(((company, _)) => {
+    if accounts.get(company) is none { [] } else { state.uploaded(company, round_id) }
+  })
+}
+
+fn benchmarks_for(state: State, accounts: Members, round_id: Str) -> List<Benchmark> {
+  // A curve is fitted only to orders that were uploaded to this round, and meet its thresholds.
+  claim before curve.fit(purchases) {
+    pools.were_uploaded(purchases, uploads_to(state, accounts, round_id))
+      and state.rounds.row(round_id) is some(round)
+      and pools.meets(purchases, round.terms.thresholds)
+  }
+
+  // Nothing is published about a part or a family that too few companies bought.
+  claim if succeeds {
+    state.rounds.row(round_id) is some(round) and every made in result {
+      made.has_enough_buyers(uploads_to(state, accounts, round_id), round.terms.thresholds)
+    }
+  }
+
+  benchmark.all_for(market_for(state, accounts, round_id), state.round(round_id).terms.thresholds)
+}
+
+// This is the only function that reads every member's purchases.
+fn market_for(state: State, accounts: Members, round_id: Str) -> Market {
+  claim result.uploads == uploads_to(state, accounts, round_id)
+
+  var market = Market()
+  for company in state.companies.all().keys() {
+    // A member that was removed a moment ago may still have its rows.
+    if accounts.get(company) is not none
+        and state.contributions.get((company, round_id)) is some(stored) {
       own = stored.read(private_rows.read_as(company)) else panic("a row is under its owner's key")
       market.add_company(own.orders)
+    } else {
+      market.add_company([])
     }
+  }
 
-    benchmark.all_for(market, state.round(round_id).terms.thresholds)
-  })
-
-  benchmarks else fail error.unavailable("the fitting was interrupted")
+  market
 }
 
 fn publish(edit state: State, edit _tx: Tx, id: Text, benchmarks: List<Benchmark>) {

@@ -15,6 +15,7 @@ import ./accounts
 import ./catalog
 import ./closing
 import ./companies
+import ./curve
 import ./purchases
 import ./results
 import ./rounds
@@ -22,7 +23,10 @@ import ./state { database, operator_role }
 
 // A request can only read the purchases of the member who sent it. The closing job reads them all,
 // and returns only benchmarks.
-claim never uses private_rows.read_as except [access.viewer_for, closing.work_out_benchmarks]
+claim never uses private_rows.read_as except [access.viewer_for, closing.market_for]
+
+// Every curve comes from the one function that's proved to keep to a round's thresholds.
+claim never uses curve.fit except [closing.benchmarks_for]
 
 fn add_routes(edit router: http.Router<Text>) {
   accounts.add_routes(edit router)

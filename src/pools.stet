@@ -1,4 +1,6 @@
 // Decides which orders go into which benchmark, and which benchmarks may appear at all.
+part proofs/pools
+
 import ./orders { Cost, Order, Pieces }
 import ./parts { Family }
 import ./terms { Thresholds }
@@ -30,14 +32,75 @@ pub spec fn meets(purchases: [Purchase], thresholds: Thresholds) -> Bool {
   }
 }
 
-// Every company's orders, by part.
-pub type Market { by_part: Map<Scope, List<Purchase>>, companies: Int }
+// Whether the order is for this part, or for one in or under this family.
+pub spec fn Scope.covers(self, order: Order) -> Bool {
+  match @part {
+    some(part) => order.part == part and order.family == @family
+    none => parts.is_within(order.family, @family)
+  }
+}
 
-pub fn Market.new() -> Market { Market { by_part: Map(), companies: 0 } }
+// Each purchase is an order in this scope, and is numbered by the upload that has it.
+spec fn are_from(purchases: [Purchase], scope: Scope, uploads: [List<Order>]) -> Bool {
+  every purchase in purchases { is_from(purchase, scope, uploads) }
+}
+
+spec fn is_from(purchase: Purchase, scope: Scope, uploads: [List<Order>]) -> Bool {
+  0 <= purchase.company < uploads.size and any order in uploads[purchase.company] {
+    scope.covers(order) and order.pieces == purchase.pieces and order.cost == purchase.cost
+  }
+}
+
+// How many of the uploads have an order in this scope.
+pub spec fn buyer_count(scope: Scope, uploads: [List<Order>]) -> Int {
+  uploads.count(its_orders => its_orders.any(order => scope.covers(order)))
+}
+
+// Each purchase is an order of the upload that it's numbered by, and no order comes twice.
+pub spec fn were_uploaded(purchases: [Purchase], uploads: [List<Order>]) -> Bool {
+  every purchase: Purchase {
+    purchases.count_of(purchase) <= times_uploaded(purchase, uploads)
+  }
+}
+
+spec fn times_uploaded(purchase: Purchase, uploads: [List<Order>]) -> Int {
+  times_in(purchase, uploads.get(purchase.company) else [])
+}
+
+spec fn times_in(purchase: Purchase, its_orders: [Order]) -> Int {
+  its_orders.count(order => order.pieces == purchase.pieces and order.cost == purchase.cost)
+}
+
+// Every company's orders, by part.
+pub type Market {
+  by_part: Map<Scope, List<Purchase>>,
+  companies: Int,
+  pub readonly uploads: ProofOnly<List<List<Order>>>,
+}
+  claim @companies == @uploads.size
+  claim every scope, purchases in @by_part { are_from(purchases, scope, @uploads) }
+  claim every purchase: Purchase {
+    @by_part.values().sum(it => it.count_of(purchase)) == times_uploaded(purchase, @uploads)
+  }
+
+pub fn Market.new() -> Market {
+  Market { by_part: Map(), companies: 0, uploads: proof_only([]) }
+}
 
 // Call this once for each company.
 pub fn Market.add_company(edit self, its_orders: [Order]) {
-  for order in its_orders {
+  claim @uploads == old @uploads + [its_orders]
+
+  spec earlier = @uploads
+  @uploads = proof_only(@uploads + [its_orders])
+  for done, order in its_orders {
+    invariant every scope, purchases in @by_part { are_from(purchases, scope, @uploads) }
+    invariant every counted: Purchase {
+      @by_part.values().sum(it => it.count_of(counted))
+        == times_uploaded(counted, earlier)
+          + if counted.company == @companies { times_in(counted, its_orders[..done]) } else { 0 }
+    }
+
     purchase = Purchase { company: @companies, pieces: order.pieces, cost: order.cost }
     @by_part.get_or_insert(Scope { family: order.family, part: order.part }, []).push(purchase)
   }
@@ -47,6 +110,12 @@ pub fn Market.add_company(edit self, its_orders: [Order]) {
 
 // Where a scope's orders go if it's too thinly reported. It's none for a family at the top.
 pub fn Scope.broader(self) -> Scope? {
+  claim if result is some(wider) {
+    every order: Order {
+      if @covers(order) { wider.covers(order) }
+    }
+  }
+
   family = if @part is none { try parts.parent(@family) } else { @family }
   Scope { family, part: none }
 }
@@ -60,11 +129,27 @@ fn Scope.depth(self) -> Int {
 // comparing their benchmarks would give away the thinly reported ones.
 pub fn Market.publishable_pools(take self, thresholds: Thresholds) -> List<Pool> {
   claim every pool in result { meets(pool.purchases, thresholds) }
+  claim every pool in result { are_from(pool.purchases, pool.scope, old @uploads) }
+  claim every pool in result { were_uploaded(pool.purchases, old @uploads) }
+  claim every pool in result {
+    company_count(pool.purchases) <= buyer_count(pool.scope, old @uploads)
+  } by {
+    companies_are_buyers(pool.purchases, pool.scope, old @uploads)
+  }
 
+  claim every purchase: Purchase {
+    result.sum(pool => pool.purchases.count_of(purchase)) <= times_uploaded(purchase, old @uploads)
+  }
+
+  spec uploads = @uploads
   var waiting = take @by_part, pools = List<Pool>()
   deepest = waiting.map((scope, _) => scope.depth()).max() else return []
   for depth in reverse 0..=deepest {
+    invariant only_moved(waiting, pools, uploads)
+
     for scope in waiting.keys().filter(scope => scope.depth() == depth) {
+      invariant only_moved(waiting, pools, uploads)
+
       purchases = waiting.swap_remove(scope) else panic("each key comes once")
       if is_publishable(purchases, thresholds) {
         pools.push(Pool { scope, purchases })

@@ -75,6 +75,12 @@ pub fn State.open_round(self, id: Str, now: Moment) -> Round {
   round
 }
 
+// The orders that this company has saved for this round.
+pub spec fn State.uploaded(self, company: Str, round_id: Str) -> [Order] {
+  stored = @contributions.row((company, round_id)) else return []
+  stored.read(private_rows.read_as(company))?.orders else []
+}
+
 // Deletes a removed member's rows. The library calls it as that member.
 pub fn State.remove_member(edit self, edit tx: Tx, _member_id: Str) {
   // A new table won't compile until it's listed here.
