@@ -18,6 +18,7 @@ pub fn check_company(state: State, id: Str) {
 }
 
 pub fn viewer_for(state: State, caller: http.SignedIn<Text>) -> Viewer {
+  claim succeeds == state.companies.has(caller.id)
   claim if succeeds { result.reader.owner == caller.id }
 
   check_company(state, caller.id)
@@ -30,6 +31,8 @@ pub fn Viewer.contribution(self, state: State, round_id: Str) -> Contribution? {
     state.contributions.row((@reader.owner, round_id))?.owner == @reader.owner
   }
 
+  claim (result?.orders else []) == state.uploaded(@reader.owner, round_id)
+
   stored = try state.contributions.get((@reader.owner, round_id))
   stored.read(@reader)
 }
@@ -38,12 +41,21 @@ pub fn Viewer.contribution(self, state: State, round_id: Str) -> Contribution? {
 pub data Results { own_orders: List<Order>, benchmarks: List<Benchmark> }
 
 pub fn Viewer.results(self, state: State, round_id: Str) -> Results {
+  spec uploaded = state.uploaded(@reader.owner, round_id)
+  claim succeeds == (state.rounds.has(round_id) and state.publication(round_id) is not none)
+  claim if succeeds { result.own_orders == uploaded }
   claim if succeeds {
-    every shown in result.benchmarks { is_contributor(result.own_orders, shown.scope.family) }
+    every shown in result.benchmarks { is_contributor(uploaded, shown.scope.family) }
+  }
+
+  // They're this round's, unchanged, and none that the viewer may see is missing.
+  claim if succeeds {
+    state.publication(round_id) is some(published)
+      and identical(result.benchmarks, opened_by(uploaded, published.benchmarks))
   }
 
   _ = state.round(round_id)
-  publication = state.publications.get(round_id)
+  publication = state.publication(round_id)
     else fail error.conflict("the round's benchmarks aren't published yet", code: "not_published")
   own = @contribution(state, round_id) else Contribution { orders: [] }
   benchmarks = visible_to(own.orders, publication.benchmarks)
@@ -55,13 +67,22 @@ spec fn is_contributor(own_orders: [Order], family: Str) -> Bool {
   any order in own_orders { parts.is_within(order.family, family) }
 }
 
+spec fn opened_by(own_orders: [Order], benchmarks: [Benchmark]) -> [Benchmark] {
+  benchmarks.filter(it => is_contributor(own_orders, it.scope.family))
+}
+
 fn visible_to(own_orders: [Order], benchmarks: [Benchmark]) -> List<Benchmark> {
   claim every shown in result { is_contributor(own_orders, shown.scope.family) }
-  claim result.size == benchmarks.count(it => is_contributor(own_orders, it.scope.family))
+  claim identical(result, opened_by(own_orders, benchmarks))
 
   var contributed = Set<Text>()
   for family in Set.of(own_orders.map(order => order.family)) {
     contributed.extend(parts.lineage(family))
+  }
+
+  // Without this step, the proof takes a long search.
+  prove every family: Text {
+    contributed.has(family) == is_contributor(own_orders, family)
   }
 
   benchmarks.filter(it => contributed.has(it.scope.family))

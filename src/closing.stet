@@ -13,7 +13,7 @@ import ./benchmark { Benchmark }
 import ./curve
 import ./orders { Order }
 import ./pools { Market }
-import ./state { database, Publication, State }
+import ./state { database, State }
 
 // A job's value is its round's id.
 data Closings {}
@@ -107,9 +107,5 @@ fn market_for(state: State, accounts: Members, round_id: Str) -> Market {
 }
 
 fn publish(edit state: State, edit _tx: Tx, id: Text, benchmarks: List<Benchmark>) {
-  var round = state.round(id)
-  if round.status != :closing { panic("only a round that's closing has a job") }
-  round.status = :published
-  state.rounds.put(id, round)
-  state.publications.insert(id, Publication { benchmarks })
+  state.publish(id, benchmarks)
 }

@@ -28,6 +28,10 @@ claim never uses private_rows.read_as except [access.viewer_for, closing.market_
 // Every curve comes from the one function that's proved to keep to a round's thresholds.
 claim never uses curve.fit except [closing.benchmarks_for]
 
+// Only closing saves benchmarks, and a route gets them only as they're chosen for its caller.
+claim never uses state.State.publish except [closing.publish]
+claim never uses state.State.publication except [access.Viewer.results]
+
 fn add_routes(edit router: http.Router<Text>) {
   accounts.add_routes(edit router)
   companies.add_routes(edit router)

@@ -55,8 +55,8 @@ pub type State {
   pub parts: store.Table<(Text, Text), Part> = store.Table(),
   // By company and round.
   pub contributions: store.Table<(Text, Text), Private<Contribution>> = store.Table(),
-  // By round. Handlers read this only through `access.Viewer.results`.
-  pub publications: store.Table<Text, Publication> = store.Table(),
+  // By round. It's private, so that main.stet can say who may call `publication` and `publish`.
+  publications: store.Table<Text, Publication> = store.Table(),
 }
 
 pub State is store.Tables
@@ -73,6 +73,21 @@ pub fn State.open_round(self, id: Str, now: Moment) -> Round {
   }
 
   round
+}
+
+// All of a round's benchmarks, including those that a caller may not see.
+pub fn State.publication(self, round_id: Str) -> Publication? { @publications.get(round_id) }
+
+pub fn State.publish(edit self, round_id: Str, benchmarks: List<Benchmark>) {
+  claim if succeeds {
+    @publication(round_id) is some(saved) and identical(saved.benchmarks, benchmarks)
+  }
+
+  var round = @round(round_id)
+  if round.status != :closing { panic("only a round that's closing has a job") }
+  round.status = :published
+  @rounds.put(round_id, round)
+  @publications.insert(round_id, Publication { benchmarks })
 }
 
 // The orders that this company has saved for this round.
