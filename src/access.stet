@@ -67,7 +67,8 @@ spec fn is_contributor(own_orders: [Order], family: Str) -> Bool {
   any order in own_orders { parts.is_within(order.family, family) }
 }
 
-spec fn opened_by(own_orders: [Order], benchmarks: [Benchmark]) -> [Benchmark] {
+// The benchmarks that a member with these orders may see.
+pub spec fn opened_by(own_orders: [Order], benchmarks: [Benchmark]) -> [Benchmark] {
   benchmarks.filter(it => is_contributor(own_orders, it.scope.family))
 }
 

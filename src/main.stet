@@ -16,6 +16,7 @@ import ./catalog
 import ./closing
 import ./companies
 import ./curve
+import ./privacy
 import ./purchases
 import ./results
 import ./rounds

@@ -4,11 +4,12 @@ import json { Json }
 import time { Date }
 import server/http { Request, Response, SignedIn }
 import server/private_rows { Private }
+import server/saved_state { Tx }
 import server/verbs { Verbs }
 import ./access
 import ./orders { Money }
 import ./purchase_file
-import ./state { Contribution, database }
+import ./state { Contribution, State, database }
 
 pub fn add_routes(edit router: http.Router<Text>) {
   router.write("DELETE /rounds/:id/purchases", withdraw)
@@ -18,7 +19,12 @@ pub fn add_routes(edit router: http.Router<Text>) {
   })
 }
 
-data Receipt is Json { matched_lines: Int, orders: Int, spend: Money, unmatched_lines: List<Int> }
+pub data Receipt is Json {
+  matched_lines: Int,
+  orders: Int,
+  spend: Money,
+  unmatched_lines: List<Int>,
+}
 
 // A file replaces the member's earlier one, so sending it twice doesn't count it twice.
 fn upload(caller: SignedIn<Text>, request: Request, id: Str, body: http.Body) -> Response {
@@ -26,45 +32,68 @@ fn upload(caller: SignedIn<Text>, request: Request, id: Str, body: http.Body) ->
 
   // This is done before the change, so that other writers needn't wait for it. That's safe because
   // terms and listed parts never change.
-  (contribution, receipt) = database.read(request, state => {
-    access.check_company(state, caller.id)
-    terms = state.open_round(id, now).terms
-    file = purchase_file.parse(body.bytes, terms, key => state.parts.get((id, key)))
-    error.check(not file.lines.is_empty(), "no line has a part that's in the round's catalog")
-    merged = orders.merge(file.lines)
-    summary = Receipt {
-      matched_lines: file.lines.size,
-      orders: merged.size,
-      spend: orders.to_money(merged.sum(order => order.cost)),
-      unmatched_lines: file.unmatched_lines,
-    }
-
-    (Contribution { orders: merged }, summary)
-  })
-
+  (contribution, receipt) =
+    database.read(request, state => read_upload(state, caller, id, now, body.bytes))
   database.write(request, caller, (state, tx) => {
-    access.check_company(state, tx.user_id)
-    _ = state.open_round(id, tx.now)  // It may have closed while the file was being read.
-    state.contributions.put((tx.user_id, id), Private(tx.user_id, contribution))
+    save(edit state, tx, id, contribution)
     http.json_of(200, receipt)
   })
 }
 
-data OrderReply { part: Text, date: Date, pieces: Int, spend: Money }
-data OrdersReply is Json { orders: List<OrderReply> }
+fn save(edit state: State, tx: Tx, id: Str, take contribution: Contribution) {
+  claim if succeeds { state.uploaded(tx.user_id, id) == old contribution.orders }
+
+  access.check_company(state, tx.user_id)
+  _ = state.open_round(id, tx.now)  // It may have closed while the file was being read.
+  state.contributions.put((tx.user_id, id), Private(tx.user_id, contribution))
+}
+
+// Returns what to save, and what to tell the member.
+pub fn read_upload(
+  state: State,
+  caller: SignedIn<Text>,
+  id: Str,
+  now: Moment,
+  sent: [u8],
+) -> (Contribution, Receipt) {
+  access.check_company(state, caller.id)
+  terms = state.open_round(id, now).terms
+  file = purchase_file.parse(sent, terms, key => state.parts.get((id, key)))
+  error.check(not file.lines.is_empty(), "no line has a part that's in the round's catalog")
+  merged = orders.merge(file.lines)
+  receipt = Receipt {
+    matched_lines: file.lines.size,
+    orders: merged.size,
+    spend: orders.to_money(merged.sum(order => order.cost)),
+    unmatched_lines: file.unmatched_lines,
+  }
+
+  (Contribution { orders: merged }, receipt)
+}
+
+pub data OrderReply { part: Text, date: Date, pieces: Int, spend: Money }
+pub data OrdersReply is Json { orders: List<OrderReply> }
 
 fn show(caller: SignedIn<Text>, request: Request, id: Str) -> OrdersReply {
-  database.read(request, state => {
-    own = error.found(access.viewer_for(state, caller).contribution(state, id))
-    OrdersReply {
-      orders: own.orders.map(order => OrderReply {
-        part: order.part,
-        date: order.date,
-        pieces: order.pieces,
-        spend: orders.to_money(order.cost),
-      }),
+  claim if succeeds {
+    any orders_reply(_, viewer, round_id) returned reply {
+      viewer.id == caller.id and round_id == id and identical(reply, result)
     }
-  })
+  }
+
+  database.read(request, state => orders_reply(state, caller, id))
+}
+
+pub fn orders_reply(state: State, caller: SignedIn<Text>, id: Str) -> OrdersReply {
+  own = error.found(access.viewer_for(state, caller).contribution(state, id))
+  OrdersReply {
+    orders: own.orders.map(order => OrderReply {
+      part: order.part,
+      date: order.date,
+      pieces: order.pieces,
+      spend: orders.to_money(order.cost),
+    }),
+  }
 }
 
 fn withdraw(caller: SignedIn<Text>, request: Request, id: Str) -> Response {

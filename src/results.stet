@@ -5,7 +5,7 @@ import server/verbs { Verbs }
 import ./access
 import ./benchmark { Benchmark }
 import ./report { PartReport, Totals }
-import ./state { database }
+import ./state { State, database }
 
 pub fn add_routes(edit router: http.Router<Text>) {
   router.with(http.Options { cpu: 2s }, group => {
@@ -14,25 +14,50 @@ pub fn add_routes(edit router: http.Router<Text>) {
   })
 }
 
-data BenchmarksReply is Json { currency: Text, benchmarks: List<Benchmark> }
-
+// A handler only passes on what a function below returns, since privacy.stet is about those.
 fn list_benchmarks(caller: SignedIn<Text>, request: Request, id: Str) -> BenchmarksReply {
-  database.read(request, state => {
-    visible = access.viewer_for(state, caller).results(state, id)
-    BenchmarksReply { currency: state.round(id).terms.currency, benchmarks: visible.benchmarks }
-  })
+  claim if succeeds {
+    any benchmarks_reply(_, viewer, round_id) returned reply {
+      viewer.id == caller.id and round_id == id and identical(reply, result)
+    }
+  }
+
+  database.read(request, state => benchmarks_reply(state, caller, id))
 }
 
-data ReportReply is Json { currency: Text, totals: Totals, parts: List<PartReport> }
-
 fn show_report(caller: SignedIn<Text>, request: Request, id: Str) -> ReportReply {
-  database.read(request, state => {
-    visible = access.viewer_for(state, caller).results(state, id)
-    compared = report.compare(visible.own_orders, visible.benchmarks)
-    ReportReply {
-      currency: state.round(id).terms.currency,
-      totals: compared.totals,
-      parts: compared.parts,
+  claim if succeeds {
+    any report_reply(_, viewer, round_id) returned reply {
+      viewer.id == caller.id and round_id == id and identical(reply, result)
     }
-  })
+  }
+
+  database.read(request, state => report_reply(state, caller, id))
+}
+
+pub data BenchmarksReply is Json { currency: Text, benchmarks: List<Benchmark> }
+
+pub fn benchmarks_reply(state: State, caller: SignedIn<Text>, id: Str) -> BenchmarksReply {
+  claim if succeeds {
+    state.publication(id) is some(published)
+      and identical(
+        result.benchmarks,
+        access.opened_by(state.uploaded(caller.id, id), published.benchmarks),
+      )
+  }
+
+  visible = access.viewer_for(state, caller).results(state, id)
+  BenchmarksReply { currency: state.round(id).terms.currency, benchmarks: visible.benchmarks }
+}
+
+pub data ReportReply is Json { currency: Text, totals: Totals, parts: List<PartReport> }
+
+pub fn report_reply(state: State, caller: SignedIn<Text>, id: Str) -> ReportReply {
+  visible = access.viewer_for(state, caller).results(state, id)
+  compared = report.compare(visible.own_orders, visible.benchmarks)
+  ReportReply {
+    currency: state.round(id).terms.currency,
+    totals: compared.totals,
+    parts: compared.parts,
+  }
 }
