@@ -29,10 +29,11 @@ pub fn open_round(operator: TestClient, terms: Str = samples.terms_json) -> Text
   round
 }
 
-pub fn oldest_round(client: TestClient) -> Text {
+// Returns their paths, with the newer first.
+pub fn oldest_two_rounds(client: TestClient) -> List<Text> {
   listed = client.get("/rounds")
-  last = listed.int_at("rounds.size") - 1
-  "/rounds/{listed.text_at("rounds.{last}.id")}"
+  size = listed.int_at("rounds.size")
+  [size - 2, size - 1].map(index => "/rounds/{listed.text_at("rounds.{index}.id")}")
 }
 
 pub fn upload(member: TestClient, round: Str, rows: [Text]) -> Reply {

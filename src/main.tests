@@ -3,11 +3,11 @@ import json
 import tasks
 import server/access_test { Customer }
 import server/request_search
-import server/scenarios { TestClient, anonymous, day, kill, start, wait }
+import server/scenarios { TestClient, anonymous, as_user, day, kill, start, wait }
 import server/two_worlds
 import ./clients {
-  await_benchmarks, close_round, invite, join, log_in, new_member, oldest_round, open_round, row,
-  upload,
+  await_benchmarks, close_round, invite, join, log_in, new_member, oldest_two_rounds, open_round,
+  row, upload,
 }
 import ./pools { Scope }
 import ./samples { terms_asking, terms_json }
@@ -452,10 +452,20 @@ test "splitting an order across a hundred lines changes nobody's results" {
 // ## Secrecy
 
 // Rounds belong to no member, so an open one and a published one are there before any is set up.
+// In the published one, each customer has bought a part that's named after it, in a family of its
+// own. So its benchmarks and its report have something that the other customer mustn't see.
 fn with_rounds(scene: fn()) {
   with_server(() => {
     _ = open_round(log_in("operator"))
-    Market { operator, round, .. } = five_buyers()
+    Market { operator, round, rivals, .. } = five_buyers()
+    rows = access_test.names.map(name => row("{name}-part", "2"))
+    for index, name in access_test.names {
+      listing = `{"parts":[{"number":"NAME-part","family":"NAME"}]}`.replace("NAME", name)
+      expect operator.post("{round}/parts", listing).status() == 204
+      expect upload(new_member(operator, name), round, [rows[index]]).status() == 200
+    }
+
+    for rival in rivals { expect upload(rival, round, rows).status() == 200 }
     close_round(operator, round)
     scene()
   })
@@ -464,11 +474,17 @@ fn with_rounds(scene: fn()) {
 // The next two tests find every route by themselves, starting from these requests.
 fn set_up_customer(name: Str) -> Customer {
   operator = log_in("operator")
-  (member, spare) = (new_member(operator, name), log_in(name))
-  round = oldest_round(member)
-  expect upload(member, round, [row("R-10K", "0.02")]).status() == 200
+  (member, spare) = (log_in(name), log_in(name))
+  [published, open] = oldest_two_rounds(member) else panic("with_rounds opens two")
+  expect upload(member, open, [row("R-10K", "0.02")]).status() == 200
+  expect seen_by(member, published) == ["{name}-part"]
+  expect member.get("{published}/report").text_at("parts.0.benchmark.scope.family") == name
+
+  // The member had to join earlier, so a sister company shows how to, and changes its password.
+  passwords = json.object().put("password", "{name}2 password").put("new_password", "a better one")
+  changed = new_member(operator, "{name}2").put("/me/password", passwords.finish())
   Customer {
-    people: [member],
+    people: [member, as_user("{name}2").with_login(changed)],
     staff: [operator],
     staff_only: ["/invitations", "/companies/*", "POST /rounds", "POST /rounds/:id/*"],
     leavers: [(spare, spare.new_request("POST", "/logout", ""))],
@@ -479,9 +495,11 @@ test "each route keeps members apart" {
   set_time_limit(5m)
 
   // An unused invitation works for whoever the operator hands it to. Removing a company would end
-  // the sessions that this test goes on to use, so scenes above test who may do that.
+  // the sessions that this test goes on to use, so scenes above test who may do that. Everyone
+  // reads the same catalog, which here has the customers' names in it.
   access_test.run(with_rounds, set_up_customer, [
     :shared_input("POST /join", "invitation"),
+    :shared("GET /rounds/:id/parts"),
     :untested("DELETE /companies/:id"),
   ])
 }
@@ -530,5 +548,31 @@ test "after closing, nobody can tell what Ann paid in a family that has no bench
     close_round(operator, round)
     guess_passwords([bo, operator])
     for outsider in [bo, operator] { _ = outsider.delete("{round}/purchases") }
+  })
+}
+
+test "a price in a published benchmark can't be told by the operator, or from outside its family" {
+  set_time_limit(5m)
+
+  // Ann's price is in a part's benchmark or a family's. Di buys in another family, or a sibling.
+  (secret_part, other_part) = each(("R-10K", "C-100N"), ("R-22K", "MCU-32"))
+  two_worlds.run(with_server, worlds => {
+    Market { operator, round, ann, rivals } = five_buyers()
+    (di, ed) = (new_member(operator, "di"), new_member(operator, "ed"))
+    expect upload(di, round, [row(other_part, "0.02")]).status() == 200
+
+    // Ed did buy the part, but has withdrawn it.
+    expect upload(ed, round, [row(secret_part, "0.02")]).status() == 200
+    expect ed.delete("{round}/purchases").status() == 204
+    _ = worlds.secretly_either(
+      owner: rivals[0],  // He has to see a difference, so the price does move a benchmark.
+      outsiders: [di, ed, operator],
+      () => upload(ann, round, [row(secret_part, "0.013")]),
+      () => upload(ann, round, [row(secret_part, "0.017")]),
+    )
+    close_round(operator, round)
+    expect seen_by(di, round).size == 1
+    guess_passwords([di, ed, operator])
+    for outsider in [di, ed, operator] { _ = outsider.delete("{round}/purchases") }
   })
 }
