@@ -31,6 +31,8 @@ pub data Line { order_number: Text, bought: Order }
 // earliest. Orders for the same part on the same day are one order too, so that giving each line a
 // number of its own changes nothing.
 pub fn merge(lines: [Line]) -> List<Order> {
+  claim are_totals(result, redated(lines))
+
   var orders = add_up(dated_by_order(lines)).values()
   orders.sort_by(order => (order.part[..], order.date))
   orders
@@ -40,13 +42,45 @@ spec fn is_one_order(a: Line, b: Line) -> Bool {
   a.order_number != "" and a.order_number == b.order_number and a.bought.part == b.bought.part
 }
 
-fn dated_by_order(lines: [Line]) -> List<Order> {
-  // Only dates change, and all of an order's lines get the same one.
-  claim result.size == lines.size
-  claim every i in 0..lines.size {
-    result[i] == Order { ..lines[i].bought, date: result[i].date }
+// The earliest date of this line and the others of its order.
+spec fn order_date(line: Line, lines: [Line]) -> Date {
+  claim result <= line.bought.date
+  claim every other in lines {
+    if is_one_order(line, other) { result <= other.bought.date }
   }
 
+  claim result == line.bought.date
+    or any other in lines { is_one_order(line, other) and result == other.bought.date }
+
+  last = lines.last() else return line.bought.date
+  so_far = order_date(line, lines[..lines.size - 1])
+  if is_one_order(line, last) and last.bought.date < so_far { last.bought.date } else { so_far }
+}
+
+spec fn redated(lines: [Line]) -> [Order] {
+  lines.map(line => Order { ..line.bought, date: order_date(line, lines) })
+}
+
+// There's one order for each part and day that has a purchase, and they're sorted.
+spec fn are_totals(orders: [Order], purchases: [Order]) -> Bool {
+  orders.strictly_sorted(comes_before)
+    and (every order in orders { is_total(order, purchases) })
+    and every it in purchases {
+      orders.any(order => order.part == it.part and order.date == it.date)
+    }
+}
+
+spec fn is_total(order: Order, purchases: [Order]) -> Bool {
+  order.pieces == pieces_on(purchases, (order.part, order.date))
+    and order.cost == cost_on(purchases, (order.part, order.date))
+    and purchases.any(it => it.part == order.part and it.family == order.family)
+}
+
+spec fn comes_before(a: Order, b: Order) -> Bool { (a.part, a.date) < (b.part, b.date) }
+
+fn dated_by_order(lines: [Line]) -> List<Order> {
+  // Only dates change, and all of an order's lines get its earliest.
+  claim result == redated(lines)
   claim every i in 0..lines.size {
     every j in 0..lines.size {
       if is_one_order(lines[i], lines[j]) { result[i].date == result[j].date }
@@ -54,7 +88,20 @@ fn dated_by_order(lines: [Line]) -> List<Order> {
   }
 
   var first_dates = Map<(Text, Text), Date>()
-  for line in lines {
+  for done, line in lines {
+    invariant every it in lines[..done] {
+      it.order_number == ""
+        or (first_dates.get((it.bought.part, it.order_number)) is some(date)
+          and date <= it.bought.date)
+    }
+
+    invariant every key, date in first_dates {
+      key.1 != ""
+        and lines[..done].any(
+          it => (it.bought.part, it.order_number) == key and it.bought.date == date
+        )
+    }
+
     if line.order_number.is_empty() { continue }
     edit first = first_dates.get_or_insert((line.bought.part, line.order_number), line.bought.date)
     if line.bought.date < first { first = line.bought.date }
@@ -81,6 +128,12 @@ fn add_up(purchases: [Order]) -> Map<(Text, Date), Order> {
   }
 
   claim every key: (Text, Date) { (result.get(key)?.cost else 0) == cost_on(purchases, key) }
+
+  claim every it in purchases { result.has((it.part, it.date)) }
+  claim every key, order in result { key == (order.part, order.date) }
+  claim every _, order in result {
+    any it in purchases { it.part == order.part and it.family == order.family }
+  }
 
   var orders = Map<(Text, Date), Order>()
   for purchase in purchases {
