@@ -1,5 +1,7 @@
 // Puts the lines of each order back together. Everything after this sees only whole orders, so it
 // can't matter how many lines an order came in.
+part proofs/orders
+
 import time { Date }
 import ./parts { Family }
 
@@ -36,6 +38,53 @@ pub fn merge(lines: [Line]) -> List<Order> {
   var orders = add_up(dated_by_order(lines)).values()
   orders.sort_by(order => (order.part[..], order.date))
   orders
+}
+
+// Cutting a line in two gives the same orders, wherever the halves go and however the file is
+// shuffled. Any number of lines can be made by cutting again.
+pub proof fn splitting_changes_no_order(
+  lines: [Line],
+  at: Size,
+  first: Line,
+  second: Line,
+  split: [Line],
+) {
+  require at < lines.size, has_one_family_each(lines)
+  require are_halves(first, second, lines[at]), stays_with(second, lines[at], lines)
+  require is_permutation(split, lines.with_item_at(at, first) + [second])
+  claim merge(split) == merge(lines)
+
+  cut = lines.with_item_at(at, first) + [second]
+  cutting_keeps_totals(lines, at, first, second)
+  shuffling_keeps_totals(split, cut)
+  totals_decide_orders(merge(split), redated(split), merge(lines), redated(lines))
+}
+
+// The catalog gives each part one family.
+spec fn has_one_family_each(lines: [Line]) -> Bool {
+  every a in lines {
+    every b in lines {
+      a.bought.part != b.bought.part or a.bought.family == b.bought.family
+    }
+  }
+}
+
+// They add up to the whole, and the first keeps its number and its date.
+spec fn are_halves(first: Line, second: Line, whole: Line) -> Bool {
+  (a, b, sum) = (first.bought, second.bought, whole.bought)
+  first.order_number == whole.order_number
+    and a.date == sum.date
+    and a.part == b.part == sum.part
+    and a.family == b.family == sum.family
+    and a.pieces + b.pieces == sum.pieces
+    and a.cost + b.cost == sum.cost
+}
+
+// A half can have the order's number, and the same date or a later one. Or it can have the order's
+// date, and a new number or none.
+spec fn stays_with(half: Line, whole: Line, lines: [Line]) -> Bool {
+  if is_one_order(half, whole) { return whole.bought.date <= half.bought.date }
+  half.bought.date == order_date(whole, lines) and not lines.any(other => is_one_order(half, other))
 }
 
 spec fn is_one_order(a: Line, b: Line) -> Bool {
