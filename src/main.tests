@@ -9,6 +9,7 @@ import ./clients {
   await_benchmarks, close_round, invite, join, log_in, new_member, oldest_two_rounds, open_round,
   row, upload,
 }
+import ./drawn { Bought }
 import ./pools { Scope }
 import ./samples { terms_asking, terms_json }
 
@@ -446,6 +447,36 @@ test "splitting an order across a hundred lines changes nobody's results" {
     }
 
     expect results[0] == results[1]
+  })
+}
+
+test "however the members split and shuffle their files, they get the same curves and reports" (
+  bought: [[Bought; 4]; 6],
+) {
+  set_time_limit(5m)
+
+  // With this, there's always a benchmark to compare.
+  usual = Bought { part: :mcu32, month: 5, pieces: 5000, cents: 50 }
+  with_server(() => {
+    operator = log_in("operator")
+    members = List.filled_by(bought.size, i => new_member(operator, "buyer{i}"))
+    var replies = List<List<Text>>()
+    for is_split in [false, true] {
+      round = open_round(operator, terms_asking(5, 90))
+      for index, own in bought {
+        orders = own[..] + [usual]
+        rows = if is_split { drawn.split_rows(orders) } else { drawn.whole_rows(orders) }
+        expect upload(members[index], round, rows).status() == 200
+      }
+
+      close_round(operator, round)
+      expect seen_by(members[0], round).has("MCU-32")
+      replies.push(members.flat_map(member => {
+        ["purchases", "benchmarks", "report"].map(route => member.get("{round}/{route}").body)
+      }))
+    }
+
+    expect replies[0] == replies[1]
   })
 }
 

@@ -1,0 +1,53 @@
+// Purchases for tests to generate, and the ways in which a member could write them in a file.
+import sim
+
+// The parts in `samples.catalog_json`.
+pub table Listed | number: Str | family: Str {
+  r10k           | "R-10K"     | "passives/resistors"
+  r22k           | "R-22K"     | "passives/resistors"
+  r47k           | "R-47K"     | "passives/resistors"
+  c100n          | "C-100N"    | "passives/capacitors"
+  mcu32          | "MCU-32"    | "chips"
+}
+
+pub type Month = Int where 1 <= it <= 12
+pub type Quantity = Int where 1 <= it <= 10_000
+pub type Cents = Int where 1 <= it <= 99
+
+// An order on the first of a month, at so many US cents a piece.
+pub data Bought { part: Listed, month: Month, pieces: Quantity, cents: Cents }
+
+fn Bought.row(self, order_number: Str) -> Text {
+  date = "2026-{@month.zero_pad(2)}-01"
+  "{order_number},{date},{@part.number},{@pieces},piece,0.{@cents.zero_pad(2)},USD,"
+}
+
+// One row for each order.
+pub fn whole_rows(orders: [Bought]) -> List<Text> {
+  List.filled_by(orders.size, index => orders[index].row("PO{index}"))
+}
+
+type Split = same_number | later_deliveries | own_numbers | no_numbers
+
+// The same orders, each cut into rows in one of those ways, and then shuffled.
+pub fn split_rows(orders: [Bought]) -> List<Text> {
+  var rows = List<Text>()
+  for index, order in orders {
+    split = sim.one_of(Split.all)
+    var left = Int(order.pieces), month = order.month
+    while left > 0 {
+      pieces = left - Sim.below(left)
+      order_number: Text = match split {
+        :same_number | :later_deliveries => "{sim.one_of(["PO", "po", " Po"])}{index}"
+        :own_numbers => "PO{index}-{left}"
+        :no_numbers => ""
+      }
+
+      rows.insert(Sim.below(rows.size + 1), Bought { ..order, month, pieces }.row(order_number))
+      left -= pieces
+      if split == :later_deliveries { month += Sim.below(13 - month) }
+    }
+  }
+
+  rows
+}
