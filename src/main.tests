@@ -9,7 +9,8 @@ import ./clients {
   await_benchmarks, close_round, invite, join, log_in, new_member, oldest_two_rounds, open_round,
   row, upload,
 }
-import ./drawn { Bought }
+import ./drawn { Bought, Listed }
+import ./model
 import ./pools { Scope }
 import ./samples { terms_asking, terms_json }
 
@@ -202,14 +203,22 @@ fn five_buyers() -> Market {
   Market { operator, round, ann: buyers[0], rivals: buyers[1..] }
 }
 
-// The part or family of each benchmark that the member can see.
-fn seen_by(member: TestClient, round: Str) -> List<Text> {
+data Seen is json.Json { scope: Scope, companies: Int }
+
+fn published_to(member: TestClient, round: Str) -> List<model.Published> {
   listed = member.get("{round}/benchmarks").json_at("benchmarks")
   benchmarks = json.try_decode<List<Seen>>(listed) else panic("it's a list of benchmarks")
-  benchmarks.map(it => it.scope.part else it.scope.family)
+  benchmarks.map(it => model.Published {
+    name: it.scope.part else it.scope.family,
+    family: it.scope.family,
+    companies: it.companies,
+  })
 }
 
-data Seen is json.Json { scope: Scope }
+// The part or family of each benchmark that the member can see.
+fn seen_by(member: TestClient, round: Str) -> List<Text> {
+  published_to(member, round).map(it => it.name)
+}
 
 test "a round closes at its deadline, and then takes no changes" {
   with_server(() => {
@@ -278,6 +287,40 @@ test "a member sees benchmarks only for families that it contributed to in that 
     expect seen_by(others[2], round) == ["passives", "R-10K"]
     expect seen_by(others[3], round) == []
     expect operator.get("{round}/benchmarks").status() == 403
+  })
+}
+
+test "two rounds at once publish and show just what a plain model does" (
+  drawn_rounds: [model.Round; 2],
+) {
+  set_time_limit(5m)
+  with_server(() => {
+    operator = log_in("operator")
+    members = List.filled_by(model.companies, i => new_member(operator, "buyer{i}"))
+    rounds = drawn_rounds.map(
+      it => open_round(operator, terms_asking(it.min_companies, it.max_share * 10))
+    )
+    for index, round in rounds {
+      for company, own in drawn_rounds[index].uploads {
+        orders = Listed.all.filter_map(part => own[Int(part)].map(pieces => Bought {
+          part,
+          month: 5,
+          pieces,
+          cents: 50,
+        }))
+
+        status = upload(members[company], round, drawn.whole_rows(orders)).status()
+        expect status == if orders.is_empty() { 400 } else { 200 }
+      }
+    }
+
+    for index, round in rounds {
+      close_round(operator, round)
+      for company, member in members {
+        expect published_to(member, round).sorted_by(it => it.name[..])
+          == drawn_rounds[index].seen_by(company)
+      }
+    }
   })
 }
 
