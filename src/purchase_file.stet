@@ -101,7 +101,45 @@ table Problem  | message: Literal {
   too_costly   | "price: makes the line cost more than a trillion"
 }
 
+// It's none for a reel of no known size.
+spec fn Row.pieces(self, part: Part) -> Int? {
+  match (@unit, @reel_size, part.reel_size) {
+    (:piece, _, _) => @quantity
+    (:hundred, _, _) => @quantity * 100
+    (:thousand, _, _) => @quantity * 1000
+    (:reel, some(own_size), _) => @quantity * own_size
+    (:reel, none, some(listed_size)) => @quantity * listed_size
+    (:reel, none, none) => none
+  }
+}
+
+// What was paid, as an `orders.Cost`. It's none for a currency that the round doesn't take.
+spec fn Row.cost(self, terms: Terms) -> Int? {
+  rate = try terms.rate(@currency.upper_ascii(), @date.month)
+  @quantity * @price.units * rate.units
+}
+
+// Two rows for the same pieces and money on the same day are the same order, or are both refused.
+pub proof fn units_and_currencies_count_alike(a: Row, b: Row, part: Part, terms: Terms) {
+  require a.date == b.date, a.pieces(part) == b.pieces(part), a.cost(terms) == b.cost(terms)
+  claim if unify(a, part, terms) returns order { unify(b, part, terms) == order }
+}
+
 fn unify(row: Row, part: Part, terms: Terms) -> Order {
+  claim succeeds
+    == (row.date.year == terms.year
+      and row.pieces(part) is some(bought)
+      and bought <= max_line_pieces
+      and row.cost(terms) is some(paid)
+      and paid <= max_line_cost * orders.cost_steps_per_unit)
+  claim if succeeds {
+    result.pieces == row.pieces(part) and result.cost == row.cost(terms)
+  }
+
+  claim if succeeds {
+    result.part == part.number and result.family == part.family and result.date == row.date
+  }
+
   if row.date.year != terms.year { fail Problem.other_year }
   rate = terms.rate(row.currency.upper_ascii(), row.date.month) else fail Problem.no_rate
   pieces_per_unit = match row.unit {

@@ -33,6 +33,9 @@ pub Terms is Json
 // Returns none for a currency that the round doesn't take.
 pub fn Terms.rate(self, currency: Str, month: Int) -> Rate? {
   require 1 <= month <= 12
+  claim (result is none) == (currency != @currency and not @rates.has(currency))
+  claim if currency == @currency { result == 1 }
+  claim if @rates.get(currency) is some(listed) { result == listed[(month - 1) % listed.size] }
 
   if currency == @currency { return 1 }
   rates = try @rates.get(currency)
