@@ -25,7 +25,7 @@ None.
 - A company that leaves or is removed has its purchases deleted. Published benchmarks stay as they are.
 - A round's year must have ended. Purchases can't be replaced or withdrawn once it closes.
 - Only merged orders are kept, and not the file or its order numbers. So a member uploads again to count parts that were added to the catalog later.
-- A file with no catalog part is refused. So is one with a return or a free sample of a catalog part, or a line for one of over a trillion pieces or a trillion in cost.
+- A file with no catalog part is refused. So is one with a return or a free sample of a catalog part, or a line for one of over a trillion pieces or a trillion in cost, or whose price is over a trillion in its own currency.
 - Each line is converted at its own month's rate, and an order is dated by its first line.
 - Buying a part opens the benchmarks of its family and of each broader one, including those of other parts that are listed directly in them. It doesn't open a sibling family's.
 - A curve is flat, with `is_size_adjusted` false, unless some order is at least twice another whichever company is left out. A wild company's orders don't count toward that.

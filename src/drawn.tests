@@ -51,3 +51,34 @@ pub fn split_rows(orders: [Bought]) -> List<Text> {
 
   rows
 }
+
+// A part number as the catalog keys it. No run of these characters is a packaging code, since a
+// separator before one does matter, as parts.tests shows.
+pub fn plain_number() -> Text {
+  rest =
+    List.filled_by(Sim.below(12), _ => sim.one_of(["C", "D", "K", "T", "0", "1", "7", ".", "µ"]))
+  "L{rest.join("")}"
+}
+
+const separators: [Str] = [" ", "\t", "-", "_", "/", "#", ",", "+"]
+
+const endings: [Str] = [
+  "TR", "T&R", "REEL", "REEL7", "REEL13", "TUBE", "TRAY", "BULK", "PBF", "TRPBF", "NOPB", "ND",
+]
+
+// The same number, with separators anywhere, up to three packaging endings, and letters in any
+// case.
+pub fn respelled(number: Str) -> Text {
+  var spelling = ""
+  for letter in number.chars {
+    for _ in 0..Sim.below(3) { spelling.add(sim.one_of(separators)) }
+    spelling.push_char(letter)
+  }
+
+  for _ in 0..Sim.below(4) {
+    spelling.add("{sim.one_of(separators)}{sim.one_of(endings)}")
+  }
+
+  if Sim.below(2) == 1 { spelling.add(sim.one_of(separators)) }
+  spelling.char_list().map(letter => "{sim.one_of([letter, letter.lower_ascii()])}").join("")
+}

@@ -1,5 +1,6 @@
 // These tests run the real server on a simulated network, disk and clock.
 import json
+import sim
 import tasks
 import server/access_test { Customer }
 import server/request_search
@@ -145,6 +146,21 @@ test "an upload is unified, replaced by the next, and can be withdrawn" {
 
     expect ann.delete("{round}/purchases").status() == 204
     expect ann.get("{round}/purchases").status() == 404
+  })
+}
+
+test "the operator and a member may each spell a part, or its alias, in any way" (_seed: sim.Seed) {
+  number = drawn.plain_number()
+  (listed, alias) = (drawn.respelled(number), drawn.respelled("X{number}"))
+  rows = [number, "X{number}"].map(it => row("\"{drawn.respelled(it)}\"", "2"))
+  with_server(() => {
+    operator = log_in("operator")
+    (round, ann) = (open_round(operator), new_member(operator, "ann"))
+    listing = json.object().put("number", listed).put("family", "chips").put("aliases", [alias])
+    expect operator.post("{round}/parts", "\{\"parts\":[{listing.finish()}]}").status() == 204
+    expect upload(ann, round, rows).body
+      == `{"matched_lines":2,"orders":1,"spend":4000.00,"unmatched_lines":[]}`
+    expect ann.get("{round}/purchases").text_at("orders.0.part") == listed
   })
 }
 

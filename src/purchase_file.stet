@@ -14,8 +14,9 @@ const max_line_cost = 1_000_000_000_000
 
 const max_columns = 200
 
-type Quantity = Int where 1 <= it <= 1_000_000_000
-type Price = Decimal(6) where 0 < it <= 1_000_000_000
+// Narrower limits would refuse a purchase in one unit or currency, and take it in another.
+type Quantity = Int where 1 <= it <= max_line_pieces
+type Price = Decimal(6) where 0 < it <= 1_000_000_000_000
 type Unit = piece | hundred | thousand | reel
 
 // `quantity` counts units, and `price` is for one of them.
@@ -149,7 +150,7 @@ fn unify(row: Row, part: Part, terms: Terms) -> Order {
     :reel => row.reel_size else part.reel_size else fail Problem.no_reel_size
   }
 
-  cost = i128(row.quantity) * row.price.units * rate.units
+  cost = (i128(row.quantity) * row.price.units).checked_mul(rate.units) else fail Problem.too_costly
   if cost > i128(max_line_cost) * orders.cost_steps_per_unit { fail Problem.too_costly }
   pieces = row.quantity * pieces_per_unit
   if pieces > max_line_pieces { fail Problem.too_many }

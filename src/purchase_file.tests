@@ -1,4 +1,6 @@
+import ./drawn { Month }
 import ./samples { csv_of, sample_terms }
+import ./terms { Rate }
 
 fn find_sample_part(key: Str) -> Part? {
   match key {
@@ -22,6 +24,70 @@ test "the same purchase counts the same in any spelling, unit and currency" {
   bought = parse_text(csv_of([row])).lines[0].bought
   expect bought.part == "R-10K" and bought.family == "resistors"
   expect bought.pieces == 10_000 and bought.cost == i128(100) * orders.cost_steps_per_unit
+}
+
+type Factor = Int where 1 <= it <= 500
+
+// Rates are in hundredths. The pieces and the price are products, so that every unit and currency
+// divides them exactly.
+test "a drawn purchase is read as the same order in every unit and currency" (
+  lots: Factor,
+  own_reel: Factor,
+  price_factor: Factor,
+  euro: Factor,
+  pound: [Factor; 12],
+  month: Month,
+) {
+  var drawn_terms = sample_terms()
+  drawn_terms.rates["EUR"] = [Rate.units(euro * 1_000_000)]
+  drawn_terms.rates["GBP"] = pound.map(rate => Rate.units(rate * 1_000_000))
+  date = Date.of(2026, month, 28) else panic("every month has one")
+  (pieces, millionths) = (lots * own_reel * 5000, price_factor * euro * pound[month - 1])
+  cost = i128(pieces) * millionths * orders.cost_steps_per_unit / 1_000_000
+
+  units: List<(Text, Int, Text)> = [
+    ("piece", 1, ""),
+    ("piece", 1, "{own_reel}"),
+    ("hundred", 100, ""),
+    ("thousand", 1000, ""),
+    ("reel", 5000, ""),
+    ("reel", own_reel, "{own_reel}"),
+  ]
+
+  for (unit, size, reel_size) in units {
+    for (currency, rate) in [("USD", 100), ("eur", Int(euro)), ("Gbp", Int(pound[month - 1]))] {
+      price = Price.units(millionths * size * 100 / rate)
+      part = drawn.respelled("R10K")
+      row = "PO1,{date},\"{part}\",{pieces / size},{unit},{price},{currency},{reel_size}"
+      expect parse(csv_of([row]), drawn_terms, find_sample_part).lines.map(line => line.bought)
+        == [Order { part: "R-10K", family: "resistors", date, pieces, cost }]
+    }
+  }
+}
+
+test "a large purchase isn't refused just for its unit or its currency" {
+  var with_dong = sample_terms()
+  with_dong.rates["VND"] = [0.00004]
+  (usual, other) = each(
+    ("1000495,thousand,0.001,USD,", "1000495000,piece,0.000001,USD,"),
+    ("1,reel,50000,USD,2500", "1,reel,1250000000,VND,2500"),
+  )
+
+  rows = [usual, other].map(cells => "PO1,2026-01-01,MCU-32,{cells}")
+  lines = parse(csv_of(rows), with_dong, find_sample_part).lines
+  expect lines[0] == lines[1]
+}
+
+test "a line may have a trillion pieces, or cost a trillion, and no more" {
+  (most, over) = each(
+    ("1000000000,reel,1,USD,1000", "1000001,reel,1,USD,1000000"),
+    ("1000000000000,piece,0.5,USD,", "1000000000001,piece,0.5,USD,"),
+    ("1,piece,1000000000000,USD,", "1000000000000,piece,1000000000000,GBP,"),
+    ("1000,piece,800000000,EUR,", "1000,piece,800000000.000001,EUR,"),
+  )
+
+  expect parse_text(csv_of(["PO1,2026-07-01,R-10K,{most}"])).lines.size == 1
+  expect parse_text(csv_of(["PO1,2026-07-01,R-10K,{over}"])) fails error.Error { status: 400, .. }
 }
 
 test "a line is converted at its month's rate" {
