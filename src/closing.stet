@@ -107,5 +107,9 @@ fn market_for(state: State, accounts: Members, round_id: Str) -> Market {
 }
 
 fn publish(edit state: State, edit _tx: Tx, id: Text, benchmarks: List<Benchmark>) {
+  claim if succeeds {
+    state.publication(id) is some(saved) and identical(saved.benchmarks, benchmarks)
+  }
+
   state.publish(id, benchmarks)
 }

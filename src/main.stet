@@ -25,6 +25,7 @@ import ./state { database, operator_role }
 // A request can only read the purchases of the member who sent it. The closing job reads them all,
 // and returns only benchmarks.
 claim never uses private_rows.read_as except [access.viewer_for, closing.market_for]
+claim never uses closing.market_for except [closing.work_out_benchmarks]
 
 // Every curve comes from the one function that's proved to keep to a round's thresholds.
 claim never uses curve.fit except [closing.benchmarks_for]

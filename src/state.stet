@@ -76,7 +76,11 @@ pub fn State.open_round(self, id: Str, now: Moment) -> Round {
 }
 
 // All of a round's benchmarks, including those that a caller may not see.
-pub fn State.publication(self, round_id: Str) -> Publication? { @publications.get(round_id) }
+pub fn State.publication(self, round_id: Str) -> Publication? {
+  claim identical(result, @publications.row(round_id))
+
+  @publications.get(round_id)
+}
 
 pub fn State.publish(edit self, round_id: Str, benchmarks: List<Benchmark>) {
   claim if succeeds {

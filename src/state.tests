@@ -3,14 +3,19 @@
 import ./samples { sample_terms }
 
 // Returns whether the rules let `user_id` make this edit while round "r" has the given status.
-fn is_allowed(status: Status, user_id: Str, make_edit: fn(edit State)) -> Bool {
+fn is_allowed(
+  status: Status,
+  user_id: Str,
+  make_edit: fn(edit State),
+  now: Moment = Moment.epoch(),
+) -> Bool {
   var before = State {}
   before.rounds.put("r", Round { terms: sample_terms(), status })
   before.parts.put(("r", "R1"), Part { number: "R1", family: "resistors", reel_size: none })
   for name in ["ann", "bo"] { before.companies.put(name, Company { name }) }
   contribute(edit before, "ann", "ann")
   if status == :published { before.publications.put("r", Publication { benchmarks: [] }) }
-  var after = copy before, tx = saved_state.fake_tx(user_id, Moment.epoch())
+  var after = copy before, tx = saved_state.fake_tx(user_id, now)
   make_edit(edit after)
   saved_state.run_rules(before, after, edit tx)
   tx.broken_rule is none
@@ -46,6 +51,12 @@ test "purchases come only from a company, while the round is open" {
   status = each(Status.all)
   expect is_allowed(status, "bo", state => contribute(edit state, "bo", "bo")) == (status == :open)
   expect not is_allowed(status, "cy", state => contribute(edit state, "cy", "cy"))
+}
+
+test "purchases stop at the deadline, even if the round hasn't been closed yet" {
+  deadline = sample_terms().closes_at
+  expect is_allowed(:open, "bo", state => contribute(edit state, "bo", "bo"), now: deadline - 1ms)
+  expect not is_allowed(:open, "bo", state => contribute(edit state, "bo", "bo"), now: deadline)
 }
 
 test "a removed member's purchases are deleted, and nobody else's are" {
