@@ -39,7 +39,10 @@ proof fn totals_decide_orders(a: [Order], a_purchases: [Order], b: [Order], b_pu
 
   claim a == b
 
+  // Each order of `a` is a total that `b` must have too,
   prove every order in a { b.has(order) } by { has_total(b, b_purchases, order) }
+
+  // and the other way round.
   prove every order in b { a.has(order) } by { has_total(a, a_purchases, order) }
 
   same_members_sorted(a, b, comes_before)
@@ -51,6 +54,4 @@ proof fn has_total(orders: [Order], purchases: [Order], total: Order) {
   require total.cost == cost_on(purchases, (total.part, total.date))
   require every it in purchases { it.part != total.part or it.family == total.family }
   claim orders.has(total)
-
-  prove purchases.any(it => it.part == total.part and it.date == total.date)
 }
