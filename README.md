@@ -90,20 +90,20 @@ The rule has limits:
 In drawn markets of five companies, a sixth's order of 10 to 100 pieces, at 3 to 10 times the fair price, moves the curve by over 25% in about one in a hundred.
 
 ## What's proved, and what's only tested
-The numbers are those of the rules in NOTES.md. The proofs trust the library's sign-in and storage.
+The numbers are those of the rules in NOTES.md. The proofs trust the library's sign-in, storage and job queue, and say nothing of a call that panics, or of how long a reply takes.
 
 | | Proved | Only tested |
 |-|-|-|
-| 1 | A request can open or change only its sender's purchases. Only the closing job can open everyone's | That a member's upload doesn't show in others' replies, apart from the benchmarks |
-| 2 | A curve is fitted only to a pool of orders from enough companies, counting any wild one, none of which is over the share. The check passes every pool that meets both | That closing passes it the round's thresholds and each company once, and which pool an order rolls up into |
-| 3 | The benchmarks chosen for a member are all in families that its orders fall under | That the routes send just those |
-| 4 | A part's lines under one order number get one date, and a day's pieces and cost are exactly the sums of its lines. Even unmerged, they never weigh more together than the whole order would | That a split file gives the same curves and reports |
+| 1 | A request can open or change only its sender's purchases, though removing a company deletes its own. Only the closing job can open everyone's. Apart from the benchmarks that the caller may see, nothing that others uploaded changes how its file is read, or the reply or refusal when it asks for its purchases, benchmarks or report | That the other routes, and saving a file, don't show who has uploaded. That a price never decides which benchmarks appear |
+| 2 | Closing fits each curve to orders that were saved for that round, and for that benchmark's part or family. No company or order counts twice. The orders are from as many companies as that round asks for, counting any wild one, and none is over its allowed share of them. The check passes every pool that meets both | That no order is left out of its pool, which pool it rolls up into, and that every pool that passes is published. Drawn rounds are compared with a plain model |
+| 3 | The benchmarks route returns exactly the round's benchmarks in the families that the caller's saved orders for that round fall under, and a report depends on no others. No route can read the rest. Saving orders puts them under their sender and their round | That the orders that are saved are those of the file that was sent |
+| 4 | Merging dates each order by its earliest line, and gives one order for each part and day, with exactly its lines' pieces and cost. Cutting a line in two and shuffling the lines gives the same orders, if the new line has the order's number and no earlier date, or the order's date and a new number or none. Even unmerged, the shares of an order never get more weight together than the whole would | That a split file gives the same curves and reports, on drawn markets. The proof starts from the lines as they're read, and supposes that the catalog gives each part one family |
 | 5 | No route or job changes a round's terms, reopens it, changes a listed part, takes purchases after closing, or changes published benchmarks | That closing finishes after a crash or a failed disk |
-| 6 | | Unifying part numbers, reels and currencies |
+| 6 | Once a line's cells are read, its pieces are exact for its unit or reel, and its cost for its month's rate. Two such lines for a part, with the same date, pieces and cost, are the same order or are both refused | Reading the cells, and that spellings and aliases find the same part, with drawn spellings, units and rates |
 | 7 | | The fit, how it discounts outliers, and the rule for a wild price, which is tried on drawn markets |
 | 8 | | That a line outside the catalog is listed and changes no other, with generated cells |
 
-It's also proved that a part's savings are never negative, or more than was spent on it. The rest of a report is only tested.
+It's also proved that a part's savings are never negative, or more than was spent on it. The rest of a report is only tested. The store's rules, in src/state.stet, are checked at every change as well as proved.
 
 ## What it doesn't protect against
 Members that pool what they know, or an operator that invents companies, can narrow down the remaining members' prices. Nothing checks that an upload is true. Whoever runs the machine can read the data folder, which isn't encrypted, and the log shows who uploaded.
