@@ -94,8 +94,8 @@ The numbers are those of the rules in NOTES.md. The proofs trust the library's s
 
 | | Proved | Only tested |
 |-|-|-|
-| 1 | A request can open or change only its sender's purchases, though removing a company deletes its own. Only the closing job can open everyone's. Apart from the benchmarks that the caller may see, nothing that others uploaded changes how its file is read, or the reply or refusal when it asks for its purchases, benchmarks or report | That the other routes, and saving a file, don't show who has uploaded. That a price never decides which benchmarks appear |
-| 2 | Closing fits each curve to orders that were saved for that round, and for that benchmark's part or family. No company or order counts twice. The orders are from as many companies as that round asks for, counting any wild one, and none is over its allowed share of them. The check passes every pool that meets both | That no order is left out of its pool, which pool it rolls up into, and that every pool that passes is published. Drawn rounds are compared with a plain model |
+| 1 | A request can open or change only its sender's purchases, though removing a company deletes its own. Only the closing job can open everyone's. Apart from the benchmarks that the caller may see, nothing that others uploaded changes how its file is read, or the reply or refusal when it asks for its purchases, benchmarks or report | That the handlers add no telling refusal of their own, and that the other routes, and saving a file, don't show who has uploaded. That a price never decides which benchmarks appear |
+| 2 | Closing fits each curve to orders that were saved for that round, and for that benchmark's part or family. No company or order counts twice in it. The orders are from as many companies as that round asks for, counting any wild one, and none is over its allowed share of them. The check passes every pool that meets both | That no order is left out of its pool, which pool it rolls up into, that every pool that passes gets a benchmark, and that the job saves just those. Drawn rounds are compared with a plain model |
 | 3 | The benchmarks route returns exactly the round's benchmarks in the families that the caller's saved orders for that round fall under, and a report depends on no others. No route can read the rest. Saving orders puts them under their sender and their round | That the orders that are saved are those of the file that was sent |
 | 4 | Merging dates each order by its earliest line, and gives one order for each part and day, with exactly its lines' pieces and cost. Cutting a line in two and shuffling the lines gives the same orders, if the new line has the order's number and no earlier date, or the order's date and a new number or none. Even unmerged, the shares of an order never get more weight together than the whole would | That a split file gives the same curves and reports, on drawn markets. The proof starts from the lines as they're read, and supposes that the catalog gives each part one family |
 | 5 | No route or job changes a round's terms, reopens it, changes a listed part, takes purchases after closing, or changes published benchmarks | That closing finishes after a crash or a failed disk |

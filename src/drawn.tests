@@ -66,8 +66,7 @@ const endings: [Str] = [
   "TR", "T&R", "REEL", "REEL7", "REEL13", "TUBE", "TRAY", "BULK", "PBF", "TRPBF", "NOPB", "ND",
 ]
 
-// The same number, with separators anywhere, up to three packaging endings, and letters in any
-// case.
+// The same number, with separators anywhere, up to three packaging endings, and mixed case.
 pub fn respelled(number: Str) -> Text {
   var spelling = ""
   for letter in number.chars {
