@@ -485,6 +485,15 @@ test "a steep curve that the companies agree on is found, and they're all typica
   })
 }
 
+test "members who also bought samples aren't all told that their prices are low" {
+  with_server(() => {
+    production = [(9000, 1.1), (9500, 1.05), (10_000, 1.0), (10_500, 0.95), (11_000, 0.9)]
+    (round, members) = chip_round(production.map(order => [(10, 3.0), order]))
+    expect members.map(member => position_of(member, round))
+      == ["high", "typical", "typical", "typical", "low"]
+  })
+}
+
 test "splitting an order across a hundred lines changes nobody's results" {
   with_server(() => {
     Market { operator, ann, rivals, .. } = five_buyers()
