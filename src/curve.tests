@@ -96,21 +96,31 @@ fn draw_size(edit rng: random.Rng, least: Pieces, most: Pieces) -> Pieces {
   size.round().to_int(least, most) else panic("it's between them")
 }
 
-// Markets whose prices are about `noise` away from a curve that gives 1.00 at 1,000 pieces.
+// Markets whose prices are about `noise` away from a curve that gives 1.00 at 1,000 pieces. The
+// first `sample_buyers` companies also buy a few pieces, at `sample_markup` times that curve.
 data MarketKind {
   companies: Int = 5,
   orders_each: Int = 1,
   sizes: (Pieces, Pieces) = (1000, 10_000),
   exponent: F64 = -0.15,
   noise: F64 = 0.1,
+  sample_buyers: Int = 0,
+  sample_markup: F64 = 1.0,
 }
 
 fn MarketKind.true_price(self, pieces: Pieces) -> F64 { (F64(pieces) / 1000.0).pow(@exponent) }
 
 fn MarketKind.draw(self, edit rng: random.Rng) -> List<Purchase> {
-  List.filled_by(@companies * @orders_each, i => {
-    pieces = draw_size(edit rng, @sizes.0, @sizes.1)
-    bought(i % @companies, pieces, @true_price(pieces) * (@noise * rng.normal()).exp())
+  usual = @companies * @orders_each
+  List.filled_by(usual + @sample_buyers, i => {
+    pieces = if i < usual {
+      draw_size(edit rng, @sizes.0, @sizes.1)
+    } else {
+      draw_size(edit rng, 5, 25)
+    }
+
+    markup = if i < usual { 1.0 } else { @sample_markup }
+    bought(i % @companies, pieces, markup * @true_price(pieces) * (@noise * rng.normal()).exp())
   })
 }
 
@@ -124,6 +134,7 @@ test "a wild price of any size moves the curve by a quarter in under one market 
     MarketKind { companies: 8 },
     MarketKind { orders_each: 3 },
     MarketKind { sizes: (100, 100_000), exponent: -0.5 },
+    MarketKind { sizes: (80_000, 120_000), sample_buyers: 5 },
   )
 
   (least, most) = each((1, 10), (10, 100), (100, 1000), (1000, 10_000), (10_000, 1_000_000))
@@ -139,13 +150,15 @@ test "a wild price of any size moves the curve by a quarter in under one market 
   expect moved * 20 < markets_drawn
 }
 
-// How far the fitted curves are from the true one on average, at the sizes that were bought.
+// How far the fitted curves are from the true one on average, at the sizes that were bought, apart
+// from samples.
 fn MarketKind.miss_percent(self) -> F64 {
   var rng = random.new(1), misses = List<F64>()
   for _ in 0..markets_drawn {
     market = @draw(edit rng)
     curve = fit(market)
-    misses.extend(market.map(it => (curve.price_at(it.pieces) / @true_price(it.pieces)).ln().abs()))
+    usual = market[..@companies * @orders_each]
+    misses.extend(usual.map(it => (curve.price_at(it.pieces) / @true_price(it.pieces)).ln().abs()))
   }
 
   100.0 * misses.sum() / F64(misses.size)
@@ -157,6 +170,30 @@ test "with no wild price, the true curve is found, even if it's steep or the pri
   expect MarketKind { sizes: (10, 100_000) }.miss_percent() < 5.7
   expect MarketKind { sizes: (10, 100_000), exponent: -0.5 }.miss_percent() < 5.9
   expect MarketKind { sizes: (10, 100_000), companies: 8, noise: 0.5 }.miss_percent() < 22.7
+}
+
+test "however unequal a company's orders are, the curve is near the truth at every size bought" {
+  set_time_limit(120s)
+  (companies, sample_buyers) = each((5, 3), (5, 5), (12, 6))
+  (sizes, orders_each) =
+    each(((8000, 12_000), 1), ((80_000, 120_000), 1), ((5000, 5000), 1), ((10, 100_000), 3))
+  kind = MarketKind { companies, orders_each, sizes, exponent: each(-0.15, -0.4), sample_buyers }
+  var rng = random.new(1), missed = 0
+  for _ in 0..markets_drawn {
+    market = kind.draw(edit rng)
+    curve = fit(market)
+    ratios = market.map(it => curve.price_at(it.pieces) / kind.true_price(it.pieces))
+    if ratios.any(ratio => max(ratio, 1.0 / ratio) > 1.5) { missed += 1 }
+  }
+
+  expect missed * 20 < markets_drawn
+}
+
+test "a markup on samples doesn't spoil the curve for the orders where the money is" {
+  set_time_limit(120s)
+  sizes = each((8000, 12_000), (5000, 50_000), (5000, 500_000))
+  kind = MarketKind { sizes, sample_buyers: 5, sample_markup: each(3.0, 10.0) }
+  expect kind.miss_percent() < 7.0
 }
 
 test "a noisy market's curve is found, though a quarter of its buyers pay five times too much" {
