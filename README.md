@@ -79,6 +79,11 @@ Other columns are ignored. A line whose `part` isn't in the catalog, such as fre
 3. Every company has the same weight, which is shared among its orders by their pieces.
 4. The curve is `price_at_1000 * (pieces / 1000) ^ exponent`, with an exponent from -1 to 0. Prices far from it are faded out, and its slope is held to what the rest of the companies support without any one. `spread_percent` is how far prices typically are from it.
 
+### Samples
+An order of a few pieces weighs next to nothing beside its company's production orders, and those may be too alike in size to give a slope. So each company's *price break*, from its smallest order to its largest, is a check on the fit: **the slope that the breaks agree on is used instead, if it suits at least two more of them, and barely moves the curve at the sizes that carry the weight.**
+
+If only one company bought samples, or the production orders do settle the slope, the curve can still be far from the samples' prices, and their buyer's report is then off for that part.
+
 ### A wild price
 One company's price at a size of its own can't be told from a real premium or discount for that size, so the others' prices prevail: **a company whose prices are over twice, or under half, what the other companies' trend gives for its order sizes has no say in the slope.** Its prices fade from the curve's level like any outlier's. It still counts in `companies` and toward the thresholds, so the slope may rest on one company fewer than they ask for.
 
