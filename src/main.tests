@@ -164,6 +164,18 @@ test "the operator and a member may each spell a part, or its alias, in any way"
   })
 }
 
+test "a separator before a packaging ending doesn't hide a listed part" {
+  (listed, written) = each(("IRF540NPBF", "IRF540N-PBF"), ("LT1763CS8#PBF", "LT1763CS8PBF"))
+  with_server(() => {
+    operator = log_in("operator")
+    (round, ann) = (open_round(operator), new_member(operator, "ann"))
+    listing = `{"parts":[{"number":"NUMBER","family":"chips"}]}`.replace("NUMBER", listed)
+    expect operator.post("{round}/parts", listing).status() == 204
+    expect upload(ann, round, [row(listed, "2"), row(written, "2")]).body
+      == `{"matched_lines":2,"orders":1,"spend":4000.00,"unmatched_lines":[]}`
+  })
+}
+
 test "a refused upload leaves the earlier one alone" {
   with_server(() => {
     operator = log_in("operator")
