@@ -81,3 +81,12 @@ pub fn respelled(number: Str) -> Text {
   if Sim.below(2) == 1 { spelling.add(sim.one_of(separators)) }
   spelling.char_list().map(letter => "{sim.one_of([letter, letter.lower_ascii()])}").join("")
 }
+
+// Two spellings with the same letters, which end in one to three packaging endings. Each has a
+// separator before an ending or not, whatever the other has.
+pub fn same_letters(number: Str) -> List<Text> {
+  own_endings = List.filled_by(1 + Sim.below(3), _ => sim.one_of(endings))
+  List.filled_by(2, _ => {
+    number + own_endings.map(it => "{sim.one_of(["", sim.one_of(separators)])}{it}").join("")
+  })
+}

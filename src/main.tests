@@ -176,6 +176,20 @@ test "a separator before a packaging ending doesn't hide a listed part" {
   })
 }
 
+test "a line with a listed number's letters finds it, wherever either has separators" (
+  _seed: sim.Seed,
+) {
+  pairs = List.filled_by(20, index => drawn.same_letters("{index}{drawn.plain_number()}"))
+  listings = pairs.map(it => "{json.object().put("number", it[0]).put("family", "chips").finish()}")
+  with_server(() => {
+    operator = log_in("operator")
+    (round, ann) = (open_round(operator), new_member(operator, "ann"))
+    expect operator.post("{round}/parts", "\{\"parts\":[{listings.join(",")}]}").status() == 204
+    expect upload(ann, round, pairs.flat_map(pair => pair.map(it => row("\"{it}\"", "1")))).body
+      == `{"matched_lines":40,"orders":20,"spend":40000.00,"unmatched_lines":[]}`
+  })
+}
+
 test "a refused upload leaves the earlier one alone" {
   with_server(() => {
     operator = log_in("operator")
