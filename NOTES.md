@@ -1,7 +1,7 @@
 # Notes
 
 ## Open questions
-- Should a packaging ending be dropped when no separator comes before it? Today `L7805-TR` is `L7805` and `L7805TR` isn't, which falls short of rule 6. But some parts' own numbers end in those letters, and dropping them would pool different parts. For now such a line is listed as unmatched, until the operator adds it as an alias.
+- **Should a packaging ending always be dropped when no separator comes before it?** `L7805TR` finds a part whose number is `L7805-TR`, but not one that's listed as `L7805`, even with `L7805-TR` as an alias. That falls short of rule 6, but some parts' own numbers end in those letters, and dropping them would pool different parts. Such a line is listed as unmatched, until the operator adds it as an alias.
 
 ## Rules that must always hold
 1. Nobody else sees or changes my purchases, not even the operator.
@@ -27,6 +27,7 @@
 - Only merged orders are kept, and not the file or its order numbers. So a member uploads again to count parts that were added to the catalog later.
 - A file with no catalog part is refused. So is one with a return or a free sample of a catalog part, or a line for one of over a trillion pieces or a trillion in cost, or whose price is over a trillion in its own currency.
 - A part number's separators are a space, a tab and `- _ / # , +`. A point or a dash outside ASCII is part of the number.
+- `L7805-TR` means `L7805` if the catalog has that, and otherwise `L7805TR`.
 - Each line is converted at its own month's rate, and an order is dated by its first line.
 - Buying a part opens the benchmarks of its family and of each broader one, including those of other parts that are listed directly in them. It doesn't open a sibling family's.
 - A curve is flat, with `is_size_adjusted` false, unless some order is at least twice another whichever company is left out. A wild company's orders don't count toward that.

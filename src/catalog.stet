@@ -1,5 +1,5 @@
 // A round's catalog, which says what each part number means. It can grow while the round is open,
-// but a spelling never changes its meaning, so earlier uploads stay right.
+// but a listed spelling never changes its meaning, so earlier uploads stay right.
 import error
 import json { Json }
 import server/http { Request, Response, SignedIn, Staff }

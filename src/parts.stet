@@ -51,10 +51,39 @@ const packaging_codes: List<Text> = [
   "TR", "T&R", "REEL", "REEL7", "REEL13", "TUBE", "TRAY", "BULK", "PBF", "TRPBF", "NOPB", "ND",
 ]
 
-// Spellings have the same key if they differ only in case, separators or packaging codes.
-pub fn spelling_key(spelling: Str) -> Text {
+fn words_of(spelling: Str) -> List<Text> {
   upper = unicode.trim(spelling).upper_ascii()
-  var words = upper.split_in(separators).filter(word => not word.is_empty())
+  upper.split_in(separators).filter(word => not word.is_empty()).map(word => copy word)
+}
+
+// Spellings have the same key if they differ only in case, separators, or packaging codes that come
+// after a separator.
+pub fn spelling_key(spelling: Str) -> Text {
+  var words = words_of(spelling)
   while words.size > 1 and packaging_codes.has(words[words.size - 1]) { _ = words.pop() }
   words.join("")
+}
+
+// Returns the part that a member's spelling means. `look_up` finds one by its `spelling_key`.
+pub fn find(spelling: Str, look_up: fn(Str) -> Part?) -> Part? {
+  key = spelling_key(spelling)
+  if look_up(key) is some(part) { return part }
+
+  // The catalog may have the same letters under another key, if just one of the two spellings has a
+  // separator before a packaging code.
+  letters = words_of(spelling).join("")
+  var stem = letters[..]
+  loop {
+    if look_up(stem) is some(part) {
+      if stem.size > key.size { return part }
+
+      // ADTR isn't AD, unless the part's number shows that its TR is packaging, as AD-TR does.
+      if spelling_key(part.number) == stem and words_of(part.number).join("").starts_with(key) {
+        return part
+      }
+    }
+
+    code = try packaging_codes.first_where(it => stem.ends_with(it))
+    stem = stem.trim_suffix(code)
+  }
 }

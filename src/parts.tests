@@ -25,6 +25,26 @@ test "different parts keep different keys" {
   expect spelling_key("TR") == "TR"
 }
 
+// The number of the part that `spelling` finds, in a catalog of these spellings and their numbers.
+fn found_in(catalog: [(Str, PartNumber)], spelling: Str) -> Text? {
+  by_key = Map.of(catalog, ((listed, number)) => {
+    (spelling_key(listed), Part { number, family: "chips", reel_size: none })
+  })
+
+  find(spelling, key => by_key.get(key))?.number
+}
+
+test "letters that only look like packaging don't lead to another part" {
+  expect found_in([("AD", "AD")], "ADTR") is none
+  expect found_in([("AD-ND", "AD-ND")], "ADTR") is none
+  expect found_in([("AD", "ADTR100")], "ADTR") is none
+}
+
+test "a number that's listed with and without an ending stays two parts" {
+  (spelling, number) = each(("AD", "AD"), ("AD-TR", "AD"), ("ADTR", "ADTR"), ("ADTR-ND", "ADTR"))
+  expect found_in([("AD", "AD"), ("ADTR", "ADTR")], spelling) == number
+}
+
 expect is_family(each("passives", "passives/resistors/0603", "ldo/3.3-volt"))
 expect not is_family(each("", "/", "passives/", "a//b", "Passives"))
 expect lineage("ab/c/d").sorted() == ["ab", "ab/c", "ab/c/d"]

@@ -75,7 +75,7 @@ fn read_entries(text: Str, find_part: fn(Str) -> Part?) -> List<(Int, Entry)> {
     if entries.is_empty() { check_columns(reader, options) }
     if entries.size == max_lines { fail error.new(413, "a file may have {max_lines} lines") }
     spelling = reader.get("part") else panic("the columns were checked")
-    entry: Entry = match find_part(parts.spelling_key(spelling)) {
+    entry: Entry = match parts.find(spelling, find_part) {
       none => :unlisted
       some(part) => :listed(part, reader.decode<Row>(options))
     }
