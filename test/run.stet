@@ -11,6 +11,7 @@ const companies = 5
 const parts = 50_000
 const parts_per_request = 2500  // With three aliases each, that's as many as a request takes.
 const password = "a long password"
+const header = "order,date,part,quantity,unit,price,currency\n"
 
 // Starts the server, and waits until it says that it's ready.
 fn start() -> exec.Child {
@@ -75,13 +76,17 @@ fn add_parts(operator: web.Client, round: Str, first: Int, count: Size) -> Int {
 
 // Everyone pays 1 a piece, except that company 0 pays 20 for part 7.
 fn upload(member: web.Client, round: Str, company: Int, lines: Int) -> Int {
-  var file = "order,date,part,quantity,unit,price,currency\n"
+  var file: Text = header
   for part in 0..lines {
     price = if company == 0 and part == 7 { 20 } else { 1 }
     pieces = 1000 * (company + 1)
     file.add("{part.zero_pad(200)},2020-05-01,{part_number(part)},{pieces},piece,{price},USD\n")
   }
 
+  send_file(member, round, file)
+}
+
+fn send_file(member: web.Client, round: Str, file: Str) -> Int {
   request = web.Request { method: "PUT", body: :bytes("text/csv", file) }
   member.send("/rounds/{round}/purchases", request).status() else panic("an upload got no reply")
 }
@@ -92,6 +97,12 @@ fn fetch(member: web.Client, path: Url) -> json.Tree {
 
 fn confirm(what: Literal, holds: Bool) {
   if not holds { fail error.other("it isn't true that {what}") }
+}
+
+// An unlisted line may hold anything, up to the limit on a file's size.
+fn try_huge_cells(member: web.Client, round: Str) {
+  file = "{header}PO1,2020-05-01,A0,1,piece,1,USD\n,,{"a-".repeat(8_000_000)},,,,\n"
+  confirm("a huge cell on an unlisted line is ignored", send_file(member, round, file) == 200)
 }
 
 fn main() {
@@ -107,6 +118,7 @@ fn main() {
   confirm("a full catalog takes no more", add_parts(operator, round, parts, 1) == 409)
 
   members = List.filled_by(companies, company => new_member(operator, "company{company}"))
+  try_huge_cells(members[0], round)
   statuses = tasks.map_index(companies, company => upload(members[company], round, company, parts))
   confirm("the largest files are taken", statuses.all(status => status == 200))
   confirm("a longer file is refused", upload(members[0], round, 0, parts + 1) == 413)
