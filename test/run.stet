@@ -101,8 +101,14 @@ fn confirm(what: Literal, holds: Bool) {
 
 // An unlisted line may hold anything, up to the limit on a file's size.
 fn try_huge_cells(member: web.Client, round: Str) {
-  file = "{header}PO1,2020-05-01,A0,1,piece,1,USD\n,,{"a-".repeat(8_000_000)},,,,\n"
-  confirm("a huge cell on an unlisted line is ignored", send_file(member, round, file) == 200)
+  for column in 0..7 {
+    for filler in ["a-", "--", "TR", "  ", "99", "µ", `""`] {
+      var cells: List<Text> = List.filled(7, "x")
+      cells[column] = "\"{filler.repeat(8_000_000)}\""
+      file = "{header}PO1,2020-05-01,A0,1,piece,1,USD\n{cells.join(",")}\n"
+      confirm("a huge cell on an unlisted line is ignored", send_file(member, round, file) == 200)
+    }
+  }
 }
 
 fn main() {
