@@ -26,7 +26,7 @@
 - A round's year must have ended. Purchases can't be replaced or withdrawn once it closes.
 - Only merged orders are kept, and not the file or its order numbers. So a member uploads again to count parts that were added to the catalog later.
 - A file with no catalog part is refused. So is one with a return or a free sample of a catalog part, or a line for one of over a trillion pieces or a trillion in cost, or whose price is over a trillion in its own currency.
-- A part number's separators are a space, a tab and `- _ / # , +`. A point or a dash outside ASCII is part of the number.
+- A part number's separators are a space, a tab and `- _ / # , +`. A point or a dash outside ASCII is part of the number. A spelling of over 1,000 bytes matches no part.
 - `L7805-TR` means `L7805` if the catalog has that, and otherwise `L7805TR`.
 - Each line is converted at its own month's rate, and an order is dated by its first line.
 - Buying a part opens the benchmarks of its family and of each broader one, including those of other parts that are listed directly in them. It doesn't open a sibling family's.

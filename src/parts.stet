@@ -64,8 +64,13 @@ pub fn spelling_key(spelling: Str) -> Text {
   words.join("")
 }
 
+// These bound the memory and the lookups that one cell can cost. No real spelling is near either.
+const max_spelling_size = 1000
+const max_endings_tried = 8
+
 // Returns the part that a member's spelling means. `look_up` finds one by its `spelling_key`.
 pub fn find(spelling: Str, look_up: fn(Str) -> Part?) -> Part? {
+  if unicode.trim(spelling).size > max_spelling_size { return none }
   key = spelling_key(spelling)
   if look_up(key) is some(part) { return part }
 
@@ -73,7 +78,7 @@ pub fn find(spelling: Str, look_up: fn(Str) -> Part?) -> Part? {
   // separator before a packaging code.
   letters = words_of(spelling).join("")
   var stem = letters[..]
-  loop {
+  for _ in 0..=max_endings_tried {
     if look_up(stem) is some(part) {
       if stem.size > key.size { return part }
 
@@ -86,4 +91,6 @@ pub fn find(spelling: Str, look_up: fn(Str) -> Part?) -> Part? {
     code = try packaging_codes.first_where(it => stem.ends_with(it))
     stem = stem.trim_suffix(code)
   }
+
+  none
 }

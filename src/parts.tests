@@ -45,6 +45,11 @@ test "a number that's listed with and without an ending stays two parts" {
   expect found_in([("AD", "AD"), ("ADTR", "ADTR")], spelling) == number
 }
 
+test "a spelling may have 1,000 bytes, apart from the blanks around it" {
+  expect found_in([("AD", "AD")], " A{"-".repeat(998)}D ") == "AD"
+  expect found_in([("AD", "AD")], "A{"-".repeat(999)}D") is none
+}
+
 expect is_family(each("passives", "passives/resistors/0603", "ldo/3.3-volt"))
 expect not is_family(each("", "/", "passives/", "a//b", "Passives"))
 expect lineage("ab/c/d").sorted() == ["ab", "ab/c", "ab/c/d"]
