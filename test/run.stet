@@ -64,7 +64,7 @@ fn add_parts(operator: web.Client, round: Str, first: Int, count: Size) -> Int {
     part = first + offset
     Listing {
       number: part_number(part),
-      family: "{"f/".repeat(48)}{part % 1000}",
+      family: "{part.zero_pad(6)}{"/f".repeat(47)}",
       aliases: ["A{part}", "B{part}", "C{part}"],
     }
   })
