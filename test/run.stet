@@ -1,4 +1,4 @@
-// Runs a round on the built server with a full catalog and the largest files, which members upload
+// Runs rounds on the built server with a full catalog and the largest files, which members upload
 // at the same time. The server is killed while it works out the benchmarks.
 import error
 import exec
@@ -56,15 +56,26 @@ fn open_round(operator: web.Client) -> Text {
 
 fn part_number(part: Int) -> Text { "P{part.zero_pad(99)}" }
 
+type Shape = one_family | shared_trunk | own_trunks
+
+// Each is about as long as a family may be.
+fn Shape.family(self, part: Int) -> Text {
+  match self {
+    :one_family => "f".repeat(100)
+    :shared_trunk => "{"f/".repeat(48)}{part % 1000}"
+    :own_trunks => "{part.zero_pad(6)}{"/f".repeat(47)}"
+  }
+}
+
 data Listing { number: Text, family: Text, aliases: List<Text> }
 data NewParts is json.Json { parts: List<Listing> }
 
-fn add_parts(operator: web.Client, round: Str, first: Int, count: Size) -> Int {
+fn add_parts(operator: web.Client, round: Str, shape: Shape, first: Int, count: Size) -> Int {
   listings = List.filled_by(count, offset => {
     part = first + offset
     Listing {
       number: part_number(part),
-      family: "{part.zero_pad(6)}{"/f".repeat(47)}",
+      family: shape.family(part),
       aliases: ["A{part}", "B{part}", "C{part}"],
     }
   })
@@ -111,42 +122,60 @@ fn try_huge_cells(member: web.Client, round: Str) {
   }
 }
 
-fn main() {
-  var server = start()
-  operator =
-    sign_in("/login", json.object().put("name", "operator").put("password", password).finish())
-  round = open_round(operator)
-  confirm("a long list is refused", add_parts(operator, round, 0, parts_per_request + 1) == 413)
+fn fill_catalog(operator: web.Client, round: Str, shape: Shape) {
+  confirm(
+    "a long list is refused",
+    add_parts(operator, round, shape, 0, parts_per_request + 1) == 413,
+  )
   for first in 0..parts by parts_per_request {
-    confirm("parts are added", add_parts(operator, round, first, parts_per_request) == 204)
+    confirm("parts are added", add_parts(operator, round, shape, first, parts_per_request) == 204)
   }
 
-  confirm("a full catalog takes no more", add_parts(operator, round, parts, 1) == 409)
+  confirm("a full catalog takes no more", add_parts(operator, round, shape, parts, 1) == 409)
+}
 
-  members = List.filled_by(companies, company => new_member(operator, "company{company}"))
-  try_huge_cells(members[0], round)
-  statuses = tasks.map_index(companies, company => upload(members[company], round, company, parts))
-  confirm("the largest files are taken", statuses.all(status => status == 200))
-  confirm("a longer file is refused", upload(members[0], round, 0, parts + 1) == 413)
-
-  _ = operator.post("/rounds/{round}/close", :empty)
-  _ = exec.stop(server, :kill, 0s)
-  server = start()
+fn await_benchmarks(operator: web.Client, round: Str) {
   deadline = Clock.monotonic() + 2m
   while fetch(operator, "/rounds/{round}").at("status").text() != "published" {
     confirm("closing finishes after a kill", Clock.monotonic() < deadline)
     _ = tasks.sleep(100ms)
   }
+}
 
-  own = fetch(members[0], "/rounds/{round}/purchases")
+// `member` is company 0.
+fn check_results(member: web.Client, round: Str) {
+  own = fetch(member, "/rounds/{round}/purchases")
   confirm("every order is kept", own.at("orders").items().count() == parts)
-  visible = fetch(members[0], "/rounds/{round}/benchmarks")
+  visible = fetch(member, "/rounds/{round}/benchmarks")
   confirm("every part has a benchmark", visible.at("benchmarks").items().count() == parts)
-  report = fetch(members[0], "/rounds/{round}/report")
+  report = fetch(member, "/rounds/{round}/report")
   confirm(
     "the overpaid part is first",
     report.at("parts").item(0).at("part").text() == part_number(7),
   )
   confirm("its savings are found", report.at("totals").at("part_savings").float() == 19_000.0)
+}
+
+fn main() {
+  var server = start()
+  operator =
+    sign_in("/login", json.object().put("name", "operator").put("password", password).finish())
+  members = List.filled_by(companies, company => new_member(operator, "company{company}"))
+  for shape in Shape.all {
+    round = open_round(operator)
+    fill_catalog(operator, round, shape)
+    if shape == :one_family { try_huge_cells(members[0], round) }
+    statuses =
+      tasks.map_index(companies, company => upload(members[company], round, company, parts))
+    confirm("the largest files are taken", statuses.all(status => status == 200))
+    confirm("a longer file is refused", upload(members[0], round, 0, parts + 1) == 413)
+
+    _ = operator.post("/rounds/{round}/close", :empty)
+    _ = exec.stop(server, :kill, 0s)
+    server = start()
+    await_benchmarks(operator, round)
+    check_results(members[0], round)
+  }
+
   confirm("the server stops cleanly", exec.stop(server, :term, 30s) is :exited(0))
 }
