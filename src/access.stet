@@ -76,15 +76,23 @@ fn visible_to(own_orders: [Order], benchmarks: [Benchmark]) -> List<Benchmark> {
   claim every shown in result { is_contributor(own_orders, shown.scope.family) }
   claim identical(result, opened_by(own_orders, benchmarks))
 
-  var contributed = Set<Text>()
-  for family in Set.of(own_orders.map(order => order.family)) {
-    contributed.extend(parts.lineage(family))
+  // Deep families can have millions of broader ones, so only those with a benchmark are kept.
+  published = Set.of(benchmarks.map(it => Text(it.scope.family)))
+  own_families = Set.of(own_orders.map(order => order.family)).keys()
+  var opened = Set<Text>()
+  for done, own in own_families {
+    invariant every family: Text {
+      opened.has(family)
+        == (published.has(family) and own_families[..done].any(it => parts.is_within(it, family)))
+    }
+
+    opened.extend(parts.lineage(own).filter(it => published.has(it)))
   }
 
   // Without this step, the proof takes a long search.
   prove every family: Text {
-    contributed.has(family) == is_contributor(own_orders, family)
+    own_families.any(it => parts.is_within(it, family)) == is_contributor(own_orders, family)
   }
 
-  benchmarks.filter(it => contributed.has(it.scope.family))
+  benchmarks.filter(it => opened.has(it.scope.family))
 }
