@@ -106,6 +106,14 @@ test "columns are found by name, and unlisted parts are reported" {
   expect file.lines.map(line => line.order_number) == ["PO7"]
 }
 
+test "other columns are ignored, even if two have the same name" {
+  file = parse_text("""
+    order,date,part,Description,quantity,unit,price,currency,Supplier,Description
+    PO1,2026-01-01,MCU-32,A chip,1,piece,3,USD,S17,Acme
+    """)
+  expect file.lines.map(line => line.bought.part) == ["MCU-32"]
+}
+
 // `cells` are the line's other seven, and `position` is how many lines come before it.
 data UnlistedLine { cells: [Text; 7], position: Position }
 type Position = Int where 0 <= it <= 2
