@@ -1,3 +1,4 @@
+import sim
 import ./drawn { Month }
 import ./samples { csv_of, sample_terms }
 import ./terms { Rate }
@@ -112,6 +113,30 @@ test "other columns are ignored, even if two have the same name" {
     PO1,2026-01-01,MCU-32,A chip,1,piece,3,USD,S17,Acme
     """)
   expect file.lines.map(line => line.bought.part) == ["MCU-32"]
+}
+
+test "other columns change nothing, wherever they are and whatever they're called" (
+  names: [Text; 2],
+) {
+  file =
+    csv_of(["PO1,2026-07-01,R-10K,2,reel,50,EUR,2500", "", "PO1,2026-07-01,FREIGHT,1,lot,0,USD,"])
+  var rows = file.lines().map(line => line.split(',').map(cell => copy cell))
+  for _ in 0..Sim.below(6) {
+    at = Sim.below(rows[0].size + 1)
+    name = sim.one_of(names.map(it => "x{it}") + ["", " ", "Note", "note ", "two\nlines"])
+    rows[0].insert(at, "\"{name.replace("\"", "\"\"")}\"")
+    for row in [1, 3] { rows[row].insert(at, "7") }
+  }
+
+  wider = rows.map(row => row.join(",")).join(sim.one_of(["\n", "\r\n"]))
+  expect parse_text(wider)
+    == PurchaseFile { lines: parse_text(file).lines, unmatched_lines: [wider.count("\n") + 1] }
+}
+
+test "a column that's read can't come twice" {
+  column = each("order", "date", "part", "quantity", "unit", "price", " Currency", "Reel Size")
+  file = "{column},{csv_of(["1,PO1,2026-07-01,R-10K,2,reel,50,EUR,2500"])}"
+  expect parse_text(file) fails error.Error { status: 400, .. }
 }
 
 // `cells` are the line's other seven, and `position` is how many lines come before it.
