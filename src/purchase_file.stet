@@ -68,8 +68,8 @@ type Entry = listed(Part, Row) | unlisted
 // Returns each entry with its line number.
 fn read_entries(text: Str, find_part: fn(Str) -> Part?) -> List<(Int, Entry)> {
   options = csv.RecordOptions { allow_missing: ["reel_size"], trim_cells: true }
-  var reader = csv.named_reader(text, ',', max_columns), entries = List<(Int, Entry)>()
-  reader.rename_columns(name => name.trim().lower_ascii().replace(" ", "_"))
+  renamed = with_plain_header(text)
+  var reader = csv.named_reader(renamed, ',', max_columns), entries = List<(Int, Entry)>()
   while reader.next() {
     if reader.row.all(cell => cell.is_blank()) { continue }
     if entries.is_empty() { check_columns(reader, options) }
@@ -84,6 +84,24 @@ fn read_entries(text: Str, find_part: fn(Str) -> Part?) -> List<(Int, Entry)> {
   }
 
   entries
+}
+
+// Spells the columns as `Row` does, and numbers the others, since a named reader refuses any name
+// that comes twice. Every line keeps its number.
+fn with_plain_header(text: Str) -> Text {
+  var header = csv.reader(text, ',')
+  header.max_cells = max_columns
+  if not header.next() { return text }
+  wanted = csv.column_names<Row>()
+  names = List.filled_by(header.row.size, index => {
+    name = header.row[index].trim().lower_ascii().replace(" ", "_")
+    if wanted.has(name) { name } else { "{index}" }
+  })
+
+  (lines_before, own_lines) = (header.line - 1, 1 + header.row.sum(name => name.count("\n")))
+  var rest = text
+  for _ in 0..lines_before + own_lines { rest = rest.cut('\n').1 else "" }
+  "{"\n".repeat(lines_before)}{names.join(",")}{"\n".repeat(own_lines)}{rest}"
 }
 
 // Decoding would find a missing column too, but a file may have no line that's decoded.
