@@ -103,7 +103,7 @@ The numbers are those of the rules in NOTES.md. The proofs trust the library's s
 | 2 | Closing fits each curve to orders that were saved for that round, and for that benchmark's part or family. No company or order counts twice in it. The orders are from as many companies as that round asks for, counting any wild one, and none is over its allowed share of them. The check passes every pool that meets both | That no order is left out of its pool, which pool it rolls up into, that every pool that passes gets a benchmark, and that the job saves just those. Drawn rounds are compared with a plain model |
 | 3 | The benchmarks route returns exactly the round's benchmarks in the families that the caller's saved orders for that round fall under, and a report depends on no others. No route can read the rest. Saving orders puts them under their sender and their round | That the orders that are saved are those of the file that was sent |
 | 4 | Merging dates each order by its earliest line, and gives one order for each part and day, with exactly its lines' pieces and cost. Cutting a line in two and shuffling the lines gives the same orders, if the new line has the order's number and no earlier date, or the order's date and a new number or none. Even unmerged, the shares of an order never get more weight together than the whole would | That a split file gives the same curves and reports, on drawn markets. The proof starts from the lines as they're read, and supposes that the catalog gives each part one family |
-| 5 | No route or job changes a round's terms, reopens it, changes a listed part, takes purchases after closing, or changes published benchmarks | That closing finishes after a crash or a failed disk |
+| 5 | No route or job changes a round's terms, reopens it, changes a listed part, or changes published benchmarks. After closing, none takes purchases, or deletes those of a company that's still a member | That closing finishes after a crash or a failed disk |
 | 6 | Once a line's cells are read, its pieces are exact for its unit or reel, and its cost for its month's rate. Two such lines for a part, with the same date, pieces and cost, are the same order or are both refused | Reading the cells, and that spellings and aliases find the same part, with drawn spellings, units and rates |
 | 7 | | The fit, how it discounts outliers, and the rule for a wild price, which is tried on drawn markets |
 | 8 | | That a line outside the catalog is listed and changes no other, with generated cells |

@@ -116,8 +116,7 @@ pub State is saved_state.Stored {
   // This runs after every change, whichever route or job made it. If a rule is broken, nothing is
   // saved.
   fn rules(before: State, after: State, edit tx: Tx) {
-    State { companies: _, invitations: _, rounds, parts: catalog, contributions, publications } =
-      after
+    State { companies, invitations: _, rounds, parts: catalog, contributions, publications } = after
 
     terms_stay = rounds.all_changes(before.rounds, (_, old_round, new_round) => {
       old_round is none or new_round?.terms == old_round?.terms
@@ -156,16 +155,20 @@ pub State is saved_state.Stored {
     kept_only_own = tx.keeps_rule("a member can change only its own purchases", only_own)
     proved require kept_only_own
 
-    // Removal is allowed at any time, since a member that leaves takes its purchases with it.
+    // A member that leaves takes its purchases with it, even from a round that has closed.
     in_time = contributions.all_changes(before.contributions, ((company, id), _, saved) => {
       is_open = before.rounds.get(id) is some(round)
         and round.status == :open
         and tx.now < round.terms.closes_at
-      saved is none or (before.companies.has(company) and is_open)
+      if saved is none {
+        is_open or not companies.has(company)
+      } else {
+        is_open and before.companies.has(company)
+      }
     })
 
     kept_in_time =
-      tx.keeps_rule("purchases come only from a company, while the round is open", in_time)
+      tx.keeps_rule("a company's purchases change only while the round is open", in_time)
     proved require kept_in_time
   }
 }

@@ -59,6 +59,15 @@ test "purchases stop at the deadline, even if the round hasn't been closed yet" 
   expect not is_allowed(:open, "bo", state => contribute(edit state, "bo", "bo"), now: deadline)
 }
 
+test "after closing, purchases go only with their company" {
+  status = each(Status.closing, Status.published)
+  expect not is_allowed(status, "ann", state => state.contributions.remove(("ann", "r")))
+  expect is_allowed(status, "ann", state => {
+    state.companies.remove("ann")
+    state.contributions.remove(("ann", "r"))
+  })
+}
+
 test "a removed member's purchases are deleted, and nobody else's are" {
   var state = State {}, tx = saved_state.fake_tx("ann", Moment.epoch())
   for name in ["ann", "anna"] { contribute(edit state, name, name) }
