@@ -1,6 +1,12 @@
 # Notes
 
 ## Open questions
+- **Should there be only one round for a year?** The operator can open several, and a member can compare them. With five companies in one and a sixth added in the other, the two benchmarks gave the sixth's price of 1.07 as 1.073. One round a year would stop that, but a round with a mistake in its terms couldn't be run again.
+- **Is it still acceptable that a disguised split counts as separate orders?** SPEC.md says that splitting never increases an order's influence. But 5,000 pieces at 1.90, written as 25 unnumbered lines on different days, moved a benchmark from 1.02 to 1.32, and their buyer from `high` to `typical`. Merging a part's lines by month would limit that, but would make real weekly orders look larger.
+- **Should reel endings keep their own reel sizes?** `AD8605-REEL7` and `AD8605-REEL13` are one part with one reel size, so a 13-inch reel is silently counted as a 7-inch one, unless its line has a `reel_size`. The catalog could have a size for each spelling, or such a line could be refused.
+- **Should a separator between two digits matter?** It doesn't, so `BAV99,215` finds `BAV99215`. But `R-1,5K` is then silently counted as `R-15K`, and `1-480424-0` and `1480424-0` can't both be listed. If it mattered, operators would need more aliases.
+- **Should a company over the allowed share be left out, instead of the benchmark?** Today one member's false line for a trillion pieces removes a part's benchmark for everyone, and the operator can't see whose it was.
+- **Should operators be able to remove each other?** A new `OPERATOR_NAME` adds an operator and leaves the old one its rights, and a new `OPERATOR_PASSWORD` alone changes nothing. So a stolen operator's account can't be shut out. The last operator can also leave, and its invitations still work.
 - **Should a packaging ending always be dropped when no separator comes before it?** `L7805TR` finds a part whose number is `L7805-TR`, but not one that's listed as `L7805`, even with `L7805-TR` as an alias. That falls short of rule 6, but some parts' own numbers end in those letters, and dropping them would pool different parts. Such a line is listed as unmatched, until the operator adds it as an alias.
 
 ## Rules that must always hold
@@ -22,10 +28,11 @@
 - A family's benchmark leaves out its well-reported parts, since comparing it with theirs would expose the thin ones. So some thin parts get no benchmark.
 - A company has one account. Nobody can reset its password, since they could then read its purchases, so the operator removes the company and invites it again.
 - An invitation works once, for two weeks, and a new one for the same company replaces it. Company names ignore case.
-- A company that leaves or is removed has its purchases deleted. Published benchmarks stay as they are.
+- A company that leaves or is removed has its purchases deleted, though they can stay in the data folder's files for a day. Published benchmarks stay as they are.
 - A round's year must have ended. Purchases can't be replaced or withdrawn once it closes.
 - Only merged orders are kept, and not the file or its order numbers. So a member uploads again to count parts that were added to the catalog later.
 - A file with no catalog part is refused. So is one with a return or a free sample of a catalog part, or a line for one of over a trillion pieces or a trillion in cost, or whose price is over a trillion in its own currency.
+- A quantity is a whole number, so half a reel has to be written in pieces. A unit is in lower case.
 - A part number's separators are a space, a tab and `- _ / # , +`. A point or a dash outside ASCII is part of the number. A spelling of over 1,000 bytes matches no part.
 - `L7805-TR` means `L7805` if the catalog has that, and otherwise `L7805TR`.
 - Each line is converted at its own month's rate, and an order is dated by its first line.

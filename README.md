@@ -71,7 +71,7 @@ A refusal looks like `{"error": "closed", "message": "the round has closed"}`.
 | `price`, `currency` | The price of one such unit, to six places at most |
 | `reel_size` | Optional: the pieces on a reel, in place of the catalog's |
 
-Other columns are ignored. A line whose `part` isn't in the catalog, such as freight, tooling or a rebate, is left out whatever its other cells hold, and listed in the reply's `unmatched_lines`. It still counts toward the limit on lines. Broken CSV, a missing column or a wrong line for a catalog part refuses the whole file.
+Other columns are ignored. A line whose `part` isn't in the catalog, such as freight, tooling or a rebate, is left out whatever its other cells hold, and listed in the reply's `unmatched_lines`. It still counts toward the limit on lines. Broken CSV, a missing or repeated column from this table, or a wrong line for a catalog part refuses the whole file.
 
 ## How a benchmark is made
 1. A member's lines for a part are merged into one order if they have the same order number, and then if they have the same date.
@@ -85,7 +85,7 @@ An order of a few pieces weighs next to nothing beside its company's production 
 If only one company bought samples, or the production orders do settle the slope, the curve can still be far from the samples' prices, and their buyer's report is then off for that part.
 
 ### A wild price
-One company's price at a size of its own can't be told from a real premium or discount for that size, so the others' prices prevail: **a company whose prices are over twice, or under half, what the other companies' trend gives for its order sizes has no say in the slope.** Its prices fade from the curve's level like any outlier's. It still counts in `companies` and toward the thresholds, so the slope may rest on one company fewer than they ask for.
+One company's price at a size of its own can't be told from a real premium or discount for that size, so the others' prices prevail: **a company whose prices are over twice, or under half, what the other companies' trend gives for its order sizes has no say in the slope.** Its prices fade from the curve's level like any outlier's. It still counts in `companies` and toward the thresholds, so the curve may rest on fewer companies than they ask for.
 
 The rule has limits:
 - A real premium or discount that large is called `high` or `low`, until a second company's prices confirm it. A smaller one can still tilt the curve.
@@ -100,18 +100,22 @@ The numbers are those of the rules in NOTES.md. The proofs trust the library's s
 | | Proved | Only tested |
 |-|-|-|
 | 1 | A request can open or change only its sender's purchases, though removing a company deletes its own. Only the closing job can open everyone's. Apart from the benchmarks that the caller may see, nothing that others uploaded changes how its file is read, or the reply or refusal when it asks for its purchases, benchmarks or report | That the handlers add no telling refusal of their own, and that the other routes, and saving a file, don't show who has uploaded. That a price never decides which benchmarks appear |
-| 2 | Closing fits each curve to orders that were saved for that round, and for that benchmark's part or family. No company or order counts twice in it. The orders are from as many companies as that round asks for, counting any wild one, and none is over its allowed share of them. The check passes every pool that meets both | That no order is left out of its pool, which pool it rolls up into, that every pool that passes gets a benchmark, and that the job saves just those. Drawn rounds are compared with a plain model |
-| 3 | The benchmarks route returns exactly the round's benchmarks in the families that the caller's saved orders for that round fall under, and a report depends on no others. No route can read the rest. Saving orders puts them under their sender and their round | That the orders that are saved are those of the file that was sent |
-| 4 | Merging dates each order by its earliest line, and gives one order for each part and day, with exactly its lines' pieces and cost. Cutting a line in two and shuffling the lines gives the same orders, if the new line has the order's number and no earlier date, or the order's date and a new number or none. Even unmerged, the shares of an order never get more weight together than the whole would | That a split file gives the same curves and reports, on drawn markets. The proof starts from the lines as they're read, and supposes that the catalog gives each part one family |
+| 2 | Closing fits each curve to orders that were saved for that round, and for that benchmark's part or family. No company counts twice in it, and no order, though the proof can't tell a company's orders apart if they have the same pieces and cost. The orders are from as many companies as that round asks for, counting any wild one, and none is over its allowed share of them. The check passes every pool that meets both | That no order is left out of its pool, which pool it rolls up into, that every pool that passes gets a benchmark, and that the job saves just those. Drawn rounds are compared with a plain model |
+| 3 | The benchmarks route returns exactly the round's benchmarks in the families that the caller's saved orders for that round fall under, and a report depends on no others. No route can read the rest, unless a way is added to src/state.stet. Saving orders puts them under their sender and their round | That the orders that are saved are those of the file that was sent |
+| 4 | Merging dates each order by its earliest line, and gives one order for each part and day, with exactly its lines' pieces and cost. Cutting a line in two and shuffling the lines gives the same orders, if the new line has the order's number and no earlier date, or the order's date and a new number or none. The formula for weights never gives an order's unmerged shares more in all than the whole | That the fit uses those weights, and that a split file gives the same curves and reports, on drawn markets. Shares that aren't merged can still move a curve more, by their sizes. The proof starts from the lines as they're read, and supposes that the catalog gives each part one family |
 | 5 | No route or job changes a round's terms, reopens it, changes a listed part, or changes published benchmarks. After closing, none takes purchases, or deletes those of a company that's still a member | That closing finishes after a crash or a failed disk |
 | 6 | Once a line's cells are read, its pieces are exact for its unit or reel, and its cost for its month's rate. Two such lines for a part, with the same date, pieces and cost, are the same order or are both refused | Reading the cells, and that spellings and aliases find the same part, with drawn spellings, units and rates |
-| 7 | | The fit, how it discounts outliers, and the rule for a wild price, which is tried on drawn markets |
+| 7 | | The fit, how it discounts outliers, and the rules for samples and for a wild price, which are tried on drawn markets |
 | 8 | | That a line outside the catalog is listed and changes no other, with generated cells |
 
 It's also proved that a part's savings are never negative, or more than was spent on it. The rest of a report is only tested. The store's rules, in src/state.stet, are checked at every change as well as proved.
 
 ## What it doesn't protect against
-Members that pool what they know, or an operator that invents companies, can narrow down the remaining members' prices. Nothing checks that an upload is true. Whoever runs the machine can read the data folder, which isn't encrypted, and the log shows who uploaded.
+Members that pool what they know, or an operator that invents companies, can narrow down the remaining members' prices. So can one member that compares two rounds for the same year. The thresholds count a whole benchmark's companies, so its slope may rest on two, and at a size that only one bought, it may be close to that one's price.
+
+Nothing checks that an upload is true. A member can pass one order off as many, or suppress a benchmark by claiming a huge volume.
+
+Whoever runs the machine can read the data folder, which isn't encrypted, and the log shows who uploaded.
 
 ## Size
-A file may have 50,000 lines and 16 MiB. A catalog holds 200,000 numbers and aliases, sent up to 10,000 at a time. The data is held in memory: 100 companies with 50,000 orders each took up to 1.4 GB, and closed in under 20 seconds.
+A file may have 50,000 lines, 200 columns and 16 MiB. A catalog holds 200,000 numbers and aliases, sent up to 10,000 at a time. The data is held in memory: 100 companies with 50,000 orders each took up to 1.4 GB, and closed in under 20 seconds.
