@@ -13,7 +13,7 @@ import ./clients {
 import ./drawn { Bought, Listed }
 import ./model
 import ./pools { Scope }
-import ./samples { terms_asking, terms_json }
+import ./samples { dated, terms_asking, terms_for, terms_json }
 
 with scenarios
 
@@ -284,15 +284,15 @@ test "each round closes under its own thresholds" {
     operator = log_in("operator")
     (ann, rivals) =
       (new_member(operator, "ann"), List.filled_by(6, i => new_member(operator, "bo{i}")))
-    rounds = [(8, 25), (7, 25), (7, 24)].map(((companies, share)) => {
-      open_round(operator, terms_asking(companies, share))
+    rounds = [(8, 25, 2026), (7, 25, 2025), (7, 24, 2024)].map(((companies, share, year)) => {
+      open_round(operator, terms_asking(companies, share, year))
     })
 
     // Seven companies place eight orders, and Ann's two are a quarter of the pieces.
-    order = row("MCU-32", "2")
-    for round in rounds {
-      expect upload(ann, round, [order, "PO2,2026-06-01,MCU-32,1000,piece,3,USD,"]).status() == 200
-      for rival in rivals { expect upload(rival, round, [order]).status() == 200 }
+    for index, round in rounds {
+      rows = dated(2026 - index, [row("MCU-32", "2"), "PO2,2026-06-01,MCU-32,1000,piece,3,USD,"])
+      expect upload(ann, round, rows).status() == 200
+      for rival in rivals { expect upload(rival, round, rows[..1]).status() == 200 }
     }
 
     for round in rounds { close_round(operator, round) }
@@ -339,9 +339,11 @@ test "two rounds at once publish and show just what a plain model does" (
   with_server(() => {
     operator = log_in("operator")
     members = List.filled_by(model.companies, i => new_member(operator, "buyer{i}"))
-    rounds = drawn_rounds.map(
-      it => open_round(operator, terms_asking(it.min_companies, it.max_share * 10))
-    )
+    rounds = List.filled_by(drawn_rounds.size, index => {
+      asked = drawn_rounds[index]
+      open_round(operator, terms_asking(asked.min_companies, asked.max_share * 10, 2026 - index))
+    })
+
     for index, round in rounds {
       for company, own in drawn_rounds[index].uploads {
         orders = Listed.all.filter_map(part => own[Int(part)].map(pieces => Bought {
@@ -351,7 +353,8 @@ test "two rounds at once publish and show just what a plain model does" (
           cents: 50,
         }))
 
-        status = upload(members[company], round, drawn.whole_rows(orders)).status()
+        rows = dated(2026 - index, drawn.whole_rows(orders))
+        status = upload(members[company], round, rows).status()
         expect status == if orders.is_empty() { 400 } else { 200 }
       }
     }
@@ -525,12 +528,13 @@ test "splitting an order across a hundred lines changes nobody's results" {
     Market { operator, ann, rivals, .. } = five_buyers()
     bo = rivals[0]
     split = List.filled_by(100, i => "PO{i % 7},2026-0{5 + i / 20}-01,MCU-32,10,piece,2.3,USD,")
+    whole: List<Text> = [row("MCU-32", "2.3")]
     var results = List<List<Text>>()
-    for rows in [split, [row("MCU-32", "2.3")]] {
-      round = open_round(operator)
-      expect upload(ann, round, rows).status() == 200
+    for (year, rows) in [(2025, split), (2024, whole)] {
+      round = open_round(operator, terms_for(year))
+      expect upload(ann, round, dated(year, rows)).status() == 200
       for other in rivals {
-        expect upload(other, round, [row("MCU-32", "2")]).status() == 200
+        expect upload(other, round, dated(year, [row("MCU-32", "2")])).status() == 200
       }
 
       close_round(operator, round)
@@ -555,18 +559,20 @@ test "however the members split and shuffle their files, they get the same curve
     operator = log_in("operator")
     members = List.filled_by(bought.size, i => new_member(operator, "buyer{i}"))
     var replies = List<List<Text>>()
-    for is_split in [false, true] {
-      round = open_round(operator, terms_asking(5, 90))
+    for (year, is_split) in [(2026, false), (2025, true)] {
+      round = open_round(operator, terms_asking(5, 90, year))
       for index, own in bought {
         orders = own[..] + [usual]
         rows = if is_split { drawn.split_rows(orders) } else { drawn.whole_rows(orders) }
-        expect upload(members[index], round, rows).status() == 200
+        expect upload(members[index], round, dated(year, rows)).status() == 200
       }
 
       close_round(operator, round)
       expect seen_by(members[0], round).has("MCU-32")
       replies.push(members.flat_map(member => {
-        ["purchases", "benchmarks", "report"].map(route => member.get("{round}/{route}").body)
+        ["purchases", "benchmarks", "report"].map(route => {
+          member.get("{round}/{route}").body.replace("\"date\":\"{year}-", `"date":"YEAR-`)
+        })
       }))
     }
 
@@ -581,7 +587,7 @@ test "however the members split and shuffle their files, they get the same curve
 // own. So its benchmarks and its report have something that the other customer mustn't see.
 fn with_rounds(scene: fn()) {
   with_server(() => {
-    _ = open_round(log_in("operator"))
+    _ = open_round(log_in("operator"), terms_for(2025))
     Market { operator, round, rivals, .. } = five_buyers()
     rows = access_test.names.map(name => row("{name}-part", "2"))
     for index, name in access_test.names {
@@ -601,7 +607,7 @@ fn set_up_customer(name: Str) -> Customer {
   operator = log_in("operator")
   (member, spare) = (log_in(name), log_in(name))
   [published, open] = oldest_two_rounds(member) else panic("with_rounds opens two")
-  expect upload(member, open, [row("R-10K", "0.02")]).status() == 200
+  expect upload(member, open, dated(2025, [row("R-10K", "0.02")])).status() == 200
   expect seen_by(member, published) == ["{name}-part"]
   expect member.get("{published}/report").text_at("parts.0.benchmark.scope.family") == name
 

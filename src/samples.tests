@@ -10,9 +10,12 @@ pub const terms_json = `{"year":2026,"closes_at":"2027-03-08T00:00:00Z","currenc
   + `"rates":{"EUR":[1.25],"GBP":[1,1,1,1,1,1,2,2,2,2,2,2]},`
   + `"thresholds":{"min_companies":5,"max_share_percent":50}}`
 
+// The same terms, for another year.
+pub fn terms_for(year: Int) -> Text { terms_json.replace(`"year":2026`, "\"year\":{year}") }
+
 // The same terms, with other thresholds.
-pub fn terms_asking(min_companies: Int, max_share_percent: Int) -> Text {
-  terms_json
+pub fn terms_asking(min_companies: Int, max_share_percent: Int, year: Int = 2026) -> Text {
+  terms_for(year)
     .replace(`"min_companies":5`, "\"min_companies\":{min_companies}")
     .replace(`"max_share_percent":50`, "\"max_share_percent\":{max_share_percent}")
 }
@@ -30,6 +33,11 @@ pub const catalog_json = `{"parts":[`
 
 pub fn csv_of(rows: [Text]) -> Text {
   "order,date,part,quantity,unit,price,currency,reel_size\n{rows.join("\n")}\n"
+}
+
+// Moves rows from 2026 to another year.
+pub fn dated(year: Int, rows: [Text]) -> List<Text> {
+  rows.map(row => row.replace(",2026-", ",{year}-"))
 }
 
 // What `pieces` cost at `price` each, which is rounded to six places.

@@ -45,9 +45,9 @@ fn new_member(operator: web.Client, name: Str) -> web.Client {
   sign_in("/join", login.put("invitation", invited.json().at("code").text()).finish())
 }
 
-fn open_round(operator: web.Client) -> Text {
+fn open_round(operator: web.Client, year: Int) -> Text {
   terms = json.object()
-    .put("year", 2020)
+    .put("year", year)
     .put("closes_at", "{Clock.now() + 24h}")
     .put("currency", "USD")
     .object("thresholds", json.object().put("min_companies", 5).put("max_share_percent", 40))
@@ -86,12 +86,12 @@ fn add_parts(operator: web.Client, round: Str, shape: Shape, first: Int, count: 
 }
 
 // Everyone pays 1 a piece, except that company 0 pays 20 for part 7.
-fn upload(member: web.Client, round: Str, company: Int, lines: Int) -> Int {
+fn upload(member: web.Client, round: Str, year: Int, company: Int, lines: Int) -> Int {
   var file: Text = header
   for part in 0..lines {
     price = if company == 0 and part == 7 { 20 } else { 1 }
     pieces = 1000 * (company + 1)
-    file.add("{part.zero_pad(200)},2020-05-01,{part_number(part)},{pieces},piece,{price},USD\n")
+    file.add("{part.zero_pad(200)},{year}-05-01,{part_number(part)},{pieces},piece,{price},USD\n")
   }
 
   send_file(member, round, file)
@@ -111,12 +111,12 @@ fn confirm(what: Literal, holds: Bool) {
 }
 
 // An unlisted line may hold anything, up to the limit on a file's size.
-fn try_huge_cells(member: web.Client, round: Str) {
+fn try_huge_cells(member: web.Client, round: Str, year: Int) {
   for column in 0..7 {
     for filler in ["a-", "--", "TR", "  ", "99", "µ", `""`] {
       var cells: List<Text> = List.filled(7, "x")
       cells[column] = "\"{filler.repeat(8_000_000)}\""
-      file = "{header}PO1,2020-05-01,A0,1,piece,1,USD\n{cells.join(",")}\n"
+      file = "{header}PO1,{year}-05-01,A0,1,piece,1,USD\n{cells.join(",")}\n"
       confirm("a huge cell on an unlisted line is ignored", send_file(member, round, file) == 200)
     }
   }
@@ -162,13 +162,14 @@ fn main() {
     sign_in("/login", json.object().put("name", "operator").put("password", password).finish())
   members = List.filled_by(companies, company => new_member(operator, "company{company}"))
   for shape in Shape.all {
-    round = open_round(operator)
+    year = 2020 + Int(shape)
+    round = open_round(operator, year)
     fill_catalog(operator, round, shape)
-    if shape == :one_family { try_huge_cells(members[0], round) }
+    if shape == :one_family { try_huge_cells(members[0], round, year) }
     statuses =
-      tasks.map_index(companies, company => upload(members[company], round, company, parts))
+      tasks.map_index(companies, company => upload(members[company], round, year, company, parts))
     confirm("the largest files are taken", statuses.all(status => status == 200))
-    confirm("a longer file is refused", upload(members[0], round, 0, parts + 1) == 413)
+    confirm("a longer file is refused", upload(members[0], round, year, 0, parts + 1) == 413)
 
     _ = operator.post("/rounds/{round}/close", :empty)
     _ = exec.stop(server, :kill, 0s)
