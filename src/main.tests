@@ -4,7 +4,7 @@ import sim
 import tasks
 import server/access_test { Customer }
 import server/request_search
-import server/scenarios { TestClient, anonymous, as_user, day, kill, start, wait }
+import server/scenarios { Reply, TestClient, anonymous, as_user, day, kill, start, wait }
 import server/two_worlds
 import ./clients {
   await_benchmarks, close_round, invite, join, log_in, new_member, oldest_two_rounds, open_round,
@@ -224,6 +224,88 @@ test "freight, rebates and tooling are left out, but a wrong line for a part ref
     expect refused.text_at("message") == "unit: must be one of the allowed values, on line 6"
     expect ann.get("{round}/purchases").body
       == `{"orders":[{"part":"LM358DR","date":"2026-05-04","pieces":1000,"spend":100.00}]}`
+  })
+}
+
+// ## One round a year
+
+// Opens a round that also lists two chips, on reels of 2,500 and 3,000.
+fn reel_round(operator: TestClient, year: Int = 2026) -> Text {
+  round = open_round(operator, terms_asking(5, 90, year))
+  listings = `{"parts":[{"number":"LM358DR","family":"chips","reel_size":2500},`
+    + `{"number":"AD8605-REEL7","family":"chips","reel_size":3000}]}`
+  expect operator.post("{round}/parts", listings).status() == 204
+  round
+}
+
+// Whether this refuses an upload because the member has purchases in `round`.
+fn is_taken_by(reply: Reply, round: Str) -> Bool {
+  reply.status() == 409
+    and reply.text_at("error") == "year_taken"
+    and reply.text_at("message").contains(round.trim_prefix("/rounds/"))
+}
+
+test "a company's purchases go to only one round for a year" {
+  with_server(() => {
+    operator = log_in("operator")
+    (a, b, c) = (reel_round(operator), reel_round(operator), reel_round(operator, 2025))
+    (ann, bo) = (new_member(operator, "ann"), new_member(operator, "bo"))
+    for price in ["1", "2"] {
+      expect upload(ann, a, [row("LM358DR", price)]).status() == 200
+    }
+
+    expect is_taken_by(upload(ann, b, [row("LM358DR", "3")]), a)
+    expect ann.get("{a}/purchases").body
+      == `{"orders":[{"part":"LM358DR","date":"2026-05-01","pieces":1000,"spend":2000.00}]}`
+    expect ann.get("{b}/purchases").status() == 404
+    expect upload(ann, c, dated(2025, [row("LM358DR", "3")])).status() == 200
+    expect upload(bo, b, [row("LM358DR", "3")]).status() == 200
+  })
+}
+
+test "a refused file or a withdrawal leaves the year free, but closing doesn't" {
+  with_server(() => {
+    operator = log_in("operator")
+    (a, b, ann) = (reel_round(operator), reel_round(operator), new_member(operator, "ann"))
+    good = row("LM358DR", "1")
+    expect upload(ann, a, [good, row("LM358DR", "-1")]).status() == 400
+    expect upload(ann, b, [good]).status() == 200
+    expect ann.delete("{b}/purchases").status() == 204
+    expect upload(ann, a, [good]).status() == 200
+
+    close_round(operator, a)
+    expect is_taken_by(upload(ann, b, [good]), a)
+    kill()
+    start([])
+    expect is_taken_by(upload(ann, b, [good]), a)
+    expect upload(ann, a, [good]).text_at("error") == "closed"
+  })
+}
+
+test "of two uploads at once to rounds for one year, just one is taken" {
+  with_server(() => {
+    operator = log_in("operator")
+    (rounds, ann) = ([reel_round(operator), reel_round(operator)], new_member(operator, "ann"))
+    replies = simulate(only: [], () => {
+      tasks.map_index(2, i => upload(ann, rounds[i], [row("LM358DR", "1")]))
+    })
+
+    (taken, refused) = if replies[0].status() == 200 { (0, 1) } else { (1, 0) }
+    expect replies[taken].status() == 200 and is_taken_by(replies[refused], rounds[taken])
+    expect ann.get("{rounds[taken]}/purchases").status() == 200
+    expect ann.get("{rounds[refused]}/purchases").status() == 404
+  })
+}
+
+test "a company that's invited again starts afresh" {
+  with_server(() => {
+    operator = log_in("operator")
+    (a, b, ann) = (reel_round(operator), reel_round(operator), new_member(operator, "ann"))
+    expect upload(ann, a, [row("LM358DR", "1")]).status() == 200
+    close_round(operator, a)
+    expect ann.delete("/me").status() == 204
+    wait(1m)
+    expect upload(new_member(operator, "ann"), b, [row("LM358DR", "1")]).status() == 200
   })
 }
 
