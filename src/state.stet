@@ -170,5 +170,15 @@ pub State is saved_state.Stored {
     kept_in_time =
       tx.keeps_rule("a company's purchases change only while the round is open", in_time)
     proved require kept_in_time
+
+    // Comparing two rounds that share most of their purchases would give away the rest.
+    once_a_year = contributions.all_changes(before.contributions, ((company, id), _, saved) => {
+      saved is none or contributions.keys_in(:under(company)).all(((_, other)) => {
+        other == id or rounds.get(other)?.terms.year != rounds.get(id)?.terms.year
+      })
+    })
+
+    kept_once_a_year = tx.keeps_rule("purchases go to only one round for a year", once_a_year)
+    proved require kept_once_a_year
   }
 }

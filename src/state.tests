@@ -1,6 +1,10 @@
 // These tests break each rule in `State.rules` on purpose. The routes never do, so nothing else
 // would notice if a rule were weakened or removed.
 import ./samples { sample_terms }
+import ./terms { Year }
+
+// A round besides "r", in which a company already has purchases.
+data Other { id: Str, year: Year, status: Status, company: Str }
 
 // Returns whether the rules let `user_id` make this edit while round "r" has the given status.
 fn is_allowed(
@@ -8,6 +12,7 @@ fn is_allowed(
   user_id: Str,
   make_edit: fn(edit State),
   now: Moment = Moment.epoch(),
+  others: [Other] = [],
 ) -> Bool {
   var before = State {}
   before.rounds.put("r", Round { terms: sample_terms(), status })
@@ -15,14 +20,20 @@ fn is_allowed(
   for name in ["ann", "bo"] { before.companies.put(name, Company { name }) }
   contribute(edit before, "ann", "ann")
   if status == :published { before.publications.put("r", Publication { benchmarks: [] }) }
+  for other in others {
+    terms = Terms { ..sample_terms(), year: other.year }
+    before.rounds.put(other.id, Round { terms, status: other.status })
+    contribute(edit before, other.company, other.company, other.id)
+  }
+
   var after = copy before, tx = saved_state.fake_tx(user_id, now)
   make_edit(edit after)
   saved_state.run_rules(before, after, edit tx)
   tx.broken_rule is none
 }
 
-fn contribute(edit state: State, company: Str, owner: Str) {
-  state.contributions.put((company, "r"), Private(owner, Contribution { orders: [] }))
+fn contribute(edit state: State, company: Str, owner: Str, round_id: Str = "r") {
+  state.contributions.put((company, round_id), Private(owner, Contribution { orders: [] }))
 }
 
 test "a round's terms never change" {
@@ -66,6 +77,24 @@ test "after closing, purchases go only with their company" {
     state.companies.remove("ann")
     state.contributions.remove(("ann", "r"))
   })
+}
+
+test "purchases go to only one round for a year, whatever the other's status" {
+  other = Other {
+    id: each("q", "s"),
+    year: each(2025, 2026),
+    status: each(Status.all),
+    company: each("bo", "bob"),
+  }
+
+  expect is_allowed(:open, "bo", state => contribute(edit state, "bo", "bo"), others: [other])
+    == (other.year != 2026 or other.company != "bo")
+}
+
+test "purchases that are already in several rounds for a year block nobody, and can be withdrawn" {
+  others = ["q", "s"].map(id => Other { id, year: 2026, status: :open, company: "ann" })
+  expect is_allowed(:open, "bo", state => contribute(edit state, "bo", "bo"), others: others)
+  expect is_allowed(:open, "ann", state => state.contributions.remove(("ann", "r")), others: others)
 }
 
 test "a removed member's purchases are deleted, and nobody else's are" {
