@@ -1,7 +1,6 @@
 # Notes
 
 ## Open questions
-- **Should there be only one round for a year?** The operator can open several, and a member can compare them. With five companies in one and a sixth added in the other, the two benchmarks gave the sixth's price of 1.07 as 1.073. One round a year would stop that, but a round with a mistake in its terms couldn't be run again.
 - **Is it still acceptable that a disguised split counts as separate orders?** SPEC.md says that splitting never increases an order's influence. But 5,000 pieces at 1.90, written as 25 unnumbered lines on different days, moved a benchmark from 1.02 to 1.32, and their buyer from `high` to `typical`. Merging a part's lines by month would limit that, but would make real weekly orders look larger.
 - **Should reel endings keep their own reel sizes?** `AD8605-REEL7` and `AD8605-REEL13` are one part with one reel size, so a 13-inch reel is silently counted as a 7-inch one, unless its line has a `reel_size`. The catalog could have a size for each spelling, or such a line could be refused.
 - **Should a separator between two digits matter?** It doesn't, so `BAV99,215` finds `BAV99215`. But `R-1,5K` is then silently counted as `R-15K`, and `1-480424-0` and `1480424-0` can't both be listed. If it mattered, operators would need more aliases.
@@ -18,6 +17,7 @@
 6. The same purchase counts the same, whatever its spelling, reel size or currency.
 7. One company's wild price doesn't drag the benchmark with it, whatever the size of its order.
 8. What I write on a line for something outside the catalog never changes how my other lines count.
+9. No upload puts my purchases in a second round for the same year.
 
 ## Other rules
 - The operator sets each round's thresholds: how many companies are enough, and what share is allowed. Fewer than five are never enough, since a member could then solve a benchmark for the others' prices.
@@ -30,6 +30,8 @@
 - An invitation works once, for two weeks, and a new one for the same company replaces it. Company names ignore case.
 - A company that leaves or is removed has its purchases deleted, though they can stay in the data folder's files for a day. Published benchmarks stay as they are.
 - A round's year must have ended. Purchases can't be replaced or withdrawn once it closes.
+- An upload that the year rules out gets `year_taken` even if its file is wrong too.
+- Purchases that an earlier version saved in two rounds for one year stay in both. Their company can't replace either until it withdraws the other.
 - Only merged orders are kept, and not the file or its order numbers. So a member uploads again to count parts that were added to the catalog later.
 - A file with no catalog part is refused. So is one with a return or a free sample of a catalog part, or a line for one of over a trillion pieces or a trillion in cost, or whose price is over a trillion in its own currency.
 - A quantity is a whole number, so half a reel has to be written in pieces. A unit is in lower case.

@@ -61,6 +61,13 @@ The last member paid about twice what the others would have for an order of that
 
 A refusal looks like `{"error": "closed", "message": "the round has closed"}`.
 
+## One round a year
+Comparing two rounds that share most of their purchases would give away the rest. So while a company has purchases in one round for a year, whatever that round's status, its upload to another gets a 409 `year_taken` that names the first. A round that has closed answers `closed` instead.
+
+Withdrawing from an open round frees the year. So if a round's terms have a mistake, the operator opens another, and members withdraw and upload again before the first closes. The rule has limits:
+- A closed round can't be run again, since its companies can no longer withdraw.
+- A company that's invited again starts afresh, so it can send the same purchases to a second round.
+
 ## The purchase file
 | Column | Holds |
 |-|-|
@@ -107,11 +114,12 @@ The numbers are those of the rules in NOTES.md. The proofs trust the library's s
 | 6 | Once a line's cells are read, its pieces are exact for its unit or reel, and its cost for its month's rate. Two such lines for a part, with the same date, pieces and cost, are the same order or are both refused | Reading the cells, and that spellings and aliases find the same part, with drawn spellings, units and rates |
 | 7 | | The fit, how it discounts outliers, and the rules for samples and for a wild price, which are tried on drawn markets |
 | 8 | | That a line outside the catalog is listed and changes no other, with generated cells |
+| 9 | No route or job saves a company's purchases in a round while it has any in another for that year. A company here is one account, and purchases that are already in two rounds stay | The refusal, and that the year is free for other companies and after a withdrawal |
 
 It's also proved that a part's savings are never negative, or more than was spent on it. The rest of a report is only tested. The store's rules, in src/state.stet, are checked at every change as well as proved.
 
 ## What it doesn't protect against
-Members that pool what they know, or an operator that invents companies, can narrow down the remaining members' prices. So can one member that compares two rounds for the same year. The thresholds count a whole benchmark's companies, so its slope may rest on two, and at a size that only one bought, it may be close to that one's price.
+Members that pool what they know, or an operator that invents companies, can narrow down the remaining members' prices. So can one member that compares two rounds for the same year, if some companies are in both, because they were invited again or uploaded before there was a rule against it. The thresholds count a whole benchmark's companies, so its slope may rest on two, and at a size that only one bought, it may be close to that one's price.
 
 Nothing checks that an upload is true. A member can pass one order off as many, or suppress a benchmark by claiming a huge volume.
 

@@ -254,7 +254,10 @@ test "a company's purchases go to only one round for a year" {
       expect upload(ann, a, [row("LM358DR", price)]).status() == 200
     }
 
-    expect is_taken_by(upload(ann, b, [row("LM358DR", "3")]), a)
+    for price in ["3", "-1"] {
+      expect is_taken_by(upload(ann, b, [row("LM358DR", price)]), a)
+    }
+
     expect ann.get("{a}/purchases").body
       == `{"orders":[{"part":"LM358DR","date":"2026-05-01","pieces":1000,"spend":2000.00}]}`
     expect ann.get("{b}/purchases").status() == 404

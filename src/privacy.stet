@@ -82,5 +82,11 @@ pub fn upload_keeps_secrets(
 
   first = outcome(() => purchases.read_upload(one, caller, id, now, sent))
   second = outcome(() => purchases.read_upload(other, caller, id, now, sent))
-  proof_only(not look_alike(one, other, caller.id, id) or identical(first, second))
+
+  // A caller also knows the other rounds, and which of those have its own purchases.
+  same_own_keys =
+    one.contributions.keys_in(:under(caller.id)) == other.contributions.keys_in(:under(caller.id))
+  spec is_alike =
+    look_alike(one, other, caller.id, id) and identical(one.rounds, other.rounds) and same_own_keys
+  proof_only(not is_alike or identical(first, second))
 }

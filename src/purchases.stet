@@ -10,6 +10,7 @@ import ./access
 import ./orders { Money }
 import ./purchase_file
 import ./state { Contribution, State, database }
+import ./terms { Terms }
 
 pub fn add_routes(edit router: http.Router<Text>) {
   router.write("DELETE /rounds/:id/purchases", withdraw)
@@ -43,9 +44,24 @@ fn upload(caller: SignedIn<Text>, request: Request, id: Str, body: http.Body) ->
 fn save(edit state: State, tx: Tx, id: Str, take contribution: Contribution) {
   claim if succeeds { state.uploaded(tx.user_id, id) == old contribution.orders }
 
-  access.check_company(state, tx.user_id)
-  _ = state.open_round(id, tx.now)  // It may have closed while the file was being read.
+  // While the file was being read, the round may have closed, or another upload taken its year.
+  _ = terms_for_upload(state, tx.user_id, id, tx.now)
   state.contributions.put((tx.user_id, id), Private(tx.user_id, contribution))
+}
+
+// Fails unless this company may upload to this round now.
+fn terms_for_upload(state: State, company: Str, id: Str, now: Moment) -> Terms {
+  access.check_company(state, company)
+  terms = state.open_round(id, now).terms
+  own_rounds = state.contributions.keys_in(:under(company)).map(((_, round_id)) => round_id)
+  taken = own_rounds.first_where(it => it != id and state.rounds.get(it)?.terms.year == terms.year)
+  if taken is some(other) {
+    // The service made this id, so it's safe in a reply and in the log.
+    reason = error.any_text("your purchases for that year are in round {other}")
+    fail error.conflict(reason, code: "year_taken")
+  }
+
+  terms
 }
 
 // Returns what to save, and what to tell the member.
@@ -56,8 +72,7 @@ pub fn read_upload(
   now: Moment,
   sent: [u8],
 ) -> (Contribution, Receipt) {
-  access.check_company(state, caller.id)
-  terms = state.open_round(id, now).terms
+  terms = terms_for_upload(state, caller.id, id, now)
   file = purchase_file.parse(sent, terms, key => state.parts.get((id, key)))
   error.check(not file.lines.is_empty(), "no line has a part that's in the round's catalog")
   merged = orders.merge(file.lines)
