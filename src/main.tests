@@ -312,6 +312,57 @@ test "a company that's invited again starts afresh" {
   })
 }
 
+// ## Reels
+
+fn one_reel(part: Str) -> Text { "PO1,2026-05-01,{part},1,reel,5000,USD," }
+
+test "a reel that's named differently from the listed one needs its own size" {
+  part = each("AD8605-REEL13", "ad8605/reel13-nd", "AD8605-REEL", "AD8605REEL", "LM358DR-REEL7")
+  with_server(() => {
+    operator = log_in("operator")
+    (round, ann) = (reel_round(operator), new_member(operator, "ann"))
+    reply = upload(ann, round, [one_reel(part)])
+    expect reply.status() == 400
+    message = reply.text_at("message")
+    expect message.starts_with("reel_size: ") and message.ends_with("line 2")
+    expect ann.get("{round}/purchases").status() == 404
+  })
+}
+
+test "every other spelling takes the catalog's size" {
+  with_server(() => {
+    operator = log_in("operator")
+    (round, ann) = (reel_round(operator), new_member(operator, "ann"))
+    for (part, pieces) in [
+      ("AD8605-REEL7", 3000),
+      ("ad8605reel7", 3000),
+      ("AD8605", 3000),
+      ("AD8605/TR", 3000),
+      ("LM358DR-REEL", 2500),
+    ] {
+      expect upload(ann, round, [one_reel(part)]).status() == 200
+      expect ann.get("{round}/purchases").int_at("orders.0.pieces") == pieces
+    }
+  })
+}
+
+test "another reel of a listed part counts with its own size, or by the piece" {
+  with_server(() => {
+    operator = log_in("operator")
+    (round, ann) = (reel_round(operator), new_member(operator, "ann"))
+    rows: List<Text> = [
+      "PO1,2026-05-01,AD8605-REEL13,1,reel,5000,USD,10000",
+      "PO2,2026-06-01,AD8605-REEL13,400,piece,0.60,USD,",
+    ]
+
+    expect upload(ann, round, rows).body
+      == `{"matched_lines":2,"orders":2,"spend":5240.00,"unmatched_lines":[]}`
+    expect ann.get("{round}/purchases").body
+      == `{"orders":[{"part":"AD8605-REEL7","date":"2026-05-01","pieces":10000,"spend":5000.00},`
+        + `{"part":"AD8605-REEL7","date":"2026-06-01","pieces":400,"spend":240.00}]}`
+  })
+}
+
 // ## Closing
 
 data Market { operator: TestClient, round: Text, ann: TestClient, rivals: List<TestClient> }
