@@ -90,3 +90,22 @@ pub fn same_letters(number: Str) -> List<Text> {
     number + own_endings.map(it => "{sim.one_of(["", sim.one_of(separators)])}{it}").join("")
   })
 }
+
+// Up to `most` packaging endings, of which over half name a reel.
+pub fn some_endings(most: Int) -> List<Text> {
+  List.filled_by(Sim.below(most + 1), _ => {
+    sim.one_of([sim.one_of(endings), sim.one_of(["REEL", "REEL7", "REEL13"])])
+  })
+}
+
+// The number with these endings, in either case. Each has a separator before it or not, and some
+// have one inside, as REEL-13 does.
+pub fn ending_in(number: Str, own_endings: [Text]) -> Text {
+  var spelling: Text = number
+  for ending in own_endings {
+    cut = sim.one_of([0, ending.size, Sim.below(ending.size)])
+    spelling.add("{ending[..cut]}{sim.one_of(["", sim.one_of(separators)])}{ending[cut..]}")
+  }
+
+  sim.one_of([spelling, spelling.lower_ascii()])
+}

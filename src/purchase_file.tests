@@ -66,6 +66,37 @@ test "a drawn purchase is read as the same order in every unit and currency" (
   }
 }
 
+// Every spelling finds the part here, as it would if the catalog had it as an alias.
+test "a reel is counted at the listed size only if it isn't named as another reel" (
+  _seed: sim.Seed,
+) {
+  for _ in 0..20 {
+    (listed, written) = (drawn.some_endings(2), drawn.some_endings(sim.one_of([1, 3, 20])))
+    number = drawn.ending_in(drawn.plain_number(), listed)
+    part = Part { number, family: "chips", reel_size: 3000 }
+    spelling = drawn.ending_in(drawn.plain_number(), written)
+
+    is_other_reel = ["REEL7", "REEL13"].any(it => written.has(it) and not listed.has(it))
+      or (written.has("REEL")
+        and not listed.has("REEL")
+        and listed.any(it => it.starts_with("REEL")))
+    for (unit, reel_size, pieces) in [
+      ("reel", "", 3000),
+      ("reel", "70", 70),
+      ("hundred", "", 100),
+    ] {
+      file = csv_of(["PO1,2026-07-01,\"{spelling}\",1,{unit},5000,USD,{reel_size}"])
+      if is_other_reel and unit == "reel" and reel_size == "" {
+        expect parse(file, sample_terms(), _ => part) fails e
+          and e.status == 400
+          and e.public_message().starts_with("reel_size: ")
+      } else {
+        expect parse(file, sample_terms(), _ => part).lines[0].bought.pieces == pieces
+      }
+    }
+  }
+}
+
 test "a large purchase isn't refused just for its unit or its currency" {
   var with_dong = sample_terms()
   with_dong.rates["VND"] = [0.00004]
