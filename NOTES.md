@@ -2,7 +2,6 @@
 
 ## Open questions
 - **Is it still acceptable that a disguised split counts as separate orders?** SPEC.md says that splitting never increases an order's influence. But 5,000 pieces at 1.90, written as 25 unnumbered lines on different days, moved a benchmark from 1.02 to 1.32, and their buyer from `high` to `typical`. Merging a part's lines by month would limit that, but would make real weekly orders look larger.
-- **Should reel endings keep their own reel sizes?** `AD8605-REEL7` and `AD8605-REEL13` are one part with one reel size, so a 13-inch reel is silently counted as a 7-inch one, unless its line has a `reel_size`. The catalog could have a size for each spelling, or such a line could be refused.
 - **Should a separator between two digits matter?** It doesn't, so `BAV99,215` finds `BAV99215`. But `R-1,5K` is then silently counted as `R-15K`, and `1-480424-0` and `1480424-0` can't both be listed. If it mattered, operators would need more aliases.
 - **Should a company over the allowed share be left out, instead of the benchmark?** Today one member's false line for a trillion pieces removes a part's benchmark for everyone, and the operator can't see whose it was.
 - **Should operators be able to remove each other?** A new `OPERATOR_NAME` adds an operator and leaves the old one its rights, and a new `OPERATOR_PASSWORD` alone changes nothing. So a stolen operator's account can't be shut out. The last operator can also leave, and its invitations still work.
@@ -18,6 +17,7 @@
 7. One company's wild price doesn't drag the benchmark with it, whatever the size of its order.
 8. What I write on a line for something outside the catalog never changes how my other lines count.
 9. No upload puts my purchases in a second round for the same year.
+10. A reel is never counted at the size that's listed for a differently named reel.
 
 ## Other rules
 - The operator sets each round's thresholds: how many companies are enough, and what share is allowed. Fewer than five are never enough, since a member could then solve a benchmark for the others' prices.
@@ -37,6 +37,7 @@
 - A quantity is a whole number, so half a reel has to be written in pieces. A unit is in lower case.
 - A part number's separators are a space, a tab and `- _ / # , +`. A point or a dash outside ASCII is part of the number. A spelling of over 1,000 bytes matches no part.
 - `L7805-TR` means `L7805` if the catalog has that, and otherwise `L7805TR`.
+- A reel's ending counts with or without separators, and before other endings, so `AD8605REEL` and `AD8605-REEL-13-ND` both name a reel. If a line names several, each has to be in the catalog's number.
 - Each line is converted at its own month's rate, and an order is dated by its first line.
 - Buying a part opens the benchmarks of its family and of each broader one, including those of other parts that are listed directly in them. It doesn't open a sibling family's.
 - A curve is flat, with `is_size_adjusted` false, unless some order is at least twice another whichever company is left out. A wild company's orders don't count toward that.

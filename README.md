@@ -76,7 +76,9 @@ Withdrawing from an open round frees the year. So if a round's terms have a mist
 | `part` | A number or an alias from the catalog. Case, separators and packaging endings such as `/TR` and `#PBF` don't matter |
 | `quantity`, `unit` | How many were bought, by the `piece`, `hundred`, `thousand` or `reel` |
 | `price`, `currency` | The price of one such unit, to six places at most |
-| `reel_size` | Optional: the pieces on a reel, in place of the catalog's |
+| `reel_size` | The pieces on a reel, in place of the catalog's. The column is optional |
+
+A `reel` needs its own `reel_size` if the catalog has none, or if its `part` has the ending `REEL`, `REEL7` or `REEL13` and the catalog's number doesn't have the same one. Aliases don't count for that. The exception is a plain `REEL` where the number has none of the three. **Every other spelling takes the catalog's size.** So with `AD8605-REEL7` listed, `AD8605` and `AD8605/TR` take its size, while `AD8605-REEL13` and `AD8605-REEL` need their own.
 
 Other columns are ignored. A line whose `part` isn't in the catalog, such as freight, tooling or a rebate, is left out whatever its other cells hold, and listed in the reply's `unmatched_lines`. It still counts toward the limit on lines. Broken CSV, a missing or repeated column from this table, or a wrong line for a catalog part refuses the whole file.
 
@@ -115,6 +117,7 @@ The numbers are those of the rules in NOTES.md. The proofs trust the library's s
 | 7 | | The fit, how it discounts outliers, and the rules for samples and for a wild price, which are tried on drawn markets |
 | 8 | | That a line outside the catalog is listed and changes no other, with generated cells |
 | 9 | No route or job saves a company's purchases in a round while it has any in another for that year. A company here is one account, and purchases that are already in two rounds stay | The refusal, and that the year is free for other companies and after a withdrawal |
+| 10 | A reel with no size of its own is refused, unless its name was found to be that of the listed reel | Comparing the names, with drawn endings |
 
 It's also proved that a part's savings are never negative, or more than was spent on it. The rest of a report is only tested. The store's rules, in src/state.stet, are checked at every change as well as proved.
 

@@ -67,7 +67,7 @@ const endings: [Str] = [
 ]
 
 // The same number, with separators anywhere, up to three packaging endings, and mixed case.
-pub fn respelled(number: Str) -> Text {
+pub fn respelled(number: Str, except: [Str] = []) -> Text {
   var spelling = ""
   for letter in number.chars {
     for _ in 0..Sim.below(3) { spelling.add(sim.one_of(separators)) }
@@ -75,7 +75,7 @@ pub fn respelled(number: Str) -> Text {
   }
 
   for _ in 0..Sim.below(4) {
-    spelling.add("{sim.one_of(separators)}{sim.one_of(endings)}")
+    spelling.add("{sim.one_of(separators)}{sim.one_of(endings.filter(it => not except.has(it)))}")
   }
 
   if Sim.below(2) == 1 { spelling.add(sim.one_of(separators)) }

@@ -94,3 +94,23 @@ pub fn find(spelling: Str, look_up: fn(Str) -> Part?) -> Part? {
 
   none
 }
+
+// Whether a reel that's spelled this way is the one whose size the catalog lists. A plain REEL is,
+// if the part's number names no reel.
+pub fn Part.is_listed_reel(self, spelling: Str) -> Bool {
+  listed = reels_named(@number)
+  reels_named(spelling).all(reel => listed.has(reel) or (reel == "REEL" and listed.is_empty()))
+}
+
+// The reels among the packaging codes that a spelling ends in. Separators don't matter here, since
+// `find` and an alias can both match a code that has none before it.
+fn reels_named(spelling: Str) -> List<Text> {
+  letters = words_of(spelling).join("")
+  var stem = letters[..], reels = List<Text>()
+  while packaging_codes.first_where(it => stem.ends_with(it)) is some(code) {
+    if code.starts_with("REEL") { reels.push_unique(code) }
+    stem = stem.trim_suffix(code)
+  }
+
+  reels
+}

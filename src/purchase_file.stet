@@ -116,6 +116,7 @@ table Problem  | message: Literal {
   other_year   | "date: isn't in the round's year"
   no_rate      | "currency: has no rate in this round"
   no_reel_size | "reel_size: is needed, since the catalog has none for this part"
+  other_reel   | "reel_size: is needed, since the catalog's size isn't for a reel of this name"
   too_many     | "quantity: comes to more than a trillion pieces"
   too_costly   | "price: makes the line cost more than a trillion"
 }
@@ -127,8 +128,8 @@ spec fn Row.pieces(self, part: Part) -> Int? {
     (:hundred, _, _) => @quantity * 100
     (:thousand, _, _) => @quantity * 1000
     (:reel, some(own_size), _) => @quantity * own_size
-    (:reel, none, some(listed_size)) => @quantity * listed_size
-    (:reel, none, none) => none
+    (:reel, none, some(listed_size)) if part.is_listed_reel(@part) => @quantity * listed_size
+    (:reel, none, _) => none
   }
 }
 
@@ -165,7 +166,7 @@ fn unify(row: Row, part: Part, terms: Terms) -> Order {
     :piece => 1
     :hundred => 100
     :thousand => 1000
-    :reel => row.reel_size else part.reel_size else fail Problem.no_reel_size
+    :reel => row.reel_size else listed_reel_size(part, row.part)
   }
 
   cost = (i128(row.quantity) * row.price.units).checked_mul(rate.units) else fail Problem.too_costly
@@ -173,4 +174,10 @@ fn unify(row: Row, part: Part, terms: Terms) -> Order {
   pieces = row.quantity * pieces_per_unit
   if pieces > max_line_pieces { fail Problem.too_many }
   Order { part: part.number, family: part.family, date: row.date, pieces, cost }
+}
+
+fn listed_reel_size(part: Part, spelling: Str) -> ReelSize {
+  size = part.reel_size else fail Problem.no_reel_size
+  if not part.is_listed_reel(spelling) { fail Problem.other_reel }
+  size
 }

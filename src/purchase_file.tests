@@ -56,9 +56,11 @@ test "a drawn purchase is read as the same order in every unit and currency" (
   ]
 
   for (unit, size, reel_size) in units {
+    // These need a size of their own, as the next test shows.
+    other_reels: [Str] = if unit == "reel" and reel_size == "" { ["REEL7", "REEL13"] } else { [] }
     for (currency, rate) in [("USD", 100), ("eur", Int(euro)), ("Gbp", Int(pound[month - 1]))] {
       price = Price.units(millionths * size * 100 / rate)
-      part = drawn.respelled("R10K")
+      part = drawn.respelled("R10K", except: other_reels)
       row = "PO1,{date},\"{part}\",{pieces / size},{unit},{price},{currency},{reel_size}"
       expect parse(csv_of([row]), drawn_terms, find_sample_part).lines.map(line => line.bought)
         == [Order { part: "R-10K", family: "resistors", date, pieces, cost }]
