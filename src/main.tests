@@ -8,7 +8,7 @@ import server/scenarios { Reply, TestClient, anonymous, as_user, day, kill, star
 import server/two_worlds
 import ./clients {
   await_benchmarks, close_round, invite, join, log_in, new_member, oldest_two_rounds, open_round,
-  row, upload,
+  row, try_login, upload,
 }
 import ./drawn { Bought, Listed }
 import ./model
@@ -360,6 +360,40 @@ test "another reel of a listed part counts with its own size, or by the piece" {
     expect ann.get("{round}/purchases").body
       == `{"orders":[{"part":"AD8605-REEL7","date":"2026-05-01","pieces":10000,"spend":5000.00},`
         + `{"part":"AD8605-REEL7","date":"2026-06-01","pieces":400,"spend":240.00}]}`
+  })
+}
+
+// ## Replacing the operator
+
+fn start_as(name: Str) {
+  start(["OPERATOR_NAME={name}", "OPERATOR_PASSWORD={name} password"])
+}
+
+test "a new operator shuts out the old one and its invitations, and no other start does" {
+  with_server(() => {
+    first = log_in("operator")
+    (round, ann, bolt) = (reel_round(first), new_member(first, "ann"), invite(first, "Bolt"))
+    expect upload(ann, round, [row("LM358DR", "1")]).status() == 200
+    purchases = ann.get("{round}/purchases").body
+
+    start_as("operator2")
+    expect first.get("/rounds").status() == 401 and try_login("operator").status() == 401
+    refused = join("bo", bolt)
+    expect refused.status() == 403 and refused.text_at("error") == "bad_invitation"
+    expect ann.get("{round}/purchases").body == purchases
+    second = log_in("operator2")
+    expect join("bo", invite(second, "Bolt")).status() == 201
+    close_round(second, round)
+
+    cogs = invite(second, "Cogs")
+    for name in ["operator2", "operator", "ann", ""] {
+      start_as(name)
+      expect second.get("/companies").status() == 200
+      expect first.get("/rounds").status() == 401 and try_login("operator").status() == 401
+      expect ann.get("/companies").status() == 403
+    }
+
+    expect join("cy", cogs).status() == 201
   })
 }
 
