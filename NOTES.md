@@ -4,7 +4,6 @@
 - **Is it still acceptable that a disguised split counts as separate orders?** SPEC.md says that splitting never increases an order's influence. But 5,000 pieces at 1.90, written as 25 unnumbered lines on different days, moved a benchmark from 1.02 to 1.32, and their buyer from `high` to `typical`. Merging a part's lines by month would limit that, but would make real weekly orders look larger.
 - **Should a separator between two digits matter?** It doesn't, so `BAV99,215` finds `BAV99215`. But `R-1,5K` is then silently counted as `R-15K`, and `1-480424-0` and `1480424-0` can't both be listed. If it mattered, operators would need more aliases.
 - **Should a company over the allowed share be left out, instead of the benchmark?** Today one member's false line for a trillion pieces removes a part's benchmark for everyone, and the operator can't see whose it was.
-- **Should operators be able to remove each other?** A new `OPERATOR_NAME` adds an operator and leaves the old one its rights, and a new `OPERATOR_PASSWORD` alone changes nothing. So a stolen operator's account can't be shut out. The last operator can also leave, and its invitations still work.
 - **Should a packaging ending always be dropped when no separator comes before it?** `L7805TR` finds a part whose number is `L7805-TR`, but not one that's listed as `L7805`, even with `L7805-TR` as an alias. That falls short of rule 6, but some parts' own numbers end in those letters, and dropping them would pool different parts. Such a line is listed as unmatched, until the operator adds it as an alias.
 
 ## Rules that must always hold
@@ -18,6 +17,7 @@
 8. What I write on a line for something outside the catalog never changes how my other lines count.
 9. No upload puts my purchases in a second round for the same year.
 10. A reel is never counted at the size that's listed for a differently named reel.
+11. Once an operator is replaced, nothing that it held lets anyone in.
 
 ## Other rules
 - The operator sets each round's thresholds: how many companies are enough, and what share is allowed. Fewer than five are never enough, since a member could then solve a benchmark for the others' prices.
@@ -28,6 +28,8 @@
 - A family's benchmark leaves out its well-reported parts, since comparing it with theirs would expose the thin ones. So some thin parts get no benchmark.
 - A company has one account. Nobody can reset its password, since they could then read its purchases, so the operator removes the company and invites it again.
 - An invitation works once, for two weeks, and a new one for the same company replaces it. Company names ignore case.
+- The operator can leave. Its invitations still work until a start adds another.
+- A replaced operator's account is removed, so its login gets a 401 like any unknown name's, and a company may then take the name.
 - A company that leaves or is removed has its purchases deleted, though they can stay in the data folder's files for a day. Published benchmarks stay as they are.
 - A round's year must have ended. Purchases can't be replaced or withdrawn once it closes.
 - An upload that the year rules out gets `year_taken` even if its file is wrong too.

@@ -61,6 +61,15 @@ The last member paid about twice what the others would have for an order of that
 
 A refusal looks like `{"error": "closed", "message": "the round has closed"}`.
 
+## Replacing the operator
+If the operator's account is lost or stolen, restart with a new name and password:
+
+    OPERATOR_NAME=operator2 OPERATOR_PASSWORD='another long password' tmp/main
+
+That account becomes the only operator. Every earlier operator's tokens and logins are refused, and every invitation that was still unused gets `bad_invitation`. Companies, their tokens and purchases, and rounds stay as they are, so look through `GET /companies` and remove any that a thief invented.
+
+**Check that the new account gets a 200 from `GET /companies`.** A start changes nothing if it has no name, a name that an earlier start used, a member's name, or a password of under 8 characters. The server then runs with the operator that it had. So a new password alone replaces nobody, and if an earlier version left several operators, they all stay until a start has another new name.
+
 ## One round a year
 Comparing two rounds that share most of their purchases would give away the rest. So while a company has purchases in one round for a year, whatever that round's status, its upload to another gets a 409 `year_taken` that names the first. A round that has closed answers `closed` instead.
 
@@ -118,6 +127,7 @@ The numbers are those of the rules in NOTES.md. The proofs trust the library's s
 | 8 | | That a line outside the catalog is listed and changes no other, with generated cells |
 | 9 | No route or job saves a company's purchases in a round while it has any in another for that year. A company here is one account, and purchases that are already in two rounds stay | The refusal, and that the year is free for other companies and after a withdrawal |
 | 10 | A reel with no size of its own is refused, unless its name was found to be that of the listed reel | Comparing the names, with drawn endings |
+| 11 | | That only the latest operator's password, tokens and invitations work, in drawn histories of starts, and that a crash or a failed disk leaves none half replaced |
 
 It's also proved that a part's savings are never negative, or more than was spent on it. The rest of a report is only tested. The store's rules, in src/state.stet, are checked at every change as well as proved.
 

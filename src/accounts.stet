@@ -1,10 +1,12 @@
-// Logging in and out, changing a password and leaving. companies.stet has joining.
+// Adding the operator, logging in and out, changing a password and leaving. companies.stet has
+// joining.
 import json { Json }
 import server/account
 import server/http { Anyone, NoLimit, Request, Response, SignedIn }
 import server/members
+import server/saved_state { Draft }
 import server/verbs { Verbs }
-import ./state { database, State }
+import ./state { database, operator_role, State }
 
 pub fn add_routes(edit router: http.Router<Text>) {
   router.write("POST /logout", log_out)
@@ -17,6 +19,27 @@ pub fn add_routes(edit router: http.Router<Text>) {
   })
 
   members.on_removed(edit router, database, State.remove_member)
+}
+
+// If OPERATOR_NAME is new, its account becomes the only operator, in the change that adds it.
+pub fn add_operator_from_env() {
+  members.add_admin_from_env_with(
+    "OPERATOR_NAME",
+    "OPERATOR_PASSWORD",
+    database,
+    operator_role,
+    (Draft { state, tx }, added) => {
+      for member in tx.members.list().items {
+        if member.role == operator_role and member.id != added.id {
+          // Whoever starts the server outranks every operator.
+          members.remove_account(edit tx, member.id, members.allowed_by_app(), database)
+        }
+      }
+
+      // This ends the earlier invitations. A thief could make more than one change can delete.
+      state.operator_id = added.id
+    },
+  )
 }
 
 // server/members limits how often this is called.

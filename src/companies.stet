@@ -34,7 +34,13 @@ fn invite(caller: Staff<Text>, request: Request, new: NewInvitation) -> Response
 
     code = codec.hex(Random.bytes(32))
     expires_at = tx.now + invitation_lifetime
-    invitation = Invitation { company: new.company, code_hash: sha256.sha256(code), expires_at }
+    invitation = Invitation {
+      company: new.company,
+      code_hash: sha256.sha256(code),
+      expires_at,
+      operator_id: state.operator_id,
+    }
+
     state.invitations.put(name_key, invitation)
     tx.mark_response_secret()
     Created(InvitationReply { company: new.company, code, expires_at }).respond()
@@ -44,7 +50,8 @@ fn invite(caller: Staff<Text>, request: Request, new: NewInvitation) -> Response
 // Returns the invitation and its key.
 fn find_invitation(state: State, code: Str, now: Moment) -> (Text, Invitation) {
   if state.invitations.find(it => it.code_hash, sha256.sha256(code)) is some((key, invitation))
-      and now < invitation.expires_at {
+      and now < invitation.expires_at
+      and invitation.operator_id == state.operator_id {
     return (key, invitation)
   }
 

@@ -21,7 +21,13 @@ pub CompanyIndexes is store.Indexes<Text, Company> {
   }
 }
 
-pub data Invitation { company: CompanyName, code_hash: [u8; 32], expires_at: Moment }
+pub data Invitation {
+  company: CompanyName,
+  code_hash: [u8; 32],
+  expires_at: Moment,
+  operator_id: Text = "",  // It works only while this is the State's.
+}
+
 pub data InvitationIndexes { code_hash: store.Index<[u8; 32]> }
 
 pub InvitationIndexes is store.Indexes<Text, Invitation> {
@@ -46,6 +52,8 @@ pub data Contribution { orders: List<Order> }
 pub data Publication { benchmarks: List<Benchmark> }
 
 pub type State {
+  // The operator that was added last, even if it has left. It's "" in data from before this field.
+  pub operator_id: Text = "",
   // By the id of the company's account.
   pub companies: store.Table<Text, Company, store.InMemory, CompanyIndexes> = store.Table(),
   // By the `unicode.name_key` of the company's name.
@@ -103,8 +111,16 @@ pub spec fn State.uploaded(self, company: Str, round_id: Str) -> [Order] {
 // Deletes a removed member's rows. The library calls it as that member.
 pub fn State.remove_member(edit self, edit tx: Tx, _member_id: Str) {
   // A new table won't compile until it's listed here.
-  State { companies: _, invitations: _, rounds: _, parts: _, contributions: _, publications: _ } =
-    self
+  State {
+    operator_id: _,
+    companies: _,
+    invitations: _,
+    rounds: _,
+    parts: _,
+    contributions: _,
+    publications: _,
+  } = self
+
   @companies.remove(tx.user_id)
   _ = @contributions.remove_range(:under(tx.user_id))
 }
@@ -116,7 +132,15 @@ pub State is saved_state.Stored {
   // This runs after every change, whichever route or job made it. If a rule is broken, nothing is
   // saved.
   fn rules(before: State, after: State, edit tx: Tx) {
-    State { companies, invitations: _, rounds, parts: catalog, contributions, publications } = after
+    State {
+      operator_id: _,
+      companies,
+      invitations: _,
+      rounds,
+      parts: catalog,
+      contributions,
+      publications,
+    } = after
 
     terms_stay = rounds.all_changes(before.rounds, (_, old_round, new_round) => {
       old_round is none or new_round?.terms == old_round?.terms
