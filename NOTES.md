@@ -1,10 +1,7 @@
 # Notes
 
 ## Open questions
-- **Is it still acceptable that a disguised split counts as separate orders?** SPEC.md says that splitting never increases an order's influence. But 5,000 pieces at 1.90, written as 25 unnumbered lines on different days, moved a benchmark from 1.02 to 1.32, and their buyer from `high` to `typical`. Merging a part's lines by month would limit that, but would make real weekly orders look larger.
-- **Should a separator between two digits matter?** It doesn't, so `BAV99,215` finds `BAV99215`. But `R-1,5K` is then silently counted as `R-15K`, and `1-480424-0` and `1480424-0` can't both be listed. If it mattered, operators would need more aliases.
-- **Should a company over the allowed share be left out, instead of the benchmark?** Today one member's false line for a trillion pieces removes a part's benchmark for everyone, and the operator can't see whose it was.
-- **Should a packaging ending always be dropped when no separator comes before it?** `L7805TR` finds a part whose number is `L7805-TR`, but not one that's listed as `L7805`, even with `L7805-TR` as an alias. That falls short of rule 6, but some parts' own numbers end in those letters, and dropping them would pool different parts. Such a line is listed as unmatched, until the operator adds it as an alias.
+None.
 
 ## Rules that must always hold
 1. Nobody else sees or changes my purchases, not even the operator.
@@ -23,7 +20,8 @@
 - The operator sets each round's thresholds: how many companies are enough, and what share is allowed. Fewer than five are never enough, since a member could then solve a benchmark for the others' prices.
 - A benchmark's volume is pieces bought, and not money spent.
 - The operator says which companies are separate, by inviting each one. If anyone could sign up, one buyer could pose as several.
-- An order that's split under different numbers and different dates counts as separate orders. They weigh no more in all, but each is placed on the curve at its own size.
+- A company that's over the allowed share withholds the benchmark, and isn't left out of it.
+- Lines with different numbers and different dates are separate orders. They weigh no more in all, but each is placed on the curve at its own size. Passing one order off as many is a false upload.
 - One piece is enough to have contributed to a family, so a token purchase opens its benchmarks.
 - A family's benchmark leaves out its well-reported parts, since comparing it with theirs would expose the thin ones. So some thin parts get no benchmark.
 - A company has one account. Nobody can reset its password, since they could then read its purchases, so the operator removes the company and invites it again.
@@ -32,13 +30,16 @@
 - A replaced operator's account is removed, so its login gets a 401 like any unknown name's, and a company may then take the name.
 - A company that leaves or is removed has its purchases deleted, though they can stay in the data folder's files for a day. Published benchmarks stay as they are.
 - A round's year must have ended. Purchases can't be replaced or withdrawn once it closes.
+- An upload that's retried after closing gets `closed`, even if the first try was saved.
 - An upload that the year rules out gets `year_taken` even if its file is wrong too.
 - Purchases that an earlier version saved in two rounds for one year stay in both. Their company can't replace either until it withdraws the other.
 - Only merged orders are kept, and not the file or its order numbers. So a member uploads again to count parts that were added to the catalog later.
 - A file with no catalog part is refused. So is one with a return or a free sample of a catalog part, or a line for one of over a trillion pieces or a trillion in cost, or whose price is over a trillion in its own currency.
 - A quantity is a whole number, so half a reel has to be written in pieces. A unit is in lower case.
 - A part number's separators are a space, a tab and `- _ / # , +`. A point or a dash outside ASCII is part of the number. A spelling of over 1,000 bytes matches no part.
+- A separator between digits doesn't matter, since exports often drop them. So `BAV99,215` finds `BAV99215`, and `R-1,5K` finds `R-15K`.
 - `L7805-TR` means `L7805` if the catalog has that, and otherwise `L7805TR`.
+- `L7805TR` doesn't find `L7805`, unless it's an alias. An unmatched line is listed, while a wrong match would go unseen.
 - A reel's ending counts with or without separators, and before other endings, so `AD8605REEL` and `AD8605-REEL-13-ND` both name a reel. If a line names several, each has to be in the catalog's number.
 - Each line is converted at its own month's rate, and an order is dated by its first line.
 - Buying a part opens the benchmarks of its family and of each broader one, including those of other parts that are listed directly in them. It doesn't open a sibling family's.
