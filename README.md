@@ -68,7 +68,7 @@ If the operator's account is lost or stolen, restart with a new name and passwor
 
 That account becomes the only operator. Every earlier operator's tokens and logins are refused, and every invitation that was still unused gets `bad_invitation`. Companies, their tokens and purchases, and rounds stay as they are, so look through `GET /companies` and remove any that a thief invented.
 
-**Check that the new account gets a 200 from `GET /companies`.** A start changes nothing if it has no name, a name that an earlier start used, a member's name, or a password of under 8 characters. The server then runs with the operator that it had. So a new password alone replaces nobody, and if an earlier version left several operators, they all stay until a start has another new name.
+**Check that the new account gets a 200 from `GET /companies`.** A start changes nothing if it has no name, a name that any operator has had, a member's name, or a password of under 8 characters. The server then runs with the operator that it had. So a new password alone replaces nobody, and if an earlier version left several operators, they all stay until a start has another new name.
 
 ## One round a year
 Comparing two rounds that share most of their purchases would give away the rest. So while a company has purchases in one round for a year, whatever that round's status, its upload to another gets a 409 `year_taken` that names the first. A round that has closed answers `closed` instead.
