@@ -1,7 +1,7 @@
 # Notes
 
 ## Open questions
-None.
+- Should a wrong price on an unmatched reference be ignored, as on an unmatched line of a purchase file? For now it gets the whole request a 400, like any wrong price.
 
 ## Rules that must always hold
 1. Nobody else sees or changes my purchases, not even the operator.
@@ -15,6 +15,8 @@ None.
 9. No upload puts my purchases in a second round for the same year.
 10. A reel is never counted at the size that's listed for a differently named reel.
 11. Once an operator is replaced, nothing that it held lets anyone in.
+12. Like for like, a part never looks overpriced just for being a dearer part. Multiplying its reference and every price paid for it by the same number changes no such curve, and no premium against one, rounding aside.
+13. Once a round closes, its references and my report never change.
 
 ## Other rules
 - The operator sets each round's thresholds: how many companies are enough, and what share is allowed. Fewer than five are never enough, since a member could then solve a benchmark for the others' prices.
@@ -23,7 +25,10 @@ None.
 - A company that's over the allowed share withholds the benchmark, and isn't left out of it.
 - Lines with different numbers and different dates are separate orders. They weigh no more in all, but each is placed on the curve at its own size. Passing one order off as many is a false upload.
 - One piece is enough to have contributed to a family, so a token purchase opens its benchmarks.
-- A family's benchmark leaves out its well-reported parts, since comparing it with theirs would expose the thin ones. So some thin parts get no benchmark.
+- A family's benchmarks leave out its well-reported parts, since comparing them with theirs would expose the thin ones. So some thin parts get no benchmark.
+- A like-for-like benchmark takes its parts even if the family's other thin parts are then too few for an ordinary one.
+- `matched` counts a request's entries, so a part that's sent twice at one price counts twice. `null` and a price for one part are two different prices.
+- A reference belongs to the part, whichever spelling set it, so an alias that's added later has it too. An unmatched entry isn't kept for a part that's added later.
 - A company has one account. Nobody can reset its password, since they could then read its purchases, so the operator removes the company and invites it again.
 - An invitation works once, for two weeks, and a new one for the same company replaces it. Company names ignore case.
 - The operator can leave. Its invitations still work until a start adds another.
@@ -45,5 +50,5 @@ None.
 - Buying a part opens the benchmarks of its family and of each broader one, including those of other parts that are listed directly in them. It doesn't open a sibling family's.
 - A curve is flat, with `is_size_adjusted` false, unless some order is at least twice another whichever company is left out. A wild company's orders don't count toward that.
 - A price is `high` or `low` if it's further from the curve than the spread, and than 1%.
-- A part's savings are what was spent less what the curve gives for the same orders, so a cheap order offsets a dear one. Savings against a family are totaled apart, since they compare different parts.
-- Prices are shown to four significant digits, and amounts to two places.
+- A part's savings are what was spent less what the curve gives for the same orders, so a cheap order offsets a dear one. Savings against a part's own benchmark, a like-for-like one and a family's ordinary one are totaled apart, since each is less sure than the one before.
+- Prices are shown to four significant digits, and amounts to two places. A reference is shown with all of its digits.
