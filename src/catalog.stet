@@ -62,14 +62,20 @@ fn add(caller: Staff<Text>, request: Request, id: Str, new: NewParts) -> Respons
 
 type PageSize = Int where 1 <= it <= 1000
 data Wanted is http.Query { from: Text = "", limit: PageSize = 100 }
-data Spelling { spelling: Text, number: Text, family: Text, reel_size: Int? }
+data Spelling { spelling: Text, number: Text, family: Text, reel_size: Int?, reference_price: F64? }
 data CatalogReply is Json { parts: List<Spelling>, next: Text? }
 
 fn list(_: SignedIn<Text>, request: Request, id: Str, wanted: Wanted) -> CatalogReply {
   database.read(request, state => {
     _ = state.round(id)
     page = state.parts.all().under(id).page(wanted.from, wanted.limit, ((_, spelling), part) => {
-      Spelling { spelling, number: part.number, family: part.family, reel_size: part.reel_size }
+      Spelling {
+        spelling,
+        number: part.number,
+        family: part.family,
+        reel_size: part.reel_size,
+        reference_price: state.references.get((id, part.number)).map(it => parts.price_of(it)),
+      }
     })
 
     CatalogReply { parts: page.items, next: page.next }

@@ -37,6 +37,12 @@ pub fn oldest_two_rounds(client: TestClient) -> List<Text> {
   [size - 2, size - 1].map(index => "/rounds/{listed.text_at("rounds.{index}.id")}")
 }
 
+// Each entry is a spelling, and its price as JSON.
+pub fn set_references(operator: TestClient, round: Str, entries: [(Text, Text)]) -> Reply {
+  listed = entries.map(((part, price)) => "\{\"part\":{json.quote(part)},\"price\":{price}}")
+  operator.post("{round}/references", "\{\"references\":[{listed.join(",")}]}")
+}
+
 pub fn upload(member: TestClient, round: Str, rows: [Text]) -> Reply {
   member.put("{round}/purchases", samples.csv_of(rows), :text)
 }

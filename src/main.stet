@@ -18,6 +18,7 @@ import ./companies
 import ./curve
 import ./privacy
 import ./purchases
+import ./references
 import ./results
 import ./rounds
 import ./state { database, operator_role }
@@ -39,6 +40,7 @@ fn add_routes(edit router: http.Router<Text>) {
   companies.add_routes(edit router)
   rounds.add_routes(edit router)
   catalog.add_routes(edit router)
+  references.add_routes(edit router)
   purchases.add_routes(edit router)
   closing.add_routes(edit router)
   results.add_routes(edit router)

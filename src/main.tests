@@ -8,7 +8,7 @@ import server/scenarios { Reply, TestClient, anonymous, as_user, day, kill, star
 import server/two_worlds
 import ./clients {
   await_benchmarks, close_round, invite, join, log_in, new_member, oldest_two_rounds, open_round,
-  row, try_login, upload,
+  row, set_references, try_login, upload,
 }
 import ./drawn { Bought, Listed }
 import ./model
@@ -812,6 +812,125 @@ test "however the members split and shuffle their files, they get the same curve
   })
 }
 
+// ## Reference prices
+
+// Opens a round that also lists M1 to M6, N1 to N5, P and J1. M2 has the alias X2.
+fn mcu_round(operator: TestClient, family_of_m4_and_m5: Str = "ics/mcu") -> Text {
+  round = open_round(operator)
+  for number in "M1 M2 M3 M4 M5 M6 N1 N2 N3 N4 N5 P J1".words() {
+    family = match number {
+      "M4" | "M5" => family_of_m4_and_m5
+      "J1" => "connectors"
+      else => "ics/mcu"
+    }
+
+    aliases: List<Text> = if number == "M2" { ["X2"] } else { [] }
+    listing = json.object().put("number", number).put("family", family).put("aliases", aliases)
+    expect operator.post("{round}/parts", "\{\"parts\":[{listing.finish()}]}").status() == 204
+  }
+
+  round
+}
+
+const mcu_references: List<(Text, Text)> = [
+  ("M1", "1"),
+  ("M2", "2"),
+  ("M3", "5"),
+  ("M4", "10"),
+  ("M5", "20"),
+]
+
+data Spelled is json.Json { spelling: Text, reference_price: json.RawJson? }
+
+// Each spelling in the catalog that shows a reference, as in "M1=1 M2=2".
+fn references_shown(client: TestClient, round: Str) -> Text {
+  listed = client.get("{round}/parts").json_at("parts")
+  page = json.try_decode<List<Spelled>>(listed) else panic("it's a page of the catalog")
+  page.filter_map(it => it.reference_price.map(price => "{it.spelling}={price.text()}")).join(" ")
+}
+
+test "references are matched as purchases are, and can be replaced or removed" {
+  with_server(() => {
+    operator = log_in("operator")
+    (round, other, ann) = (mcu_round(operator), mcu_round(operator), new_member(operator, "ann"))
+    sent: List<(Text, Text)> = [
+      ("m1/tr", "1"),
+      ("X2", "2"),
+      ("M3", "5"),
+      ("NOPE", "7"),
+      ("M4", "10"),
+      ("M5", "99"),
+    ]
+    expect set_references(operator, round, sent).body == `{"matched":5,"unmatched":["NOPE"]}`
+    expect references_shown(ann, round) == "M1=1 M2=2 M3=5 M4=10 M5=99 X2=2"
+    expect set_references(operator, round, [("M3", "null")]).int_at("matched") == 1
+    expect references_shown(ann, round) == "M1=1 M2=2 M4=10 M5=99 X2=2"
+    expect set_references(operator, round, [("M3", "5"), ("M5", "20")]).status() == 200
+
+    kill()
+    start([])
+    expect references_shown(ann, round) == "M1=1 M2=2 M3=5 M4=10 M5=20 X2=2"
+    expect references_shown(ann, other) == ""
+  })
+}
+
+test "a request may be empty, repeat a price or remove nothing, and every digit is kept" {
+  with_server(() => {
+    operator = log_in("operator")
+    round = mcu_round(operator)
+    expect set_references(operator, round, []).body == `{"matched":0,"unmatched":[]}`
+    sent: List<(Text, Text)> = [
+      ("z ", "1"),
+      ("M1", "1e-06"),
+      ("M2", "1000000"),
+      ("", "null"),
+      ("x2", "1000000.0"),
+      ("M3", "null"),
+      ("z ", "2"),
+      ("R-10K", "999999.999999"),
+    ]
+
+    expect set_references(operator, round, sent).body == `{"matched":5,"unmatched":["z ","","z "]}`
+    with_alias = `{"parts":[{"number":"M1","family":"ics/mcu","aliases":["Z"]}]}`
+    expect operator.post("{round}/parts", with_alias).status() == 204
+    expect references_shown(operator, round)
+      == "31110K=999999.999999 M1=0.000001 M2=1000000 " + "R10K=999999.999999 X2=1000000 Z=0.000001"
+  })
+}
+
+test "a refused request changes no reference" {
+  with_server(() => {
+    operator = log_in("operator")
+    (round, ann) = (mcu_round(operator), new_member(operator, "ann"))
+    expect set_references(operator, round, mcu_references).status() == 200
+    good: (Text, Text) = ("M1", "3")
+    expect set_references(ann, round, [good]).status() == 403
+    expect set_references(operator, "/rounds/other", [good]).status() == 404
+    expect set_references(operator, round, List.filled(10_001, good)).status() == 413
+    expect set_references(operator, round, [("M1", "0.0000001")]).status() == 400
+    expect operator.post("{round}/references", `{"references":[{"part":"M1"}]}`).status() == 400
+    wrong: List<(Text, Text)> = [
+      ("M2", "0"),
+      ("M2", "-1"),
+      ("M2", "1000000.000001"),
+      ("M2", "true"),
+      ("NOPE", "0"),
+      ("m1/tr", "4"),
+      ("M1", "null"),
+    ]
+
+    for entry in wrong {
+      expect set_references(operator, round, [good, entry]).status() == 400
+      expect set_references(operator, round, [entry, good]).status() == 400
+    }
+
+    close_round(operator, round)
+    late = set_references(operator, round, [good])
+    expect late.status() == 409 and late.text_at("error") == "closed"
+    expect references_shown(ann, round) == "M1=1 M2=2 M3=5 M4=10 M5=20 X2=2"
+  })
+}
+
 // ## Secrecy
 
 // Rounds belong to no member, so an open one and a published one are there before any is set up.
@@ -839,6 +958,7 @@ fn set_up_customer(name: Str) -> Customer {
   operator = log_in("operator")
   (member, spare) = (log_in(name), log_in(name))
   [published, open] = oldest_two_rounds(member) else panic("with_rounds opens two")
+  expect set_references(operator, open, [("R-10K", "0.03")]).status() == 200
   expect upload(member, open, dated(2025, [row("R-10K", "0.02")])).status() == 200
   expect seen_by(member, published) == ["{name}-part"]
   expect member.get("{published}/report").text_at("parts.0.benchmark.scope.family") == name
@@ -879,6 +999,11 @@ fn guess_passwords(outsiders: [TestClient]) {
   }
 }
 
+// Nor can it make up this one for a part that Ann bought.
+fn try_references(outsiders: [TestClient], round: Str, part: Text) {
+  for outsider in outsiders { _ = set_references(outsider, round, [(part, "1")]) }
+}
+
 test "while a round is open, not even the operator can tell that Ann has uploaded" {
   two_worlds.run(with_server, worlds => {
     operator = log_in("operator")
@@ -890,6 +1015,7 @@ test "while a round is open, not even the operator can tell that Ann has uploade
       () => upload(ann, round, [row("R-10K", "0.02")]),
     )
     _ = upload(bo, round, [row("R-10K", "0.03")])
+    try_references([bo, operator, anonymous()], round, "R-10K")
     guess_passwords([bo, operator, anonymous()])
   })
 }
@@ -908,6 +1034,7 @@ test "after closing, nobody can tell what Ann paid in a family that has no bench
       () => upload(ann, round, [row("R-10K", "0.01"), row("MCU-32", "2")]),
       () => upload(ann, round, [row("MCU-32", "3"), row("R-10K", "0.01")]),
     )
+    try_references([bo, operator], round, "MCU-32")
     close_round(operator, round)
     guess_passwords([bo, operator])
     for outsider in [bo, operator] { _ = outsider.delete("{round}/purchases") }
@@ -935,6 +1062,7 @@ test "a price in a published benchmark can't be told by the operator, or from ou
     )
     close_round(operator, round)
     expect seen_by(di, round).size == 1
+    try_references([di, ed, operator], round, secret_part)
     guess_passwords([di, ed, operator])
     for outsider in [di, ed, operator] { _ = outsider.delete("{round}/purchases") }
   })

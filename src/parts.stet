@@ -42,6 +42,12 @@ pub type ReelSize = Int where 1 <= it <= 1_000_000
 
 pub data Part { number: PartNumber, family: Family, reel_size: ReelSize? }
 
+// A part's public list price for one piece in an order of 1,000, in the round's currency.
+pub type Reference = Decimal(6) where 0 < it <= 1_000_000
+
+// Replies show prices as floats, and a float has room for all of a reference's digits.
+pub fn price_of(reference: Reference) -> F64 { F64(reference.units) / 1e6 }
+
 // A point isn't a separator, since 1.5K and 15K are different parts.
 const separators = ascii_set(" \t-_/#,+")
 

@@ -6,7 +6,7 @@ import server/saved_state { Tx }
 import server/store
 import ./benchmark { Benchmark }
 import ./orders { Order }
-import ./parts { Part }
+import ./parts { Part, Reference }
 import ./terms { Terms }
 
 pub const operator_role = 1
@@ -61,6 +61,8 @@ pub type State {
   pub rounds: store.Table<Text, Round, store.InMemory, RoundIndexes> = store.Table(),
   // By round and `parts.spelling_key`. A part has a row for its number, and one for each alias.
   pub parts: store.Table<(Text, Text), Part> = store.Table(),
+  // By round and part number.
+  pub references: store.Table<(Text, Text), Reference> = store.Table(),
   // By company and round.
   pub contributions: store.Table<(Text, Text), Private<Contribution>> = store.Table(),
   // By round. It's private, so that main.stet can say who may call `publication` and `publish`.
@@ -81,6 +83,10 @@ pub fn State.open_round(self, id: Str, now: Moment) -> Round {
   }
 
   round
+}
+
+fn State.is_open(self, round_id: Str, now: Moment) -> Bool {
+  @rounds.get(round_id) is some(round) and round.status == :open and now < round.terms.closes_at
 }
 
 // All of a round's benchmarks, including those that a caller may not see.
@@ -117,6 +123,7 @@ pub fn State.remove_member(edit self, edit tx: Tx, _member_id: Str) {
     invitations: _,
     rounds: _,
     parts: _,
+    references: _,
     contributions: _,
     publications: _,
   } = self
@@ -138,6 +145,7 @@ pub State is saved_state.Stored {
       invitations: _,
       rounds,
       parts: catalog,
+      references,
       contributions,
       publications,
     } = after
@@ -172,6 +180,13 @@ pub State is saved_state.Stored {
     kept_parts_stay = tx.keeps_rule("a part number never changes its meaning", parts_stay)
     proved require kept_parts_stay
 
+    // A report is worked out from them each time that it's asked for.
+    references_stay =
+      references.all_changes(before.references, ((id, _), _, _) => before.is_open(id, tx.now))
+    kept_references_stay =
+      tx.keeps_rule("references change only while the round is open", references_stay)
+    proved require kept_references_stay
+
     only_own = contributions.all_changes(before.contributions, ((company, _), _, saved) => {
       company == tx.user_id and (saved is none or saved?.owner == company)
     })
@@ -181,9 +196,7 @@ pub State is saved_state.Stored {
 
     // A member that leaves takes its purchases with it, even from a round that has closed.
     in_time = contributions.all_changes(before.contributions, ((company, id), _, saved) => {
-      is_open = before.rounds.get(id) is some(round)
-        and round.status == :open
-        and tx.now < round.terms.closes_at
+      is_open = before.is_open(id, tx.now)
       if saved is none {
         is_open or not companies.has(company)
       } else {

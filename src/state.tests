@@ -17,6 +17,7 @@ fn is_allowed(
   var before = State {}
   before.rounds.put("r", Round { terms: sample_terms(), status })
   before.parts.put(("r", "R1"), Part { number: "R1", family: "resistors", reel_size: none })
+  before.references.put(("r", "R1"), 1)
   for name in ["ann", "bo"] { before.companies.put(name, Company { name }) }
   contribute(edit before, "ann", "ann")
   if status == :published { before.publications.put("r", Publication { benchmarks: [] }) }
@@ -49,6 +50,20 @@ test "a part number never changes its meaning" {
   other = Part { number: "C1", family: "capacitors", reel_size: none }
   expect is_allowed(:open, "", state => state.parts.put(("r", "C1"), other))
   expect not is_allowed(:open, "", state => state.parts.put(("r", "R1"), other))
+}
+
+test "references are added, changed or removed only while the round is open" {
+  (status, deadline) = (each(Status.all), sample_terms().closes_at)
+  (now, part, is_removal) = (each(deadline - 1ms, deadline), each("R1", "C1"), each(true, false))
+  is_changed = is_allowed(status, "", now: now, state => {
+    if is_removal {
+      state.references.remove(("r", "R1"))
+    } else {
+      state.references.put(("r", part), 2)
+    }
+  })
+
+  expect is_changed == (status == :open and now < deadline)
 }
 
 test "a member can change only its own purchases" {
