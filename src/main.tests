@@ -662,7 +662,7 @@ test "a member learns where it overpays, in the round's currency" {
 
     reply = di.get("{round}/report")
     expect reply.json_at("totals")
-      == `{"spend":3000.00,"part_savings":990.00,"family_savings":0.00}`
+      == `{"spend":3000.00,"part_savings":990.00,"reference_savings":0.00,"family_savings":0.00}`
     expect reply.text_at("parts.0.part") == "R-10K"
     expect reply.text_at("parts.0.benchmark.position") == "high"
     expect reply.text_at("parts.1.benchmark.position") == "typical"

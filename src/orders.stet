@@ -3,7 +3,7 @@
 part proofs/orders
 
 import time { Date }
-import ./parts { Family }
+import ./parts { Family, Reference }
 
 pub type Pieces = Int where it >= 1
 
@@ -22,6 +22,15 @@ pub fn to_money(cost: i128) -> Money {
 
 pub fn price_per_piece(cost: i128, pieces: Int) -> F64 {
   F64(cost) / F64(cost_steps_per_unit) / F64(pieces)
+}
+
+// The price of a piece, divided by its part's reference. Multiplying the cost and the reference by
+// one number changes not even its last bit, which could tip a tie in a fit. That's because it
+// changes neither the whole quotient nor the fraction that's left.
+pub fn ratio_per_piece(cost: i128, pieces: Int, reference: Reference) -> F64 {
+  millionths = i128(reference.units)
+  quotient = F64(cost / millionths) + F64(cost % millionths) / F64(millionths)
+  quotient / F64(cost_steps_per_unit / 1_000_000) / F64(pieces)
 }
 
 pub data Order { part: Text, family: Family, date: Date, pieces: Pieces, cost: Cost }

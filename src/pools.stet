@@ -5,8 +5,12 @@ import ./orders { Cost, Order, Pieces }
 import ./parts { Family }
 import ./terms { Thresholds }
 
-// What a benchmark is for: one part, or with no `part`, a family's thinly reported parts.
-pub data Scope { family: Family, part: Text? }
+// What each price is divided by, so that unlike parts can be compared.
+pub type Basis = | reference
+
+// What a benchmark is for: one part, or with no `part`, a family's thinly reported parts. With a
+// `basis`, it compares those like for like.
+pub data Scope { family: Family, part: Text?, basis: Basis? = none }
 
 // One whole order. `company` only tells buyers apart, and doesn't say who they are.
 pub data Purchase { company: Int, pieces: Pieces, cost: Cost }
@@ -117,7 +121,7 @@ pub fn Scope.broader(self) -> Scope? {
   }
 
   family = if @part is none { try parts.parent(@family) } else { @family }
-  Scope { family, part: none }
+  Scope { family, part: none, basis: @basis }
 }
 
 // `broader` takes one off this.

@@ -54,7 +54,8 @@ pub data ReportReply is Json { currency: Text, totals: Totals, parts: List<PartR
 
 pub fn report_reply(state: State, caller: SignedIn<Text>, id: Str) -> ReportReply {
   visible = access.viewer_for(state, caller).results(state, id)
-  compared = report.compare(visible.own_orders, visible.benchmarks)
+  compared =
+    report.compare(visible.own_orders, visible.benchmarks, part => state.references.get((id, part)))
   ReportReply {
     currency: state.round(id).terms.currency,
     totals: compared.totals,
