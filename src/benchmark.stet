@@ -16,22 +16,23 @@ pub spec fn Benchmark.has_enough_buyers(
 }
 
 pub fn all_for(take market: Market, thresholds: Thresholds) -> List<Benchmark> {
-  claim before curve.fit(purchases) { pools.meets(purchases, thresholds) }
-  claim before curve.fit(purchases) { pools.were_uploaded(purchases, old market.uploads) }
+  claim before curve.fit(purchases, _) { pools.meets(purchases, thresholds) }
+  claim before curve.fit(purchases, _) { pools.were_uploaded(purchases, old market.uploads) }
   claim every made in result { made.has_enough_buyers(old market.uploads, thresholds) }
 
   // Each curve comes from its own pool alone, so it says nothing of prices in other families.
   spec publishable = (old market).publishable_pools(thresholds)
   claim every made in result {
     any pool in publishable {
-      made.scope == pool.scope and identical(made.curve, curve.fit(pool.purchases))
+      made.scope == pool.scope
+        and identical(made.curve, curve.fit(pool.purchases, pool.scope.basis))
     }
   }
 
   var benchmarks = market.publishable_pools(thresholds).map(pool => Benchmark {
     scope: pool.scope,
     companies: pools.volumes_by_company(pool.purchases).size,
-    curve: curve.fit(pool.purchases),
+    curve: curve.fit(pool.purchases, pool.scope.basis),
   })
 
   // The pools are in an order that hints at which parts the first company bought.

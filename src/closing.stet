@@ -71,7 +71,7 @@ spec fn uploads_to(state: State, accounts: Members, round_id: Str) -> [List<Orde
 
 fn benchmarks_for(state: State, accounts: Members, round_id: Str) -> List<Benchmark> {
   // A curve is fitted only to orders that were uploaded to this round, and meet its thresholds.
-  claim before curve.fit(purchases) {
+  claim before curve.fit(purchases, _) {
     pools.were_uploaded(purchases, uploads_to(state, accounts, round_id))
       and state.rounds.row(round_id) is some(round)
       and pools.meets(purchases, round.terms.thresholds)

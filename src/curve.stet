@@ -2,11 +2,11 @@
 // doubling of an order takes the same share off its price.
 import ./moments { Moments }
 import ./orders { Pieces }
-import ./pools { Purchase }
+import ./pools { Basis, Purchase }
 
 // An order of n pieces costs `price_at_1000 * (n / 1000) ^ exponent` a piece. `spread_percent` is
 // how far prices typically are from that. If the orders' sizes were too alike to fit a slope, the
-// curve is flat and isn't size adjusted.
+// curve is flat and isn't size adjusted. A like-for-like curve's prices are ratios to a reference.
 pub data Curve { price_at_1000: F64, exponent: F64, spread_percent: F64, is_size_adjusted: Bool }
 
 pub fn Curve.price_at(self, pieces: Pieces) -> F64 {
@@ -54,7 +54,16 @@ data Line { level: F64, slope: F64 }
 
 fn Line.residual(self, point: Point) -> F64 { point.log_price - @level - @slope * point.log_size }
 
-pub fn fit(purchases: [Purchase]) -> Curve {
+fn price_on(basis: Basis?, purchase: Purchase) -> F64 {
+  if basis is none {
+    return orders.price_per_piece(purchase.cost, purchase.pieces)
+  }
+
+  reference = purchase.reference else panic("only parts with references are pooled like for like")
+  orders.ratio_per_piece(purchase.cost, purchase.pieces, reference)
+}
+
+pub fn fit(purchases: [Purchase], basis: Basis? = none) -> Curve {
   require not purchases.is_empty()
 
   volumes = pools.volumes_by_company(purchases)
@@ -62,7 +71,7 @@ pub fn fit(purchases: [Purchase]) -> Curve {
     company: purchase.company,
     pieces: purchase.pieces,
     log_size: log_size(purchase.pieces),
-    log_price: orders.price_per_piece(purchase.cost, purchase.pieces).ln(),
+    log_price: price_on(basis, purchase).ln(),
     weight: order_weight(purchase.pieces, volumes[purchase.company]),
   })
 

@@ -1,4 +1,5 @@
 import random
+import ./parts { Reference }
 import ./samples { cost_of }
 
 fn bought(company: Int, pieces: Pieces, price: F64) -> Purchase {
@@ -245,6 +246,33 @@ test "any sizes and costs give a usable curve" (drawn: List<(Company, Magnitude,
   curve = fit(purchases + [bought(0, 1, 1.0)])
   expect -1.0 <= curve.exponent <= 0.0 and 0.0 <= curve.spread_percent < F64.infinity()
   for purchase in purchases {
+    expect 0.0 < curve.price_at(purchase.pieces) < F64.infinity()
+  }
+}
+
+test "like for like, each price is divided by its reference, and otherwise none is" {
+  references: [Reference; 5] = [1, 2, 5, 10, 2000]
+  market = fair_market()
+  dearer = market.map(it => {
+    reference = references[it.company]
+    Purchase { ..it, cost: it.cost * reference.to_int(:down), reference }
+  })
+
+  expect fit(dearer, :reference) == fit(market)
+  expect fit(dearer) == fit(dearer.map(it => Purchase { ..it, reference: none }))
+}
+
+test "any sizes, costs and references give a usable curve" (
+  drawn: List<(Company, Magnitude, Magnitude, Reference)>,
+) {
+  purchases = drawn.map(((company, size, cost, reference)) => {
+    Purchase { company, pieces: 10.pow(size), cost: i128(10.pow(cost)) * 10.pow(cost), reference }
+  })
+
+  least = Purchase { company: 0, pieces: 1_000_000, cost: 1, reference: 1_000_000 }
+  curve = fit(purchases + [least], :reference)
+  expect -1.0 <= curve.exponent <= 0.0 and 0.0 <= curve.spread_percent < F64.infinity()
+  for purchase in purchases + [least] {
     expect 0.0 < curve.price_at(purchase.pieces) < F64.infinity()
   }
 }

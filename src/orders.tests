@@ -44,3 +44,20 @@ test "splitting an order changes nothing, wherever its lines are in the file" (
 
   expect merge(lines) == merge(whole)
 }
+
+type Factor = Int where 1 <= it <= 1_000_000
+type Steps = Int where it >= 1
+
+test "a ratio is the same to the last bit, if the cost and the reference grow alike" (
+  steps: Steps,
+  pieces: Pieces,
+  millionths: Factor,
+  factor: Factor,
+) {
+  [plain, dearer] = [1, factor].map(times => {
+    ratio_per_piece(i128(steps) * times, pieces, Reference.units(millionths * times))
+  }) else panic("there are two")
+
+  expect dearer.bits() == plain.bits()
+  expect (plain * F64(millionths) / 1e6 / price_per_piece(steps, pieces) - 1.0).abs() < 1e-12
+}

@@ -2,7 +2,7 @@
 part proofs/pools
 
 import ./orders { Cost, Order, Pieces }
-import ./parts { Family }
+import ./parts { Family, Reference }
 import ./terms { Thresholds }
 
 // What each price is divided by, so that unlike parts can be compared.
@@ -13,7 +13,8 @@ pub type Basis = | reference
 pub data Scope { family: Family, part: Text?, basis: Basis? = none }
 
 // One whole order. `company` only tells buyers apart, and doesn't say who they are.
-pub data Purchase { company: Int, pieces: Pieces, cost: Cost }
+// `reference` is its part's, whichever kind of benchmark it goes into.
+pub data Purchase { company: Int, pieces: Pieces, cost: Cost, reference: Reference? = none }
 
 pub data Pool { scope: Scope, purchases: List<Purchase> }
 
