@@ -17,7 +17,10 @@ pub spec fn Benchmark.has_enough_buyers(
 
 pub fn all_for(take market: Market, thresholds: Thresholds) -> List<Benchmark> {
   claim before curve.fit(purchases, _) { pools.meets(purchases, thresholds) }
-  claim before curve.fit(purchases, _) { pools.were_uploaded(purchases, old market.uploads) }
+  claim before curve.fit(purchases, _) {
+    pools.were_uploaded(purchases, old market.uploads, old market.references)
+  }
+
   claim every made in result { made.has_enough_buyers(old market.uploads, thresholds) }
 
   // Each curve comes from its own pool alone, so it says nothing of prices in other families.
@@ -36,6 +39,6 @@ pub fn all_for(take market: Market, thresholds: Thresholds) -> List<Benchmark> {
   })
 
   // The pools are in an order that hints at which parts the first company bought.
-  benchmarks.sort_by(it => (it.scope.family[..], it.scope.part else ""))
+  benchmarks.sort_by(it => (it.scope.family[..], it.scope.part else "", it.scope.basis is not none))
   benchmarks
 }

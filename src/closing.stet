@@ -72,7 +72,11 @@ spec fn uploads_to(state: State, accounts: Members, round_id: Str) -> [List<Orde
 fn benchmarks_for(state: State, accounts: Members, round_id: Str) -> List<Benchmark> {
   // A curve is fitted only to orders that were uploaded to this round, and meet its thresholds.
   claim before curve.fit(purchases, _) {
-    pools.were_uploaded(purchases, uploads_to(state, accounts, round_id))
+    pools.were_uploaded(
+      purchases,
+      uploads_to(state, accounts, round_id),
+      state.references_in(round_id),
+    )
       and state.rounds.row(round_id) is some(round)
       and pools.meets(purchases, round.terms.thresholds)
   }
@@ -90,8 +94,9 @@ fn benchmarks_for(state: State, accounts: Members, round_id: Str) -> List<Benchm
 // This is the only function that reads every member's purchases.
 fn market_for(state: State, accounts: Members, round_id: Str) -> Market {
   claim result.uploads == uploads_to(state, accounts, round_id)
+  claim identical(result.references, state.references_in(round_id))
 
-  var market = Market()
+  var market = Market(state.references_in(round_id))
   for company in state.companies.all().keys() {
     // A member that was removed a moment ago may still have its rows.
     if accounts.get(company) is not none

@@ -852,7 +852,8 @@ fn references_shown(client: TestClient, round: Str) -> Text {
 test "references are matched as purchases are, and can be replaced or removed" {
   with_server(() => {
     operator = log_in("operator")
-    (round, other, ann) = (mcu_round(operator), mcu_round(operator), new_member(operator, "ann"))
+    (round, other) = (mcu_round(operator), mcu_round(operator))
+    ann = buyers_of(operator, round, McuCase {}.files)[4]
     sent: List<(Text, Text)> = [
       ("m1/tr", "1"),
       ("X2", "2"),
@@ -871,6 +872,11 @@ test "references are matched as purchases are, and can be replaced or removed" {
     start([])
     expect references_shown(ann, round) == "M1=1 M2=2 M3=5 M4=10 M5=20 X2=2"
     expect references_shown(ann, other) == ""
+
+    // They apply to what was uploaded before them, and another round's don't.
+    expect set_references(operator, other, [("M5", "1")]).status() == 200
+    close_round(operator, round)
+    expect_fair_answers(ann, round)
   })
 }
 
@@ -901,8 +907,9 @@ test "a request may be empty, repeat a price or remove nothing, and every digit 
 test "a refused request changes no reference" {
   with_server(() => {
     operator = log_in("operator")
-    (round, ann) = (mcu_round(operator), new_member(operator, "ann"))
+    round = mcu_round(operator)
     expect set_references(operator, round, mcu_references).status() == 200
+    ann = buyers_of(operator, round, McuCase {}.files)[4]
     good: (Text, Text) = ("M1", "3")
     expect set_references(ann, round, [good]).status() == 403
     expect set_references(operator, "/rounds/other", [good]).status() == 404
@@ -928,6 +935,163 @@ test "a refused request changes no reference" {
     late = set_references(operator, round, [good])
     expect late.status() == 409 and late.text_at("error") == "closed"
     expect references_shown(ann, round) == "M1=1 M2=2 M3=5 M4=10 M5=20 X2=2"
+    expect_fair_answers(ann, round)
+  })
+}
+
+// ## Like for like
+
+// A to E each buy 1,000 of one of M1 to M5, at 0.8 of its reference.
+const mcu_rows: List<Text> = [
+  row("M1", "0.80"),
+  row("M2", "1.60"),
+  row("M3", "4.00"),
+  row("M4", "8.00"),
+  row("M5", "16.00"),
+]
+
+// Companies A, B and so on each upload one of the files.
+fn buyers_of(operator: TestClient, round: Str, files: [List<Text>]) -> List<TestClient> {
+  List.filled_by(files.size, index => {
+    member = new_member(operator, "buyer{index}")
+    expect upload(member, round, files[index]).status() == 200
+    member
+  })
+}
+
+data McuCase {
+  references: List<(Text, Text)> = mcu_references,
+  family_of_m4_and_m5: Text = "ics/mcu",
+  files: List<List<Text>> = mcu_rows.map(it => [it]),
+}
+
+// Returns the round once it's published, and its members.
+fn McuCase.publish(self) -> (Text, List<TestClient>) {
+  operator = log_in("operator")
+  round = mcu_round(operator, @family_of_m4_and_m5)
+  expect set_references(operator, round, @references).status() == 200
+  members = buyers_of(operator, round, @files)
+  close_round(operator, round)
+  (round, members)
+}
+
+fn expect_fair_answers(e: TestClient, round: Str) {
+  expect e.get("{round}/benchmarks").json_at("benchmarks")
+    == `[{"scope":{"family":"ics/mcu","basis":"reference"},"companies":5,`
+      + `"curve":{"ratio_at_1000":0.8,"exponent":0,"spread_percent":0,"is_size_adjusted":false}}]`
+  expect e.get("{round}/report").body
+    == `{"currency":"USD","totals":{"spend":16000.00,"part_savings":0.00,"reference_savings":0.00,`
+      + `"family_savings":0.00},"parts":[{"part":"M5","pieces":1000,"spend":16000.00,"price":16,`
+      + `"reference_price":20,"benchmark":{"scope":{"family":"ics/mcu","basis":"reference"},`
+      + `"price":16,"is_size_adjusted":false,"premium_percent":0,"position":"typical",`
+      + `"savings":0.00}}]}`
+}
+
+test "a dear part that's bought at the usual discount is typical" {
+  with_server(() => {
+    (round, members) = McuCase {}.publish()
+    expect_fair_answers(members[4], round)
+  })
+}
+
+test "an overpriced part has the same premium, however dear it is" {
+  (reference, paid, fair, savings) =
+    each(("0.10", "0.80", "0.08003", "719.97"), ("100", "800", "80.03", "719970.00"))
+  with_server(() => {
+    var sixth = McuCase {}
+    sixth.references.push(("M6", reference))
+    sixth.files.push([row("M6", paid)])
+    (round, members) = sixth.publish()
+    listed = members[5].get("{round}/benchmarks")
+    expect listed.int_at("benchmarks.0.companies") == 6
+    expect listed.json_at("benchmarks.0.curve")
+      == `{"ratio_at_1000":0.8003,"exponent":0,"spread_percent":3,"is_size_adjusted":false}`
+
+    report = members[5].get("{round}/report")
+    expect report.json_at("parts.0.benchmark.price") == fair
+    expect report.json_at("parts.0.benchmark.premium_percent") == "899.6"
+    expect report.text_at("parts.0.benchmark.position") == "high"
+    expect report.json_at("parts.0.benchmark.savings") == savings
+    expect report.json_at("totals.reference_savings") == savings
+    expect report.json_at("totals.family_savings") == "0.00"
+  })
+}
+
+test "a like-for-like benchmark is adjusted for order size" {
+  with_server(() => {
+    files: List<List<Text>> = List.filled_by(5, i => {
+      [mcu_rows[i], "PO2,2026-06-01,M{i + 1},4000,piece,{["0.4", "0.8", "2", "4", "8"][i]},USD,"]
+    })
+
+    (round, members) = McuCase { files }.publish()
+    expect members[4].get("{round}/benchmarks").json_at("benchmarks.0.curve")
+      == `{"ratio_at_1000":0.8,"exponent":-0.5,"spread_percent":0,"is_size_adjusted":true}`
+    report = members[4].get("{round}/report")
+    expect report.int_at("parts.0.pieces") == 5000
+    expect report.json_at("parts.0.price") == "9.6"
+    expect report.json_at("parts.0.benchmark.price") == "9.6"
+    expect report.json_at("parts.0.benchmark.savings") == "0.00"
+  })
+}
+
+test "parts that are too few to compare like for like are pooled by raw price" {
+  with_server(() => {
+    (round, members) = McuCase { references: mcu_references[..4] }.publish()
+    listed = members[4].get("{round}/benchmarks")
+    expect listed.int_at("benchmarks.size") == 1 and listed.int_at("benchmarks.0.companies") == 5
+    expect listed.json_at("benchmarks.0.scope") == `{"family":"ics/mcu"}`
+    expect listed.json_at("benchmarks.0.curve.price_at_1000") == "3.679"
+
+    (a, e) = (members[0].get("{round}/report"), members[4].get("{round}/report"))
+    expect e.json_at("parts.0.benchmark.premium_percent") == "334.9"
+    expect e.json_at("totals.family_savings") == "12321.00" and not e.contains("reference_price")
+    expect a.json_at("parts.0.benchmark.scope") == `{"family":"ics/mcu"}`
+    expect a.json_at("parts.0.benchmark.price") == "3.679"
+    expect a.json_at("parts.0.reference_price") == "1"
+  })
+}
+
+test "a family can have a benchmark of each kind, beside a part's own" {
+  with_server(() => {
+    files: List<List<Text>> = List.filled_by(5, i => {
+      [mcu_rows[i], row("P", "2.00"), row("N{i + 1}", if i == 4 { "30.00" } else { "3.00" })]
+    })
+
+    (round, members) = McuCase { references: mcu_references + [("P", "100")], files }.publish()
+    listed = members[4].get("{round}/benchmarks")
+    expect listed.int_at("benchmarks.size") == 3
+    for index, (scope, field, level) in [
+      (`{"family":"ics/mcu"}`, "price_at_1000", "3.001"),
+      (`{"family":"ics/mcu","basis":"reference"}`, "ratio_at_1000", "0.8"),
+      (`{"family":"ics/mcu","part":"P"}`, "price_at_1000", "2"),
+    ] {
+      expect listed.json_at("benchmarks.{index}.scope") == scope
+      expect listed.int_at("benchmarks.{index}.companies") == 5
+      expect listed.json_at("benchmarks.{index}.curve.{field}") == level
+    }
+
+    report = members[4].get("{round}/report")
+    expect [0, 1, 2].map(index => report.text_at("parts.{index}.part")) == ["M5", "P", "N5"]
+    expect report.json_at("totals")
+      == `{"spend":48000.00,"part_savings":0.00,"reference_savings":0.00,"family_savings":26999.00}`
+  })
+}
+
+test "a like-for-like pool moves up, keeps to the allowed share, and is only for its family" {
+  pieces = each(1000, 5000)
+  with_server(() => {
+    var split = McuCase { family_of_m4_and_m5: "ics/power" }
+    split.files[0] = ["PO1,2026-05-01,M1,{pieces},piece,0.80,USD,"]
+    split.files.push([row("J1", "1")])
+    (round, members) = split.publish()
+    for index, member in members {
+      listed = member.get("{round}/benchmarks")
+      is_shown = pieces == 1000 and index < 5
+      expect listed.int_at("benchmarks.size") == if is_shown { 1 } else { 0 }
+      if not is_shown { continue }
+      expect listed.json_at("benchmarks.0.scope") == `{"family":"ics","basis":"reference"}`
+      expect listed.json_at("benchmarks.0.curve.ratio_at_1000") == "0.8"
+    }
   })
 }
 

@@ -16,6 +16,9 @@ pub data Scope { family: Family, part: Text?, basis: Basis? = none }
 // `reference` is its part's, whichever kind of benchmark it goes into.
 pub data Purchase { company: Int, pieces: Pieces, cost: Cost, reference: Reference? = none }
 
+// By part number.
+pub type References = Map<Text, Reference>
+
 pub data Pool { scope: Scope, purchases: List<Purchase> }
 
 // Counts each company at its first purchase only.
@@ -45,9 +48,12 @@ pub spec fn Scope.covers(self, order: Order) -> Bool {
   }
 }
 
-// Each purchase is an order in this scope, and is numbered by the upload that has it.
+// Each purchase is an order in this scope, and is numbered by the upload that has it. If the scope
+// is like for like, each has a reference.
 spec fn are_from(purchases: [Purchase], scope: Scope, uploads: [List<Order>]) -> Bool {
-  every purchase in purchases { is_from(purchase, scope, uploads) }
+  every purchase in purchases {
+    is_from(purchase, scope, uploads) and (scope.basis is none or purchase.reference is not none)
+  }
 }
 
 spec fn is_from(purchase: Purchase, scope: Scope, uploads: [List<Order>]) -> Bool {
@@ -61,35 +67,46 @@ pub spec fn buyer_count(scope: Scope, uploads: [List<Order>]) -> Int {
   uploads.count(its_orders => its_orders.any(order => scope.covers(order)))
 }
 
-// Each purchase is an order of the upload that it's numbered by, and no order comes twice.
-pub spec fn were_uploaded(purchases: [Purchase], uploads: [List<Order>]) -> Bool {
+// Each purchase is an order of the upload that it's numbered by, with its own part's reference, and
+// no order comes twice.
+pub spec fn were_uploaded(
+  purchases: [Purchase],
+  uploads: [List<Order>],
+  references: References,
+) -> Bool {
   every purchase: Purchase {
-    purchases.count_of(purchase) <= times_uploaded(purchase, uploads)
+    purchases.count_of(purchase) <= times_uploaded(purchase, uploads, references)
   }
 }
 
-spec fn times_uploaded(purchase: Purchase, uploads: [List<Order>]) -> Int {
-  times_in(purchase, uploads.get(purchase.company) else [])
+spec fn times_uploaded(purchase: Purchase, uploads: [List<Order>], references: References) -> Int {
+  times_in(purchase, uploads.get(purchase.company) else [], references)
 }
 
-spec fn times_in(purchase: Purchase, its_orders: [Order]) -> Int {
-  its_orders.count(order => order.pieces == purchase.pieces and order.cost == purchase.cost)
+spec fn times_in(purchase: Purchase, its_orders: [Order], references: References) -> Int {
+  its_orders.count(order => {
+    order.pieces == purchase.pieces
+      and order.cost == purchase.cost
+      and references.get(order.part) == purchase.reference
+  })
 }
 
 // Every company's orders, by part.
 pub type Market {
   by_part: Map<Scope, List<Purchase>>,
   companies: Int,
+  pub readonly references: References,
   pub readonly uploads: ProofOnly<List<List<Order>>>,
 }
   claim @companies == @uploads.size
   claim every scope, purchases in @by_part { are_from(purchases, scope, @uploads) }
   claim every purchase: Purchase {
-    @by_part.values().sum(it => it.count_of(purchase)) == times_uploaded(purchase, @uploads)
+    @by_part.values().sum(it => it.count_of(purchase))
+      == times_uploaded(purchase, @uploads, @references)
   }
 
-pub fn Market.new() -> Market {
-  Market { by_part: Map(), companies: 0, uploads: proof_only([]) }
+pub fn Market.new(take references: References = Map()) -> Market {
+  Market { by_part: Map(), companies: 0, references, uploads: proof_only([]) }
 }
 
 // Call this once for each company.
@@ -102,11 +119,16 @@ pub fn Market.add_company(edit self, its_orders: [Order]) {
     invariant every scope, purchases in @by_part { are_from(purchases, scope, @uploads) }
     invariant every counted: Purchase {
       @by_part.values().sum(it => it.count_of(counted))
-        == times_uploaded(counted, earlier)
-          + if counted.company == @companies { times_in(counted, its_orders[..done]) } else { 0 }
+        == times_uploaded(counted, earlier, @references)
+          + if counted.company == @companies {
+            times_in(counted, its_orders[..done], @references)
+          } else {
+            0
+          }
     }
 
-    purchase = Purchase { company: @companies, pieces: order.pieces, cost: order.cost }
+    reference = @references.get(order.part)
+    purchase = Purchase { company: @companies, pieces: order.pieces, cost: order.cost, reference }
     @by_part.get_or_insert(Scope { family: order.family, part: order.part }, []).push(purchase)
   }
 
@@ -135,7 +157,7 @@ fn Scope.depth(self) -> Int {
 pub fn Market.publishable_pools(take self, thresholds: Thresholds) -> List<Pool> {
   claim every pool in result { meets(pool.purchases, thresholds) }
   claim every pool in result { are_from(pool.purchases, pool.scope, old @uploads) }
-  claim every pool in result { were_uploaded(pool.purchases, old @uploads) }
+  claim every pool in result { were_uploaded(pool.purchases, old @uploads, old @references) }
   claim every pool in result {
     company_count(pool.purchases) <= buyer_count(pool.scope, old @uploads)
   } by {
@@ -143,17 +165,20 @@ pub fn Market.publishable_pools(take self, thresholds: Thresholds) -> List<Pool>
   }
 
   claim every purchase: Purchase {
-    result.sum(pool => pool.purchases.count_of(purchase)) <= times_uploaded(purchase, old @uploads)
+    result.sum(pool => pool.purchases.count_of(purchase))
+      <= times_uploaded(purchase, old @uploads, old @references)
   }
 
   spec uploads = @uploads
-  var waiting = take @by_part, pools = List<Pool>()
-  deepest = waiting.map((scope, _) => scope.depth()).max() else return []
+  spec references = @references
+  var waiting = take @by_part
+  var pools = take_like_for_like(edit waiting, thresholds)
+  deepest = waiting.map((scope, _) => scope.depth()).max() else return pools
   for depth in reverse 0..=deepest {
-    invariant only_moved(waiting, pools, uploads)
+    invariant only_moved(waiting, pools, uploads, references)
 
     for scope in waiting.keys().filter(scope => scope.depth() == depth) {
-      invariant only_moved(waiting, pools, uploads)
+      invariant only_moved(waiting, pools, uploads, references)
 
       purchases = waiting.swap_remove(scope) else panic("each key comes once")
       if is_publishable(purchases, thresholds) {
@@ -164,6 +189,41 @@ pub fn Market.publishable_pools(take self, thresholds: Thresholds) -> List<Pool>
     }
   }
 
+  pools
+}
+
+// Takes out of `by_part` the thinly reported parts that can be compared like for like, and returns
+// their pools. The other parts keep their places, so references change nothing else.
+fn take_like_for_like(
+  edit by_part: Map<Scope, List<Purchase>>,
+  thresholds: Thresholds,
+) -> List<Pool> {
+  // Each part's purchases stay together, since they may have to go back.
+  var waiting = Map<Scope, List<Pool>>(), pools = List<Pool>()
+  for scope in by_part.keys() {
+    has_reference = by_part[scope].all(it => it.reference is not none)
+    if not has_reference or is_publishable(by_part[scope], thresholds) { continue }
+    thin = Pool { scope, purchases: replace(edit by_part[scope], []) }
+    waiting.get_or_insert(Scope { family: scope.family, part: none, basis: :reference }, [])
+      .push(thin)
+  }
+
+  deepest = waiting.map((scope, _) => scope.depth()).max() else return []
+  for depth in reverse 0..=deepest {
+    for scope in waiting.keys().filter(scope => scope.depth() == depth) {
+      thin_parts = waiting.swap_remove(scope) else panic("each key comes once")
+      purchases = thin_parts.flat_map(it => it.purchases)
+      if is_publishable(purchases, thresholds) {
+        pools.push(Pool { scope, purchases })
+      } else if scope.broader() is some(broader) {
+        waiting.get_or_insert(broader, []).append(thin_parts)
+      } else {
+        for thin in thin_parts { by_part[thin.scope] = thin.purchases }
+      }
+    }
+  }
+
+  by_part.retain((_, purchases) => not purchases.is_empty())
   pools
 }
 

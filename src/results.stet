@@ -4,6 +4,7 @@ import server/http { Request, SignedIn }
 import server/verbs { Verbs }
 import ./access
 import ./benchmark { Benchmark }
+import ./pools { Scope }
 import ./report { PartReport, Totals }
 import ./state { State, database }
 
@@ -35,19 +36,49 @@ fn show_report(caller: SignedIn<Text>, request: Request, id: Str) -> ReportReply
   database.read(request, state => report_reply(state, caller, id))
 }
 
-pub data BenchmarksReply is Json { currency: Text, benchmarks: List<Benchmark> }
+// A like-for-like curve has `ratio_at_1000`, and any other has `price_at_1000`.
+pub data CurveReply {
+  price_at_1000: F64?,
+  ratio_at_1000: F64?,
+  exponent: F64,
+  spread_percent: F64,
+  is_size_adjusted: Bool,
+}
+
+pub data BenchmarkReply { scope: Scope, companies: Int, curve: CurveReply }
+pub data BenchmarksReply is Json { currency: Text, benchmarks: List<BenchmarkReply> }
+
+fn reply_for(benchmark: Benchmark) -> BenchmarkReply {
+  Benchmark { scope, companies, curve } = benchmark
+  is_ratio = scope.basis == :reference
+  BenchmarkReply {
+    scope,
+    companies,
+    curve: CurveReply {
+      price_at_1000: if is_ratio { none } else { curve.price_at_1000 },
+      ratio_at_1000: if is_ratio { curve.price_at_1000 } else { none },
+      exponent: curve.exponent,
+      spread_percent: curve.spread_percent,
+      is_size_adjusted: curve.is_size_adjusted,
+    },
+  }
+}
 
 pub fn benchmarks_reply(state: State, caller: SignedIn<Text>, id: Str) -> BenchmarksReply {
   claim if succeeds {
     state.publication(id) is some(published)
       and identical(
         result.benchmarks,
-        access.opened_by(state.uploaded(caller.id, id), published.benchmarks),
+        access.opened_by(state.uploaded(caller.id, id), published.benchmarks)
+          .map(it => reply_for(it)),
       )
   }
 
   visible = access.viewer_for(state, caller).results(state, id)
-  BenchmarksReply { currency: state.round(id).terms.currency, benchmarks: visible.benchmarks }
+  BenchmarksReply {
+    currency: state.round(id).terms.currency,
+    benchmarks: visible.benchmarks.map(it => reply_for(it)),
+  }
 }
 
 pub data ReportReply is Json { currency: Text, totals: Totals, parts: List<PartReport> }

@@ -89,6 +89,11 @@ fn State.is_open(self, round_id: Str, now: Moment) -> Bool {
   @rounds.get(round_id) is some(round) and round.status == :open and now < round.terms.closes_at
 }
 
+// By part number.
+pub fn State.references_in(self, round_id: Str) -> Map<Text, Reference> {
+  Map.of(@references.all().under(round_id).to_list(), (((_, part), reference)) => (part, reference))
+}
+
 // All of a round's benchmarks, including those that a caller may not see.
 pub fn State.publication(self, round_id: Str) -> Publication? {
   claim identical(result, @publications.row(round_id))

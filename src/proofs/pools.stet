@@ -6,13 +6,14 @@ spec fn only_moved(
   waiting: Map<Scope, List<Purchase>>,
   pools: [Pool],
   uploads: [List<Order>],
+  references: References,
 ) -> Bool {
   (every scope, purchases in waiting { are_from(purchases, scope, uploads) })
     and (every pool in pools { are_from(pool.purchases, pool.scope, uploads) })
     and every purchase: Purchase {
       waiting.values().sum(it => it.count_of(purchase))
           + pools.sum(pool => pool.purchases.count_of(purchase))
-        <= times_uploaded(purchase, uploads)
+        <= times_uploaded(purchase, uploads, references)
     }
 }
 
