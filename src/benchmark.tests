@@ -1,10 +1,12 @@
 import sim
-import ./drawn { Bought, Cents }
-import ./parts { Family }
+import ./drawn { Bought, Cents, Listed }
+import ./parts { Family, Reference }
+import ./pools { References }
+import ./report
 import ./samples { order_of }
 
-fn benchmarks_of(bought: [[Bought; 5]]) -> List<Benchmark> {
-  var market = Market()
+fn benchmarks_of(bought: [[Bought; 5]], references: References) -> List<Benchmark> {
+  var market = Market(references)
   for own in bought {
     market.add_company(
       own.map(
@@ -19,12 +21,14 @@ fn benchmarks_of(bought: [[Bought; 5]]) -> List<Benchmark> {
 test "one price can move one curve, in a family that its part is under, and nothing else" (
   bought: [[Bought; 5]; 8],
   other_price: Cents,
+  listed: [Reference?; 5],
 ) {
+  references = Map.of_pairs(Listed.all.filter_map(it => (Text(it.number), try listed[Int(it)])))
   var changed = bought
   (company, index) = (Sim.below(8), Sim.below(5))
   changed[company][index].cents = other_price
   part = bought[company][index].part
-  (before, after) = (benchmarks_of(bought), benchmarks_of(changed))
+  (before, after) = (benchmarks_of(bought, references), benchmarks_of(changed, references))
   expect after.map(it => (it.scope, it.companies)) == before.map(it => (it.scope, it.companies))
 
   moved = after.filter(it => not before.has(it))
@@ -32,5 +36,71 @@ test "one price can move one curve, in a family that its part is under, and noth
   for it in moved {
     expect part.family.starts_with(it.scope.family)
     expect it.scope.part is none or it.scope.part == part.number
+  }
+}
+
+// Six companies each buy two parts, in four orders, so every part is thinly reported. The few sizes
+// and ratios make ties likely, such as a price that's exactly twice another. Part 0's reference and
+// prices are multiplied by `factor`.
+fn drawn_market(sizes: [Int], ratios: [Int], factor: Int) -> (List<List<Order>>, References) {
+  millionths = List.filled_by(
+    6,
+    part => [70, 3, 1000, 999, 11, 250][part] * if part == 0 { factor } else { 1 },
+  )
+  uploads = List.filled_by(6, company => List.filled_by(4, index => {
+    (part, at) = ((company + index / 2) % 6, company * 4 + index)
+    order = order_of(if part < 3 { "a/b" } else { "a/c" }, "P{part}", sizes[at], 1.0)
+    Order { ..order, cost: i128(sizes[at]) * millionths[part] * ratios[at] * 1_000_000 }
+  }))
+
+  (uploads, Map.of_pairs(List.filled_by(6, part => ("P{part}", Reference.units(millionths[part])))))
+}
+
+type Factor = Int where 2 <= it <= 1_000_000_000
+
+test "like for like, making a part dearer changes no curve and no premium" (factor: Factor) {
+  sizes = List.filled_by(24, _ => sim.one_of([1000, 1000, 700, 2000, 3000]))
+  ratios = List.filled_by(24, _ => sim.one_of([80, 80, 160, 40, 81, 800]))
+  outcomes = [1, Int(factor)].map(times => {
+    (uploads, references) = drawn_market(sizes, ratios, times)
+    var market = Market(references)
+    for own in uploads { market.add_company(own) }
+    benchmarks = all_for(market, Thresholds { min_companies: 5, max_share_percent: 90 })
+    expect benchmarks.map(it => it.scope) == [Scope { family: "a", part: none, basis: :reference }]
+    rows = uploads.flat_map(own => {
+      report
+        .compare(own, benchmarks, part => references.get(part)).parts
+        .sorted_by(it => it.part[..])
+    })
+
+    (benchmarks, rows.map(it => (it.benchmark?.premium_percent, it.benchmark?.position)))
+  })
+
+  expect outcomes[0] == outcomes[1]
+}
+
+const families: List<Family> = ["a", "a/b", "a/b/c", "a/d"]
+
+test "a report compares each part with the benchmark that its orders went into" (_seed: sim.Seed) {
+  // An order's cost tells which part it's for.
+  uploads = List.filled_by(8, _ => List.filled_by(5, _ => {
+    part = Sim.below(1 + Sim.below(20))
+    Order { ..order_of(families[part % 4], "P{part}", 1 + Sim.below(9), 1.0), cost: 1 + part }
+  }))
+
+  var references = References()
+  for part in 0..20 {
+    if Sim.below(2) == 1 { references["P{part}"] = 3 }
+  }
+
+  var market = Market(references)
+  for own in uploads { market.add_company(own) }
+  thresholds = Thresholds { min_companies: 5, max_share_percent: 50 }
+  (published, benchmarks) = (market.publishable_pools(thresholds), all_for(market, thresholds))
+  for own in uploads {
+    for row in report.compare(own, benchmarks, part => references.get(part)).parts {
+      went_into = published.filter(pool => pool.purchases.any(it => "P{it.cost - 1}" == row.part))
+      expect went_into.size <= 1 and row.benchmark?.scope == went_into.first()?.scope
+    }
   }
 }

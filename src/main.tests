@@ -479,14 +479,29 @@ fn five_buyers() -> Market {
 
 data Seen is json.Json { scope: Scope, companies: Int }
 
+// As `model.Published` has it.
+fn name_of(scope: Scope) -> Text {
+  scope.part else "{scope.family}{if scope.basis is none { "" } else { "*" }}"
+}
+
 fn published_to(member: TestClient, round: Str) -> List<model.Published> {
   listed = member.get("{round}/benchmarks").json_at("benchmarks")
   benchmarks = json.try_decode<List<Seen>>(listed) else panic("it's a list of benchmarks")
   benchmarks.map(it => model.Published {
-    name: it.scope.part else it.scope.family,
+    name: name_of(it.scope),
     family: it.scope.family,
     companies: it.companies,
   })
+}
+
+data Against { scope: Scope }
+data Compared is json.Json { part: Text, benchmark: Against? }
+
+// Each part in the member's report, with the name of its benchmark.
+fn compared_for(member: TestClient, round: Str) -> Map<Text, Text?> {
+  listed = member.get("{round}/report").json_at("parts")
+  rows = json.try_decode<List<Compared>>(listed) else panic("it's a list of rows")
+  Map.of(rows, it => (it.part, it.benchmark.map(found => name_of(found.scope))))
 }
 
 // The part or family of each benchmark that the member can see.
@@ -577,6 +592,8 @@ test "two rounds at once publish and show just what a plain model does" (
     })
 
     for index, round in rounds {
+      priced = Listed.all.filter(part => drawn_rounds[index].has_reference[Int(part)])
+      expect set_references(operator, round, priced.map(it => (it.number, "2"))).status() == 200
       for company, own in drawn_rounds[index].uploads {
         orders = Listed.all.filter_map(part => own[Int(part)].map(pieces => Bought {
           part,
@@ -596,6 +613,7 @@ test "two rounds at once publish and show just what a plain model does" (
       for company, member in members {
         expect published_to(member, round).sorted_by(it => it.name[..])
           == drawn_rounds[index].seen_by(company)
+        expect compared_for(member, round) == drawn_rounds[index].compared_for(company)
       }
     }
   })
@@ -1092,6 +1110,31 @@ test "a like-for-like pool moves up, keeps to the allowed share, and is only for
       expect listed.json_at("benchmarks.0.scope") == `{"family":"ics","basis":"reference"}`
       expect listed.json_at("benchmarks.0.curve.ratio_at_1000") == "0.8"
     }
+  })
+}
+
+test "references that race with closing are either used or refused, and the report then stays" {
+  with_server(() => {
+    operator = log_in("operator")
+    round = mcu_round(operator)
+    expect set_references(operator, round, mcu_references[..3]).status() == 200
+    e = buyers_of(operator, round, McuCase {}.files)[4]
+    statuses = simulate(only: [], () => tasks.map_index(3, i => {
+      if i == 2 { return operator.post("{round}/close", "").status() }
+      set_references(operator, round, [mcu_references[3 + i]]).status()
+    }))
+
+    await_benchmarks(e, round)
+    expect statuses[..2].all(status => status is 200 | 409)
+    expect seen_by(e, round) == [if statuses[..2] == [200, 200] { "ics/mcu*" } else { "ics/mcu" }]
+    report = e.get("{round}/report")
+    expect report.contains("reference_price") == (statuses[1] == 200)
+
+    expect set_references(operator, round, [("M5", "null")]).status() == 409
+    expect set_references(operator, mcu_round(operator), [("M5", "7")]).status() == 200
+    kill()
+    start([])
+    expect e.get("{round}/report").body == report.body
   })
 }
 

@@ -3,8 +3,11 @@ import ./samples { order_of }
 const five_and_half = Thresholds { min_companies: 5, max_share_percent: 50 }
 
 // Each company's orders are given as a family, a part and a number of pieces.
-fn pools_of(companies: [List<(Family, Text, Pieces)>]) -> List<Pool> {
-  var market = Market()
+fn pools_of(
+  companies: [List<(Family, Text, Pieces)>],
+  references: References = Map(),
+) -> List<Pool> {
+  var market = Market(references)
   for bought in companies {
     market.add_company(bought.map(((family, part, pieces)) => order_of(family, part, pieces, 1.0)))
   }
@@ -57,18 +60,23 @@ const families: List<Family> = ["a", "a/b", "a/b/c", "a/d"]
 
 test "each order is in the narrowest pool that covers it, and in no other" (
   companies: [List<(PartIndex, FewPieces)>; 8],
+  has_reference: [Bool; 8],
 ) {
   bought = companies.map(
     its => its.map(((part, pieces)) => (families[part % 4], "P{part}", Pieces(pieces)))
   )
-  pools = pools_of(bought)
+  priced = [0, 1, 2, 3, 4, 5, 6, 7].filter(part => has_reference[part])
+  references = Map.of(priced, part => ("P{part}", Reference.units(part + 1)))
+  pools = pools_of(bought, references)
   var expected = List.filled(pools.size, List<(Int, Int)>())
   for company, its in bought {
     for (family, part, pieces) in its {
       covering = pools.filter(
         pool => pool.scope.part is none and "{family}/".starts_with("{pool.scope.family}/")
       )
-      narrowest = covering.max_by(pool => pool.scope.family.size)
+      narrowest = covering
+        .filter(pool => pool.scope.basis is none or references.has(part))
+        .max_by(pool => (pool.scope.basis is not none, pool.scope.family.size))
       at = pools.find_where(pool => pool.scope.part == part)
         else pools.find_where(pool => narrowest?.scope == pool.scope)
         else continue
@@ -79,4 +87,13 @@ test "each order is in the narrowest pool that covers it, and in no other" (
   for at, pool in pools {
     expect pool.purchases.map(it => (it.company, Int(it.pieces))).sorted() == expected[at].sorted()
   }
+}
+
+test "a part that can't be compared like for like starts again from its own family" {
+  thin: List<List<(Family, Text, Pieces)>> =
+    List.filled_by(5, i => [("a/b", "P{i}", 5), ("a/c", "Q{i}", 5)])
+  references: References = Map.of_pairs([("P0", 1), ("P1", 1), ("Q1", 1), ("Q2", 1)])
+  expect pools_of(thin, references).map(it => (it.scope, it.purchases.map(one => one.company)))
+    == pools_of(thin).map(it => (it.scope, it.purchases.map(one => one.company)))
+  expect pools_of(thin, references).map(it => it.scope.family).sorted() == ["a/b", "a/c"]
 }
