@@ -156,6 +156,47 @@ fn check_results(member: web.Client, round: Str) {
   confirm("its savings are found", report.at("totals").at("part_savings").float() == 19_000.0)
 }
 
+data Entry { part: Text, price: Int }
+data NewReferences is json.Json { references: List<Entry> }
+
+// Each part's reference is one more than its number. The spellings are as long as they may be.
+fn set_references(operator: web.Client, round: Str, first: Int, count: Size) -> Int {
+  references = List.filled_by(count, offset => {
+    Entry { part: "{part_number(first + offset)}{"/TR".repeat(300)}", price: first + offset + 1 }
+  })
+
+  request = web.Request { method: "POST", body: :json(json.encode(NewReferences { references })) }
+  operator.send("/rounds/{round}/references", request).status() else panic("there was no reply")
+}
+
+// Each part has one buyer, who pays its reference, except that part 7 costs 20 times as much.
+fn try_like_for_like(operator: web.Client, members: [web.Client], year: Int) {
+  round = open_round(operator, year)
+  fill_catalog(operator, round, :shared_trunk)
+  confirm("too many references are refused", set_references(operator, round, 0, 10_001) == 413)
+  for company, member in members {
+    first = company * 10_000
+    confirm("references are set", set_references(operator, round, first, 10_000) == 200)
+    var file: Text = header
+    for part in first..first + 10_000 {
+      price = (part + 1) * if part == 7 { 20 } else { 1 }
+      file.add(",{year}-05-01,A{part},1000,piece,{price},USD\n")
+    }
+
+    confirm("thin parts are taken", send_file(member, round, file) == 200)
+  }
+
+  _ = operator.post("/rounds/{round}/close", :empty)
+  await_benchmarks(operator, round)
+  visible = fetch(members[0], "/rounds/{round}/benchmarks")
+  confirm("every family has a benchmark", visible.at("benchmarks").items().count() == 1000)
+  report = fetch(members[0], "/rounds/{round}/report")
+  confirm(
+    "only part 7 has savings",
+    report.at("totals").at("reference_savings").float() == 152_000.0,
+  )
+}
+
 fn main() {
   var server = start()
   operator =
@@ -178,5 +219,6 @@ fn main() {
     check_results(members[0], round)
   }
 
+  try_like_for_like(operator, members, 2019)
   confirm("the server stops cleanly", exec.stop(server, :term, 30s) is :exited(0))
 }
