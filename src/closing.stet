@@ -97,7 +97,9 @@ fn market_for(state: State, accounts: Members, round_id: Str) -> Market {
   claim identical(result.references, state.references_in(round_id))
 
   var market = Market(state.references_in(round_id))
-  for company in state.companies.all().keys() {
+  for done, company in state.companies.all().keys() {
+    invariant market.uploads == uploads_to(state, accounts, round_id)[..done]
+
     // A member that was removed a moment ago may still have its rows.
     if accounts.get(company) is not none
         and state.contributions.get((company, round_id)) is some(stored) {

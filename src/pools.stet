@@ -172,7 +172,7 @@ pub fn Market.publishable_pools(take self, thresholds: Thresholds) -> List<Pool>
   spec uploads = @uploads
   spec references = @references
   var waiting = take @by_part
-  var pools = take_like_for_like(edit waiting, thresholds)
+  var pools = take_like_for_like(edit waiting, thresholds, proof_only(uploads))
   deepest = waiting.map((scope, _) => scope.depth()).max() else return pools
   for depth in reverse 0..=deepest {
     invariant only_moved(waiting, pools, uploads, references)
@@ -197,10 +197,22 @@ pub fn Market.publishable_pools(take self, thresholds: Thresholds) -> List<Pool>
 fn take_like_for_like(
   edit by_part: Map<Scope, List<Purchase>>,
   thresholds: Thresholds,
+  uploads: ProofOnly<List<List<Order>>>,
 ) -> List<Pool> {
+  proved require every scope, purchases in by_part { are_from(purchases, scope, uploads) }
+  claim every pool in result { meets(pool.purchases, thresholds) }
+  claim are_in_scope(by_part, result, uploads)
+  claim every purchase: Purchase {
+    times_held(purchase, by_part, result) <= times_held(purchase, old by_part, [])
+  }
+
+  spec before = by_part
+
   // Each part's purchases stay together, since they may have to go back.
   var waiting = Map<Scope, List<Pool>>(), pools = List<Pool>()
   for scope in by_part.keys() {
+    invariant only_set_aside(by_part, waiting, pools, before, uploads)
+
     has_reference = by_part[scope].all(it => it.reference is not none)
     if not has_reference or is_publishable(by_part[scope], thresholds) { continue }
     thin = Pool { scope, purchases: replace(edit by_part[scope], []) }
@@ -210,21 +222,61 @@ fn take_like_for_like(
 
   deepest = waiting.map((scope, _) => scope.depth()).max() else return []
   for depth in reverse 0..=deepest {
+    invariant only_set_aside(by_part, waiting, pools, before, uploads)
+    invariant every pool in pools { meets(pool.purchases, thresholds) }
+
     for scope in waiting.keys().filter(scope => scope.depth() == depth) {
+      invariant only_set_aside(by_part, waiting, pools, before, uploads)
+      invariant every pool in pools { meets(pool.purchases, thresholds) }
+
       thin_parts = waiting.swap_remove(scope) else panic("each key comes once")
-      purchases = thin_parts.flat_map(it => it.purchases)
+      purchases = purchases_in(thin_parts)
       if is_publishable(purchases, thresholds) {
+        prove are_from(purchases, scope, uploads)
         pools.push(Pool { scope, purchases })
       } else if scope.broader() is some(broader) {
+        prove every thin in thin_parts { are_from(thin.purchases, broader, uploads) }
         waiting.get_or_insert(broader, []).append(thin_parts)
       } else {
-        for thin in thin_parts { by_part[thin.scope] = thin.purchases }
+        put_back(edit by_part, thin_parts, uploads)
       }
     }
   }
 
+  prove every purchase: Purchase {
+    times_held(purchase, by_part, pools) <= times_held(purchase, before, [])
+  }
+
+  spec with_gaps = by_part
   by_part.retain((_, purchases) => not purchases.is_empty())
+  prove every purchase: Purchase {
+    times_held(purchase, by_part, []) <= times_held(purchase, with_gaps, [])
+  }
+
   pools
+}
+
+fn purchases_in(pools: [Pool]) -> List<Purchase> {
+  claim every purchase: Purchase { result.count_of(purchase) == times_pooled(purchase, pools) }
+  claim every purchase in result {
+    any pool in pools { pool.purchases.has(purchase) }
+  }
+
+  pools.flat_map(it => it.purchases)
+}
+
+fn put_back(
+  edit by_part: Map<Scope, List<Purchase>>,
+  thin_parts: [Pool],
+  uploads: ProofOnly<List<List<Order>>>,
+) {
+  proved require are_in_scope(by_part, thin_parts, uploads)
+  claim are_in_scope(by_part, [], uploads)
+  claim every purchase: Purchase {
+    times_held(purchase, by_part, []) == times_held(purchase, old by_part, thin_parts)
+  }
+
+  for thin in thin_parts { by_part.get_or_insert(thin.scope, []).extend(thin.purchases) }
 }
 
 fn is_publishable(purchases: [Purchase], thresholds: Thresholds) -> Bool {

@@ -8,13 +8,47 @@ spec fn only_moved(
   uploads: [List<Order>],
   references: References,
 ) -> Bool {
-  (every scope, purchases in waiting { are_from(purchases, scope, uploads) })
-    and (every pool in pools { are_from(pool.purchases, pool.scope, uploads) })
+  are_in_scope(waiting, pools, uploads) and every purchase: Purchase {
+    times_held(purchase, waiting, pools) <= times_uploaded(purchase, uploads, references)
+  }
+}
+
+// The same, while some of the parts that were in `before` wait for a like-for-like pool.
+spec fn only_set_aside(
+  by_part: Map<Scope, List<Purchase>>,
+  waiting: Map<Scope, List<Pool>>,
+  pools: [Pool],
+  before: Map<Scope, List<Purchase>>,
+  uploads: [List<Order>],
+) -> Bool {
+  are_in_scope(by_part, pools, uploads)
+    and (every scope, thin_parts in waiting {
+      every thin in thin_parts {
+        are_from(thin.purchases, thin.scope, uploads) and are_from(thin.purchases, scope, uploads)
+      }
+    })
     and every purchase: Purchase {
-      waiting.values().sum(it => it.count_of(purchase))
-          + pools.sum(pool => pool.purchases.count_of(purchase))
-        <= times_uploaded(purchase, uploads, references)
+      times_held(purchase, by_part, pools)
+          + waiting.values().sum(thin_parts => times_pooled(purchase, thin_parts))
+        <= times_held(purchase, before, [])
     }
+}
+
+spec fn are_in_scope(
+  waiting: Map<Scope, List<Purchase>>,
+  pools: [Pool],
+  uploads: [List<Order>],
+) -> Bool {
+  (every scope, purchases in waiting { are_from(purchases, scope, uploads) })
+    and every pool in pools { are_from(pool.purchases, pool.scope, uploads) }
+}
+
+spec fn times_held(purchase: Purchase, waiting: Map<Scope, List<Purchase>>, pools: [Pool]) -> Int {
+  waiting.values().sum(it => it.count_of(purchase)) + times_pooled(purchase, pools)
+}
+
+spec fn times_pooled(purchase: Purchase, pools: [Pool]) -> Int {
+  pools.sum(pool => pool.purchases.count_of(purchase))
 }
 
 proof fn companies_are_buyers(purchases: [Purchase], scope: Scope, uploads: [List<Order>]) {
