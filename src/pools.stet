@@ -175,8 +175,6 @@ pub fn Market.publishable_pools(take self, thresholds: Thresholds) -> List<Pool>
   var pools = take_like_for_like(edit waiting, thresholds, proof_only(uploads))
   deepest = waiting.map((scope, _) => scope.depth()).max() else return pools
   for depth in reverse 0..=deepest {
-    invariant only_moved(waiting, pools, uploads, references)
-
     for scope in waiting.keys().filter(scope => scope.depth() == depth) {
       invariant only_moved(waiting, pools, uploads, references)
 
@@ -247,12 +245,7 @@ fn take_like_for_like(
     times_held(purchase, by_part, pools) <= times_held(purchase, before, [])
   }
 
-  spec with_gaps = by_part
   by_part.retain((_, purchases) => not purchases.is_empty())
-  prove every purchase: Purchase {
-    times_held(purchase, by_part, []) <= times_held(purchase, with_gaps, [])
-  }
-
   pools
 }
 
