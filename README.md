@@ -37,7 +37,7 @@ call $member $round/report
 The last member paid about twice what the others would have for an order of that size:
 
 ```json
-{"currency":"USD","totals":{"spend":400.00,"part_savings":197.16,"family_savings":0.00},
+{"currency":"USD","totals":{"spend":400.00,"part_savings":197.16,"reference_savings":0.00,"family_savings":0.00},
  "parts":[{"part":"RC0603FR-0710KL","pieces":20000,"spend":400.00,"price":0.02,
    "benchmark":{"scope":{"family":"passives/resistors","part":"RC0603FR-0710KL"},"price":0.01014,
      "is_size_adjusted":true,"premium_percent":97.2,"position":"high","savings":197.16}}]}
@@ -50,12 +50,13 @@ The last member paid about twice what the others would have for an order of that
 | `GET /companies`, `DELETE /companies/:id` | operator | Lists members, or removes one |
 | `POST /rounds` | operator | Opens a round. Each currency has one rate for the year, or twelve monthly ones |
 | `POST /rounds/:id/parts` | operator | Adds parts or aliases to an open round's catalog |
+| `POST /rounds/:id/references` | operator | Sets or removes parts' reference prices in an open round |
 | `POST /rounds/:id/close` | operator | Closes a round now. Otherwise it closes at `closes_at` |
 | `GET /rounds`, `GET /rounds/:id` | signed in | Terms and status: `open`, `closing` or `published` |
-| `GET /rounds/:id/parts?limit=&from=` | signed in | A page of the catalog. Pass its `next` as `from` |
+| `GET /rounds/:id/parts?limit=&from=` | signed in | A page of the catalog, with any `reference_price`. Pass its `next` as `from` |
 | `PUT`, `GET`, `DELETE /rounds/:id/purchases` | member | Replaces, shows or withdraws its own purchases |
 | `GET /rounds/:id/benchmarks` | member | The curves for the families that it contributed to |
-| `GET /rounds/:id/report` | member | Its own prices against those, biggest savings first |
+| `GET /rounds/:id/report` | member | Its own prices against those. Parts with their own or a like-for-like benchmark come first, and each group has its biggest savings first |
 | `POST /join`, `POST /login`, `GET /healthz` | anyone | |
 | `POST /logout`, `PUT /me/password`, `DELETE /me` | signed in | The second takes `password` and `new_password`, and the third `password` |
 
@@ -91,11 +92,38 @@ A `reel` needs its own `reel_size` if the catalog has none, or if its `part` has
 
 Other columns are ignored. A line whose `part` isn't in the catalog, such as freight, tooling or a rebate, is left out whatever its other cells hold, and listed in the reply's `unmatched_lines`. It still counts toward the limit on lines. Broken CSV, a missing or repeated column from this table, or a wrong line for a catalog part refuses the whole file.
 
+## Reference prices
+Most parts have too few buyers for a benchmark of their own, and against its family's raw prices a dear part looks overpriced. So the operator can give a part a *reference price*, which is a public list price for one piece in an order of 1,000, in the round's currency. Such parts are compared *like for like*, by the share of their reference that was paid. Before closing the round above:
+
+```sh
+call $operator $round/references --json '{"references": [
+  {"part": "rc0603fr-0710kl/tr", "price": 0.02}, {"part": "NOPE", "price": 7}]}'
+```
+
+The reply is `{"matched":1,"unmatched":["NOPE"]}`.
+- `part` is matched as in a purchase file, and an unmatched entry is skipped.
+- `price` is over 0 and at most 1,000,000, to six places at most. `null` removes the reference, and a later request replaces an earlier price.
+- A wrong or missing price, or two different prices for one part, gets a 400, and over 10,000 entries get a 413. A refused request changes nothing.
+- References may change until the round closes, and apply to purchases that are already uploaded. After that the route gets a 409 `closed`.
+
+If five companies each buy a different microcontroller at 80% of its reference, they get this benchmark:
+
+```json
+{"scope":{"family":"ics/mcu","basis":"reference"},"companies":5,
+ "curve":{"ratio_at_1000":0.8,"exponent":0,"spread_percent":0,"is_size_adjusted":false}}
+```
+
+In a report, the fair price is that curve's ratio at each order's size, times the row's `reference_price`. So 16.00 for a part that lists at 20 is `typical`. Savings against such a benchmark are totaled in `reference_savings`, those against a part's own in `part_savings`, and those against a family's raw prices in `family_savings`.
+
+**A wrong reference gives a wrong comparison.** Nothing checks one. If it's a tenth of the real list price, a fair price shows as about 900% over, and it can skew the curve for the pool's other parts too. It can't be mended after closing, so members should look through the catalog before then.
+
 ## How a benchmark is made
 1. A member's lines for a part are merged into one order if they have the same order number, and then if they have the same date.
-2. A part with too few companies, or one that's over the allowed share, is pooled with its family's other such parts. If that pool fails too, it moves up to the broader family. Each order counts in one benchmark at most, so benchmarks can't be subtracted from each other.
-3. Every company has the same weight, which is shared among its orders by their pieces.
-4. The curve is `price_at_1000 * (pieces / 1000) ^ exponent`, with an exponent from -1 to 0. Prices far from it are faded out, and its slope is held to what the rest of the companies support without any one. `spread_percent` is how far prices typically are from it.
+2. A part gets its own benchmark, with or without a reference, unless it has too few companies or one that's over the allowed share.
+3. The remaining parts that have references are pooled by family, like for like. If a pool fails the thresholds too, it moves up to the broader family.
+4. All that's left, with or without a reference, is pooled by raw price in the same way, starting again from each part's own family. So a family may have a benchmark of each kind. Each order counts in one benchmark at most, so benchmarks can't be subtracted from each other.
+5. Every company has the same weight, which is shared among its orders by their pieces.
+6. The curve is `price_at_1000 * (pieces / 1000) ^ exponent`, with an exponent from -1 to 0. Prices far from it are faded out, and its slope is held to what the rest of the companies support without any one. `spread_percent` is how far prices typically are from it. A like-for-like curve is fitted to each price divided by its part's reference, and has `ratio_at_1000` in place of `price_at_1000`.
 
 ### Samples
 An order of a few pieces weighs next to nothing beside its company's production orders, and those may be too alike in size to give a slope. So each company's *price break*, from its smallest order to its largest, is a check on the fit: **the slope that the breaks agree on is used instead, if it suits at least two more of them, and barely moves the curve at the sizes that carry the weight.**
@@ -118,8 +146,8 @@ The numbers are those of the rules in NOTES.md. The proofs trust the library's s
 | | Proved | Only tested |
 |-|-|-|
 | 1 | A request can open or change only its sender's purchases, though removing a company deletes its own. Only the closing job can open everyone's. Apart from the benchmarks that the caller may see, nothing that others uploaded changes how its file is read, or the reply or refusal when it asks for its purchases, benchmarks or report | That the handlers add no telling refusal of their own, and that the other routes, and saving a file, don't show who has uploaded. That a price never decides which benchmarks appear |
-| 2 | Closing fits each curve to orders that were saved for that round, and for that benchmark's part or family. No company counts twice in it, and no order, though the proof can't tell a company's orders apart if they have the same pieces and cost. The orders are from as many companies as that round asks for, counting any wild one, and none is over its allowed share of them. The check passes every pool that meets both | That no order is left out of its pool, which pool it rolls up into, that every pool that passes gets a benchmark, and that the job saves just those. Drawn rounds are compared with a plain model |
-| 3 | The benchmarks route returns exactly the round's benchmarks in the families that the caller's saved orders for that round fall under, and a report depends on no others. No route can read the rest, unless a way is added to src/state.stet. Saving orders puts them under their sender and their round | That the orders that are saved are those of the file that was sent |
+| 2 | Closing fits each curve to orders that were saved for that round, and for that benchmark's part or family. No company counts twice in it, and no order, though the proof can't tell a company's orders apart if they have the same pieces and cost. The orders are from as many companies as that round asks for, counting any wild one, and none is over its allowed share of them. The check passes every pool that meets both. All of that goes for like-for-like benchmarks too | That no order is left out of its pool, which pool it rolls up into, that every pool that passes gets a benchmark, and that the job saves just those. Drawn rounds are compared with a plain model |
+| 3 | The benchmarks route returns exactly the round's benchmarks in the families that the caller's saved orders for that round fall under, and a report depends on no others. No route can read the rest, unless a way is added to src/state.stet. Saving orders puts them under their sender and their round | That the orders that are saved are those of the file that was sent, and that a curve is shown with the right fields |
 | 4 | Merging dates each order by its earliest line, and gives one order for each part and day, with exactly its lines' pieces and cost. Cutting a line in two and shuffling the lines gives the same orders, if the new line has the order's number and no earlier date, or the order's date and a new number or none. The formula for weights never gives an order's unmerged shares more in all than the whole | That the fit uses those weights, and that a split file gives the same curves and reports, on drawn markets. Shares that aren't merged can still move a curve more, by their sizes. The proof starts from the lines as they're read, and supposes that the catalog gives each part one family |
 | 5 | No route or job changes a round's terms, reopens it, changes a listed part, or changes published benchmarks. After closing, none takes purchases, or deletes those of a company that's still a member | That closing finishes after a crash or a failed disk |
 | 6 | Once a line's cells are read, its pieces are exact for its unit or reel, and its cost for its month's rate. Two such lines for a part, with the same date, pieces and cost, are the same order or are both refused | Reading the cells, and that spellings and aliases find the same part, with drawn spellings, units and rates |
@@ -128,15 +156,17 @@ The numbers are those of the rules in NOTES.md. The proofs trust the library's s
 | 9 | No route or job saves a company's purchases in a round while it has any in another for that year. A company here is one account, and purchases that are already in two rounds stay | The refusal, and that the year is free for other companies and after a withdrawal |
 | 10 | A reel with no size of its own is refused, unless its name was found to be that of the listed reel | Comparing the names, with drawn endings |
 | 11 | | That only the latest operator's password, tokens and invitations work, in drawn histories of starts, and that a crash or a failed disk leaves none half replaced |
+| 12 | | That scaling a part's reference and prices changes no like-for-like curve, premium or position, on drawn markets. That each price is divided by its own part's reference, and that a report uses the benchmark that a part's orders went into |
+| 13 | No route or job adds, changes or removes a round's references once it has closed, or its deadline has passed | That the report then stays the same |
 
 It's also proved that a part's savings are never negative, or more than was spent on it. The rest of a report is only tested. The store's rules, in src/state.stet, are checked at every change as well as proved.
 
 ## What it doesn't protect against
 Members that pool what they know, or an operator that invents companies, can narrow down the remaining members' prices. So can one member that compares two rounds for the same year, if some companies are in both, because they were invited again or uploaded before there was a rule against it. The thresholds count a whole benchmark's companies, so its slope may rest on two, and at a size that only one bought, it may be close to that one's price.
 
-Nothing checks that an upload is true. A member can pass one order off as many, or suppress a benchmark by claiming a huge volume.
+Nothing checks that an upload is true. A member can pass one order off as many, or suppress a benchmark by claiming a huge volume. Nor are references checked, so an operator can skew a like-for-like benchmark, or steer thin parts from one pool to another.
 
 Whoever runs the machine can read the data folder, which isn't encrypted, and the log shows who uploaded.
 
 ## Size
-A file may have 50,000 lines, 200 columns and 16 MiB. A catalog holds 200,000 numbers and aliases, sent up to 10,000 at a time. The data is held in memory: 100 companies with 50,000 orders each took up to 1.4 GB, and closed in under 20 seconds.
+A file may have 50,000 lines, 200 columns and 16 MiB. A catalog holds 200,000 numbers and aliases, sent up to 10,000 at a time. References are sent up to 10,000 and 16 MiB at a time. The data is held in memory: 100 companies with 50,000 orders each, and a full catalog with references, took up to 2 GB, and closed in under 20 seconds.
