@@ -1,13 +1,13 @@
 # Notes
 
 ## Open questions
-- Should a wrong price on an unmatched reference be ignored, as on an unmatched line of a purchase file? For now it gets the whole request a 400, like any wrong price.
+- Should a member have to `PUT` again before it adds to purchases that an earlier version saved? Those have no order numbers, so an added line can join one of their orders only by its date, and a later delivery counts as an order of its own. That adds no weight, but rule 4 would have the two merged. For now the file is taken, since the service can't tell such a delivery from a new order.
 
 ## Rules that must always hold
 1. Nobody else sees or changes my purchases, not even the operator.
 2. A benchmark appears only when enough separate companies contributed to it, and none supplied more than the allowed share of its volume.
 3. I see benchmarks only for families that I contributed to.
-4. Splitting one order across many lines never increases its influence.
+4. Splitting one order across many lines or files never increases its influence.
 5. The terms that I uploaded under never change, and once a round closes, neither do its benchmarks.
 6. The same purchase counts the same, whatever its spelling, reel size or currency.
 7. One company's wild price doesn't drag the benchmark with it, whatever the size of its order.
@@ -17,6 +17,8 @@
 11. Once an operator is replaced, nothing that it held lets anyone in.
 12. Like for like, a part never looks overpriced just for being a dearer part. Multiplying its reference and every price paid for it by the same number changes no such curve, and no premium against one, rounding aside.
 13. Once a round closes, its references and my report never change.
+14. After I add a file, I have bought, of each part, exactly what I had before and what the file holds, in pieces and in money.
+15. A refused file changes nothing.
 
 ## Other rules
 - The operator sets each round's thresholds: how many companies are enough, and what share is allowed. Fewer than five are never enough, since a member could then solve a benchmark for the others' prices.
@@ -28,17 +30,21 @@
 - A family's benchmarks leave out its well-reported parts, since comparing them with theirs would expose the thin ones. So some thin parts get no benchmark.
 - A like-for-like benchmark takes its parts even if the family's other thin parts are then too few for an ordinary one.
 - `matched` counts a request's entries, so a part that's sent twice at one price counts twice. `null` and a price for one part are two different prices.
+- A wrong price on an unmatched reference gets the whole request a 400, since it's a sign that the operator's list is broken.
 - A reference belongs to the part, whichever spelling set it, so an alias that's added later has it too. An unmatched entry isn't kept for a part that's added later.
 - A company has one account. Nobody can reset its password, since they could then read its purchases, so the operator removes the company and invites it again.
 - An invitation works once, for two weeks, and a new one for the same company replaces it. Company names ignore case.
 - The operator can leave. Its invitations still work until a start adds another.
 - A replaced operator's account is removed, so its login gets a 401 like any unknown name's, and a company may then take the name.
 - A company that leaves or is removed has its purchases deleted, though they can stay in the data folder's files for a day. Published benchmarks stay as they are.
-- A round's year must have ended. Purchases can't be replaced or withdrawn once it closes.
+- A round's year must have ended. Purchases can't be added to, replaced or withdrawn once it closes.
 - An upload that's retried after closing gets `closed`, even if the first try was saved.
 - An upload that the year rules out gets `year_taken` even if its file is wrong too.
-- Purchases that an earlier version saved in two rounds for one year stay in both. Their company can't replace either until it withdraws the other.
-- Only merged orders are kept, and not the file or its order numbers. So a member uploads again to count parts that were added to the catalog later.
+- Purchases that an earlier version saved in two rounds for one year stay in both. Their company can't replace or add to either until it withdraws the other.
+- A member's files are merged as if they were one. So an added line joins an earlier order for its part that has its number or its date, and can move that order to an earlier day.
+- Only matched lines are kept, with a hash in place of each order number. So a member sends a line again to count a part that was added to the catalog later.
+- A member's files in a round may have 50,000 matched lines in all, however few orders they make. A file that's wrong too gets its 400, and not the 413.
+- An order that an earlier version saved counts toward that limit as the fewest lines that it could have come from. That's one, unless it's over a trillion in pieces or cost.
 - A file with no catalog part is refused. So is one with a return or a free sample of a catalog part, or a line for one of over a trillion pieces or a trillion in cost, or whose price is over a trillion in its own currency.
 - A quantity is a whole number, so half a reel has to be written in pieces. A unit is in lower case.
 - A part number's separators are a space, a tab and `- _ / # , +`. A point or a dash outside ASCII is part of the number. A spelling of over 1,000 bytes matches no part.
