@@ -35,7 +35,8 @@ pub fn ratio_per_piece(cost: i128, pieces: Int, reference: Reference) -> F64 {
 
 pub data Order { part: Text, family: Family, date: Date, pieces: Pieces, cost: Cost }
 
-// An order, or some of one. `order_number` is empty if the buyer gave none.
+// An order, or some of one. `order_number` only tells orders apart, and is empty if the buyer gave
+// none.
 pub data Line { order_number: Text, bought: Order }
 
 // Lines for the same part are one order if they have the same order number, and it's dated by the

@@ -1,7 +1,9 @@
 // Reads a member's CSV file as lines in catalog parts, single pieces and the round's currency.
 // Refusals are logged, so they name a line and never quote it.
+import codec
 import csv
 import error
+import sha256
 import time { Date }
 import ./orders { Line, Order }
 import ./parts { Part, ReelSize }
@@ -54,12 +56,17 @@ pub fn parse(bytes: [u8], terms: Terms, find_part: fn(Str) -> Part?) -> Purchase
           fail error.bad_request("{problem.message}, on line {line_number}")
         }
 
-        file.lines.push(Line { order_number: row.order.upper_ascii(), bought })
+        file.lines.push(Line { order_number: order_key(row.order), bought })
       }
     }
   }
 
   file
+}
+
+// Lines are saved, and an order number may be as long as a file, so a hash stands in for it.
+fn order_key(number: Str) -> Text {
+  if number.is_empty() { "" } else { codec.base64_url(sha256.sha256(number.upper_ascii())[..16]) }
 }
 
 // Only a catalog part's line is decoded, since one for freight or a rebate may hold anything.

@@ -137,7 +137,16 @@ test "columns are found by name, and unlisted parts are reported" {
     MCU-32,"Bolt, Inc",po7,2026-01-01,1,piece,3,USD
     """)
   expect file.unmatched_lines == [2]
-  expect file.lines.map(line => line.order_number) == ["PO7"]
+  expect file.lines.map(line => line.order_number) == [order_key("PO7")]
+}
+
+test "order numbers are told apart whatever their case or length, and take little room" {
+  long = "X".repeat(10_000)
+  numbers: List<Text> = ["", " ", "PO1", " po1", "PO2", "{long}1", "{long}2"]
+  rows = numbers.map(it => "{it},2026-01-01,MCU-32,1,piece,3,USD,")
+  keys = parse_text(csv_of(rows)).lines.map(line => line.order_number)
+  expect keys.map(key => keys.find(key) else panic("it's one of them")) == [0, 0, 2, 2, 4, 5, 6]
+  expect keys.map(key => key.size) == [0, 0, 22, 22, 22, 22, 22]
 }
 
 test "other columns are ignored, even if two have the same name" {

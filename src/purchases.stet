@@ -83,7 +83,7 @@ pub fn read_upload(
     unmatched_lines: file.unmatched_lines,
   }
 
-  (Contribution { orders: merged }, receipt)
+  (Contribution { orders: merged, lines: Frozen.of(file.lines) }, receipt)
 }
 
 pub data OrderReply { part: Text, date: Date, pieces: Int, spend: Money }

@@ -5,7 +5,7 @@ import server/private_rows { Private }
 import server/saved_state { Tx }
 import server/store
 import ./benchmark { Benchmark }
-import ./orders { Order }
+import ./orders { Line, Order }
 import ./parts { Part, Reference }
 import ./terms { Terms }
 
@@ -46,8 +46,13 @@ pub RoundIndexes is store.Indexes<Text, Round> {
   }
 }
 
-// One member's purchases in one round. The file itself isn't kept.
-pub data Contribution { orders: List<Order> }
+// One member's purchases in one round. The files themselves aren't kept.
+pub data Contribution {
+  orders: List<Order>,
+  // What `orders` was merged from, or nothing in data from before this field. It's frozen so that
+  // reading the orders doesn't copy it.
+  lines: Frozen<List<Line>> = Frozen.of([]),
+}
 
 pub data Publication { benchmarks: List<Benchmark> }
 
