@@ -47,6 +47,10 @@ pub fn upload(member: TestClient, round: Str, rows: [Text]) -> Reply {
   member.put("{round}/purchases", samples.csv_of(rows), :text)
 }
 
+pub fn add_file(member: TestClient, round: Str, rows: [Text]) -> Reply {
+  member.post("{round}/purchases", samples.csv_of(rows), :text)
+}
+
 // A row for an order of 1,000 pieces, at a price in dollars.
 pub fn row(part: Str, price: Str) -> Text { "PO1,2026-05-01,{part},1000,piece,{price},USD," }
 

@@ -7,8 +7,8 @@ import server/request_search
 import server/scenarios { Reply, TestClient, anonymous, as_user, day, kill, start, wait }
 import server/two_worlds
 import ./clients {
-  await_benchmarks, close_round, invite, join, log_in, new_member, oldest_two_rounds, open_round,
-  row, set_references, try_login, upload,
+  add_file, await_benchmarks, close_round, invite, join, log_in, new_member, oldest_two_rounds,
+  open_round, row, set_references, try_login, upload,
 }
 import ./drawn { Bought, Listed }
 import ./model
@@ -1138,6 +1138,145 @@ test "references that race with closing are either used or refused, and the repo
   })
 }
 
+// ## Adding a file
+
+// Opens a round that also lists P, and Q on reels of 2,500.
+fn pq_round(operator: TestClient) -> Text {
+  round = open_round(operator)
+  listings = `{"parts":[{"number":"P","family":"ics/mcu"},`
+    + `{"number":"Q","family":"ics/mcu","reel_size":2500}]}`
+  expect operator.post("{round}/parts", listings).status() == 204
+  round
+}
+
+const first_file: List<Text> = ["PO1,2026-02-03,P,1000,piece,2.00,USD,"]
+const first_receipt = `{"matched_lines":1,"orders":1,"spend":2000.00,"unmatched_lines":[]}`
+const freight: Text = "PO2,2026-05-04,FREIGHT,1,lot,80,USD,"
+
+const three_orders = `{"orders":[{"part":"P","date":"2026-02-03","pieces":1000,"spend":2000.00},`
+  + `{"part":"P","date":"2026-05-04","pieces":500,"spend":1100.00},`
+  + `{"part":"Q","date":"2026-06-01","pieces":5000,"spend":1000.00}]}`
+
+// Ann uploads one order, and adds two. Returns the round, and Ann.
+fn upload_and_add(operator: TestClient) -> (Text, TestClient) {
+  (round, ann) = (pq_round(operator), new_member(operator, "ann"))
+  expect upload(ann, round, first_file).body == first_receipt
+  rows = ["PO2,2026-05-04,P,500,piece,2.20,USD,", freight, "PO3,2026-06-01,Q,2,reel,400,EUR,"]
+  added = add_file(ann, round, rows)
+  expect added.status() == 200
+  expect added.body == `{"matched_lines":2,"orders":3,"spend":4100.00,"unmatched_lines":[3]}`
+  (round, ann)
+}
+
+test "an added file joins the earlier one, and survives a crash" {
+  with_server(() => {
+    (round, ann) = upload_and_add(log_in("operator"))
+    expect ann.get("{round}/purchases").body == three_orders
+    kill()
+    start([])
+    expect ann.get("{round}/purchases").body == three_orders
+  })
+}
+
+test "the first file can be added too, and a line that's sent twice counts twice" {
+  with_server(() => {
+    operator = log_in("operator")
+    (round, ann) = (pq_round(operator), new_member(operator, "ann"))
+    expect add_file(ann, round, first_file).body == first_receipt
+    expect add_file(ann, round, first_file).body == first_receipt.replace("2000.00", "4000.00")
+  })
+}
+
+test "an upload replaces every earlier file, and a withdrawal removes them all" {
+  is_withdrawn = each(true, false)
+  with_server(() => {
+    (round, ann) = upload_and_add(log_in("operator"))
+    if is_withdrawn {
+      expect ann.delete("{round}/purchases").status() == 204
+      expect ann.get("{round}/purchases").status() == 404
+      expect add_file(ann, round, first_file).body == first_receipt
+    } else {
+      expect upload(ann, round, first_file).body == first_receipt
+    }
+
+    expect ann.get("{round}/purchases").body
+      == `{"orders":[{"part":"P","date":"2026-02-03","pieces":1000,"spend":2000.00}]}`
+  })
+}
+
+// Sends the file both ways, and returns the refusal that both get.
+fn refusal_of(client: TestClient, round: Str, rows: [Text]) -> (Int, Text, Text) {
+  (added, uploaded) = (add_file(client, round, rows), upload(client, round, rows))
+  expect added.status() == uploaded.status() and added.body == uploaded.body
+  (added.status(), added.text_at("error"), added.text_at("message"))
+}
+
+test "a wrong file is refused as an upload is, and adds nothing" {
+  with_server(() => {
+    (round, ann) = upload_and_add(log_in("operator"))
+    (status, _, message) = refusal_of(ann, round, first_file + ["PO4,2026-07-01,Q,0,piece,1,USD,"])
+    expect status == 400 and message.ends_with("line 3")
+    expect refusal_of(ann, round, [freight]).0 == 400
+    expect ann.get("{round}/purchases").body == three_orders
+  })
+}
+
+test "whoever can't upload can't add a file" {
+  with_server(() => {
+    operator = log_in("operator")
+    (round, ann) = upload_and_add(operator)
+    bo = new_member(operator, "bo")
+    expect add_file(bo, pq_round(operator), first_file).status() == 200
+    expect refusal_of(operator, round, first_file) is (403, "not_a_company", _)
+    expect refusal_of(bo, round, first_file) is (409, "year_taken", _)
+    expect refusal_of(anonymous(), round, first_file).0 == 401
+    expect refusal_of(ann, "/rounds/other", first_file).0 == 404
+
+    close_round(operator, round)
+    expect refusal_of(ann, round, first_file) is (409, "closed", _)
+    expect ann.get("{round}/purchases").body == three_orders
+    expect bo.get("{round}/purchases").status() == 404
+  })
+}
+
+test "added purchases count toward benchmarks and the report" {
+  with_server(() => {
+    operator = log_in("operator")
+    round = pq_round(operator)
+    members = buyers_of(operator, round, List.filled(5, first_file))
+    for member in members {
+      expect add_file(member, round, ["PO2,2026-05-04,P,4000,piece,1.00,USD,"]).status() == 200
+    }
+
+    close_round(operator, round)
+    expect members[0].get("{round}/benchmarks").json_at("benchmarks")
+      == `[{"scope":{"family":"ics/mcu","part":"P"},"companies":5,`
+        + `"curve":{"price_at_1000":2,"exponent":-0.5,"spread_percent":0,"is_size_adjusted":true}}]`
+    report = members[0].get("{round}/report")
+    fields = ["pieces", "spend", "price", "benchmark.price", "benchmark.savings"]
+    expect fields.map(it => report.json_at("parts.0.{it}"))
+      == ["5000", "6000.00", "1.2", "1.2", "0.00"]
+  })
+}
+
+test "an order that's split between files is one order, dated by its first line" {
+  with_server(() => {
+    operator = log_in("operator")
+    (round, ann) = (pq_round(operator), new_member(operator, "ann"))
+    rows: List<Text> = ["PO1,2026-05-04,P,100,piece,1,USD,", "PO2,2026-05-04,P,20,piece,1,USD,"]
+    expect upload(ann, round, rows).int_at("orders") == 1
+    kill()
+    start([])
+    expect add_file(ann, round, ["po1,2026-08-01,P,3,piece,1,USD,"]).int_at("orders") == 1
+
+    // This takes PO1 to February, and leaves PO2 in May.
+    expect add_file(ann, round, first_file).int_at("orders") == 2
+    expect ann.get("{round}/purchases").body
+      == `{"orders":[{"part":"P","date":"2026-02-03","pieces":1103,"spend":2103.00},`
+        + `{"part":"P","date":"2026-05-04","pieces":20,"spend":20.00}]}`
+  })
+}
+
 // ## Secrecy
 
 // Rounds belong to no member, so an open one and a published one are there before any is set up.
@@ -1167,6 +1306,7 @@ fn set_up_customer(name: Str) -> Customer {
   [published, open] = oldest_two_rounds(member) else panic("with_rounds opens two")
   expect set_references(operator, open, [("R-10K", "0.03")]).status() == 200
   expect upload(member, open, dated(2025, [row("R-10K", "0.02")])).status() == 200
+  expect add_file(member, open, dated(2025, [row("R-22K", "0.02")])).status() == 200
   expect seen_by(member, published) == ["{name}-part"]
   expect member.get("{published}/report").text_at("parts.0.benchmark.scope.family") == name
 
@@ -1176,7 +1316,14 @@ fn set_up_customer(name: Str) -> Customer {
   Customer {
     people: [member, as_user("{name}2").with_login(changed)],
     staff: [operator],
-    staff_only: ["/invitations", "/companies/*", "POST /rounds", "POST /rounds/:id/*"],
+    staff_only: [
+      "/invitations",
+      "/companies/*",
+      "POST /rounds",
+      "POST /rounds/:id/parts",
+      "POST /rounds/:id/references",
+      "POST /rounds/:id/close",
+    ],
     leavers: [(spare, spare.new_request("POST", "/logout", ""))],
   }
 }
@@ -1211,6 +1358,11 @@ fn try_references(outsiders: [TestClient], round: Str, part: Text) {
   for outsider in outsiders { _ = set_references(outsider, round, [(part, "1")]) }
 }
 
+// Or a file with that part.
+fn try_adding(outsiders: [TestClient], round: Str, part: Str) {
+  for outsider in outsiders { _ = add_file(outsider, round, [row(part, "1")]) }
+}
+
 test "while a round is open, not even the operator can tell that Ann has uploaded" {
   two_worlds.run(with_server, worlds => {
     operator = log_in("operator")
@@ -1222,6 +1374,7 @@ test "while a round is open, not even the operator can tell that Ann has uploade
       () => upload(ann, round, [row("R-10K", "0.02")]),
     )
     _ = upload(bo, round, [row("R-10K", "0.03")])
+    try_adding([bo, operator, anonymous()], round, "R-10K")
     try_references([bo, operator, anonymous()], round, "R-10K")
     guess_passwords([bo, operator, anonymous()])
   })
@@ -1241,6 +1394,7 @@ test "after closing, nobody can tell what Ann paid in a family that has no bench
       () => upload(ann, round, [row("R-10K", "0.01"), row("MCU-32", "2")]),
       () => upload(ann, round, [row("MCU-32", "3"), row("R-10K", "0.01")]),
     )
+    try_adding([bo, operator], round, "MCU-32")
     try_references([bo, operator], round, "MCU-32")
     close_round(operator, round)
     guess_passwords([bo, operator])
@@ -1269,6 +1423,7 @@ test "a price in a published benchmark can't be told by the operator, or from ou
     )
     close_round(operator, round)
     expect seen_by(di, round).size == 1
+    try_adding([di, ed, operator], round, secret_part)
     try_references([di, ed, operator], round, secret_part)
     guess_passwords([di, ed, operator])
     for outsider in [di, ed, operator] { _ = outsider.delete("{round}/purchases") }

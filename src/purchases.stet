@@ -7,8 +7,8 @@ import server/private_rows { Private }
 import server/saved_state { Tx }
 import server/verbs { Verbs }
 import ./access
-import ./orders { Money }
-import ./purchase_file
+import ./orders { Line, Money }
+import ./purchase_file { PurchaseFile }
 import ./state { Contribution, State, database }
 import ./terms { Terms }
 
@@ -17,9 +17,11 @@ pub fn add_routes(edit router: http.Router<Text>) {
   router.with(http.Options { cpu: 2s }, group => group.read("GET /rounds/:id/purchases", show))
   router.with(http.Options { max_body: 16 << 20, cpu: 2s }, group => {
     group.write("PUT /rounds/:id/purchases", upload)
+    group.write("POST /rounds/:id/purchases", add_file)
   })
 }
 
+// The lines are those of the file that was just sent. `orders` and `spend` cover every file.
 pub data Receipt is Json {
   matched_lines: Int,
   orders: Int,
@@ -27,7 +29,7 @@ pub data Receipt is Json {
   unmatched_lines: List<Int>,
 }
 
-// A file replaces the member's earlier one, so sending it twice doesn't count it twice.
+// A file replaces the member's earlier ones, so sending it twice doesn't count it twice.
 fn upload(caller: SignedIn<Text>, request: Request, id: Str, body: http.Body) -> Response {
   now = Clock.now()
 
@@ -36,6 +38,18 @@ fn upload(caller: SignedIn<Text>, request: Request, id: Str, body: http.Body) ->
   (contribution, receipt) =
     database.read(request, state => read_upload(state, caller, id, now, body.bytes))
   database.write(request, caller, (state, tx) => {
+    save(edit state, tx, id, contribution)
+    http.json_of(200, receipt)
+  })
+}
+
+fn add_file(caller: SignedIn<Text>, request: Request, id: Str, body: http.Body) -> Response {
+  now = Clock.now()
+  file = database.read(request, state => read_file(state, caller, id, now, body.bytes))
+
+  // This merges inside the change, or of two files that are sent at once, one could be lost.
+  database.write(request, caller, (state, tx) => {
+    (contribution, receipt) = added_to_own(state, caller, id, file)
     save(edit state, tx, id, contribution)
     http.json_of(200, receipt)
   })
@@ -72,10 +86,37 @@ pub fn read_upload(
   now: Moment,
   sent: [u8],
 ) -> (Contribution, Receipt) {
+  with_file(Contribution { orders: [] }, read_file(state, caller, id, now, sent))
+}
+
+pub fn read_file(
+  state: State,
+  caller: SignedIn<Text>,
+  id: Str,
+  now: Moment,
+  sent: [u8],
+) -> PurchaseFile {
   terms = terms_for_upload(state, caller.id, id, now)
   file = purchase_file.parse(sent, terms, key => state.parts.get((id, key)))
   error.check(not file.lines.is_empty(), "no line has a part that's in the round's catalog")
-  merged = orders.merge(file.lines)
+  file
+}
+
+// Returns what to save, and what to tell the member.
+pub fn added_to_own(
+  state: State,
+  caller: SignedIn<Text>,
+  id: Str,
+  file: PurchaseFile,
+) -> (Contribution, Receipt) {
+  own = access.viewer_for(state, caller).contribution(state, id) else Contribution { orders: [] }
+  with_file(own, file)
+}
+
+// All the lines are merged afresh, so it can't matter how an order was split between files.
+fn with_file(earlier: Contribution, file: PurchaseFile) -> (Contribution, Receipt) {
+  lines = lines_of(earlier) + file.lines
+  merged = orders.merge(lines)
   receipt = Receipt {
     matched_lines: file.lines.size,
     orders: merged.size,
@@ -83,7 +124,13 @@ pub fn read_upload(
     unmatched_lines: file.unmatched_lines,
   }
 
-  (Contribution { orders: merged, lines: Frozen.of(file.lines) }, receipt)
+  (Contribution { orders: merged, lines: Frozen.of(lines) }, receipt)
+}
+
+// An earlier version saved only orders, so each of those stands as a line with no number.
+fn lines_of(contribution: Contribution) -> List<Line> {
+  if not contribution.lines.is_empty() { return contribution.lines.value }
+  contribution.orders.map(order => Line { order_number: "", bought: order })
 }
 
 pub data OrderReply { part: Text, date: Date, pieces: Int, spend: Money }
