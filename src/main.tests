@@ -1277,6 +1277,31 @@ test "an order that's split between files is one order, dated by its first line"
   })
 }
 
+test "a member's files may have 50,000 matched lines in all, until it starts again" {
+  set_time_limit(5m)
+  with_server(() => {
+    operator = log_in("operator")
+    (round, ann) = (pq_round(operator), new_member(operator, "ann"))
+    listings = List.filled_by(50_001, i => "\{\"number\":\"N{i}\",\"family\":\"chips\"}")
+    for batch in listings.chunks(10_000) {
+      expect operator.post("{round}/parts", "\{\"parts\":[{batch.join(",")}]}").status() == 204
+    }
+
+    rows = List.filled_by(50_001, i => row("N{i}", "1"))
+    expect upload(ann, round, rows[..30_000]).status() == 200
+    added = add_file(ann, round, rows[30_000..50_000] + List.filled(10, freight))
+    expect added.int_at("matched_lines") == 20_000 and added.int_at("orders") == 50_000
+
+    refused = add_file(ann, round, rows[50_000..])
+    expect refused.status() == 413 and refused.text_at("error") == "too_large"
+    expect add_file(ann, round, [row("N50000", "-1")]).status() == 400
+    expect ann.get("{round}/purchases").int_at("orders.size") == 50_000
+
+    expect upload(ann, round, first_file).status() == 200
+    expect add_file(ann, round, rows[50_000..]).int_at("orders") == 2
+  })
+}
+
 // ## Secrecy
 
 // Rounds belong to no member, so an open one and a published one are there before any is set up.

@@ -9,12 +9,19 @@ import ./orders { Line, Order }
 import ./parts { Part, ReelSize }
 import ./terms { Terms }
 
-// These keep a whole file's pieces, and its cost in cents, within an Int.
-const max_lines = 50_000
+// These keep all of a member's pieces in a round, and their cost in cents, within an Int.
+// `max_lines` is the limit on one file's lines, and on the matched lines of all of them.
+pub const max_lines = 50_000
 const max_line_pieces = 1_000_000_000_000
 const max_line_cost = 1_000_000_000_000
 
 const max_columns = 200
+
+// How many lines it takes to write this order.
+pub fn fewest_lines(order: Order) -> Int {
+  by_cost = (order.cost - 1) / (i128(max_line_cost) * orders.cost_steps_per_unit) + 1
+  max(order.pieces.ceil_div(max_line_pieces), Int(by_cost))
+}
 
 // Narrower limits would refuse a purchase in one unit or currency, and take it in another.
 type Quantity = Int where 1 <= it <= max_line_pieces

@@ -8,7 +8,7 @@ import server/saved_state { Tx }
 import server/verbs { Verbs }
 import ./access
 import ./orders { Line, Money }
-import ./purchase_file { PurchaseFile }
+import ./purchase_file { PurchaseFile, fewest_lines, max_lines }
 import ./state { Contribution, State, database }
 import ./terms { Terms }
 
@@ -116,6 +116,12 @@ pub fn added_to_own(
 // All the lines are merged afresh, so it can't matter how an order was split between files.
 fn with_file(earlier: Contribution, file: PurchaseFile) -> (Contribution, Receipt) {
   lines = lines_of(earlier) + file.lines
+
+  // Only an order that an earlier version saved can count as more than one.
+  if lines.sum(line => fewest_lines(line.bought)) > max_lines {
+    fail error.new(413, "your files in a round may have {max_lines} matched lines in all")
+  }
+
   merged = orders.merge(lines)
   receipt = Receipt {
     matched_lines: file.lines.size,
