@@ -12,6 +12,7 @@ import ./clients {
 }
 import ./drawn { Bought, Listed }
 import ./model
+import ./orders { Money }
 import ./pools { Scope }
 import ./samples { dated, terms_asking, terms_for, terms_json }
 
@@ -1302,6 +1303,138 @@ test "a member's files may have 50,000 matched lines in all, until it starts aga
   })
 }
 
+test "however orders are split between files, they're the same as in one" (bought: [Bought; 6]) {
+  rows = drawn.split_rows(bought)
+  with_server(() => {
+    operator = log_in("operator")
+    (round, ann) = (open_round(operator), new_member(operator, "ann"))
+    expect upload(ann, round, drawn.whole_rows(bought)).status() == 200
+    whole = ann.get("{round}/purchases").body
+
+    files = rows.chunks(1 + Sim.below(rows.size)).map(file => copy file)
+    expect upload(ann, round, files[0]).status() == 200
+    for file in files[1..] { expect add_file(ann, round, file).status() == 200 }
+    expect ann.get("{round}/purchases").body == whole
+  })
+}
+
+data Shown is json.Json { part: Text, pieces: Int, spend: Money }
+
+// The pieces and the cents of each part in `Listed`.
+fn totals_shown(member: TestClient, round: Str) -> List<(Int, Int)> {
+  reply = member.get("{round}/purchases")
+  listed = if reply.status() == 404 { "[]" } else { reply.json_at("orders") }
+  shown = json.try_decode<List<Shown>>(listed) else panic("it's a list of orders")
+  Listed.all[..].map(part => {
+    own = shown.filter(it => it.part == part.number)
+    (own.sum(it => it.pieces), own.sum(it => it.spend.units))
+  })
+}
+
+type FileStep = add([Bought; 3]) | add_wrong([Bought; 3]) | replace([Bought; 3]) | withdraw | crash
+
+test "after any history, a member has just what its accepted files held" (steps: [FileStep; 8]) {
+  set_time_limit(5m)
+  with_server(() => {
+    operator = log_in("operator")
+    (round, ann) = (open_round(operator), new_member(operator, "ann"))
+    var held = List<Bought>()
+    for step in steps {
+      match step {
+        :add(file) => {
+          held.extend(file)
+          spend = add_file(ann, round, drawn.whole_rows(file)).json_at("spend")
+          expect spend.replace(".", "").to_int() == held.sum(it => it.pieces * it.cents)
+        }
+        :add_wrong(file) => {
+          expect add_file(ann, round, drawn.whole_rows(file) + [row("R-10K", "-1")]).status() == 400
+        }
+        :replace(file) => {
+          held = copy file[..]
+          expect upload(ann, round, drawn.whole_rows(file)).status() == 200
+        }
+        :withdraw => {
+          expect ann.delete("{round}/purchases").status() == if held.is_empty() { 404 } else { 204 }
+          held.clear()
+        }
+        :crash => {
+          kill()
+          start([])
+        }
+      }
+
+      expect totals_shown(ann, round) == Listed.all[..].map(part => {
+        own = held.filter(it => it.part == part)
+        (own.sum(it => it.pieces), own.sum(it => it.pieces * it.cents))
+      })
+    }
+  })
+}
+
+fn pieces_of_p(pieces: Int) -> List<Text> { ["PO1,2026-02-03,P,{pieces},piece,2.00,USD,"] }
+
+test "files that are added at once all count, unless the round closes first" {
+  is_closing = each(false, true)
+  with_server(() => {
+    operator = log_in("operator")
+    (round, ann) = (pq_round(operator), new_member(operator, "ann"))
+    expect upload(ann, round, first_file).status() == 200
+    sizes = [1, 20, 300]
+    statuses = simulate(only: [], () => tasks.map_index(if is_closing { 4 } else { 3 }, i => {
+      if i == 3 { return operator.post("{round}/close", "").status() }
+      add_file(ann, round, pieces_of_p(sizes[i])).status()
+    }))
+
+    expect statuses[..3].all(status => status == 200 or (is_closing and status == 409))
+    added = [0, 1, 2].sum(i => if statuses[i] == 200 { sizes[i] } else { 0 })
+    expect ann.get("{round}/purchases").int_at("orders.0.pieces") == 1000 + added
+  })
+}
+
+test "a file that races with an upload or a withdrawal brings nothing back" {
+  is_withdrawn = each(true, false)
+  with_server(() => {
+    operator = log_in("operator")
+    (round, ann) = (pq_round(operator), new_member(operator, "ann"))
+    expect upload(ann, round, first_file).status() == 200
+    (added, _) = simulate(
+      only: [],
+      () => tasks.all(
+        () => add_file(ann, round, pieces_of_p(1)),
+        () => if is_withdrawn {
+          ann.delete("{round}/purchases")
+        } else {
+          upload(ann, round, pieces_of_p(20))
+        },
+      ),
+    )
+
+    // The file's receipt says whether it came first.
+    left = (if is_withdrawn { 0 } else { 20 })
+      + if added.json_at("spend") == "2002.00" { 0 } else { 1 }
+    shown = ann.get("{round}/purchases")
+    expect if left == 0 { shown.status() == 404 } else { shown.int_at("orders.0.pieces") == left }
+  })
+}
+
+test "whatever fails, a file is added wholly or not at all, and a retry with its key adds it once" {
+  set_time_limit(5m)
+  with_server(() => {
+    operator = log_in("operator")
+    (round, ann) = (pq_round(operator), new_member(operator, "ann"))
+    expect upload(ann, round, first_file).status() == 200
+    before = ann.get("{round}/purchases").body
+    rows: List<Text> = ["PO2,2026-05-04,P,500,piece,2.20,USD,", "PO3,2026-06-01,Q,2,reel,400,EUR,"]
+    keyed = ann.with_header("idempotency-key", "second-quarter")
+    tried = simulate(() => add_file(keyed, round, rows))
+
+    after = ann.get("{round}/purchases").body
+    expect after == three_orders or (after == before and tried.end is not :status(200))
+    expect add_file(keyed, round, rows).int_at("orders") == 3
+    expect ann.get("{round}/purchases").body == three_orders
+  })
+}
+
 // ## Secrecy
 
 // Rounds belong to no member, so an open one and a published one are there before any is set up.
@@ -1393,11 +1526,11 @@ test "while a round is open, not even the operator can tell that Ann has uploade
     operator = log_in("operator")
     (ann, bo) = (new_member(operator, "ann"), new_member(operator, "bo"))
     round = open_round(operator)
-    _ = worlds.secretly(
-      owner: ann,
-      outsiders: [bo, operator, anonymous()],
-      () => upload(ann, round, [row("R-10K", "0.02")]),
-    )
+    _ = worlds.secretly(owner: ann, outsiders: [bo, operator, anonymous()], () => {
+      _ = upload(ann, round, [row("R-10K", "0.02")])
+      add_file(ann, round, [row("R-10K", "0.04")])
+    })
+
     _ = upload(bo, round, [row("R-10K", "0.03")])
     try_adding([bo, operator, anonymous()], round, "R-10K")
     try_references([bo, operator, anonymous()], round, "R-10K")
