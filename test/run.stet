@@ -102,6 +102,11 @@ fn send_file(member: web.Client, round: Str, file: Str) -> Int {
   member.send("/rounds/{round}/purchases", request).status() else panic("an upload got no reply")
 }
 
+fn add_file(member: web.Client, round: Str, file: Str) -> Int {
+  request = web.Request { method: "POST", body: :bytes("text/csv", file) }
+  member.send("/rounds/{round}/purchases", request).status() else panic("a file got no reply")
+}
+
 fn fetch(member: web.Client, path: Url) -> json.Tree {
   member.request(path, web.Request { max_body: 64 << 20 }).json().root().tree()
 }
@@ -120,6 +125,27 @@ fn try_huge_cells(member: web.Client, round: Str, year: Int) {
       confirm("a huge cell on an unlisted line is ignored", send_file(member, round, file) == 200)
     }
   }
+}
+
+// Fills a member's purchases with lines of the greatest size and cost. Five have order numbers that
+// come to more than the store takes in one change.
+fn try_adding_files(member: web.Client, round: Str, year: Int) {
+  rest = "{year}-05-01,A0,1000000000000,piece,1,USD\n"
+  confirm("a member starts again", send_file(member, round, "{header},{rest}") == 200)
+  for index in 0..5 {
+    file = "{header}{"{index}".repeat(16_000_000)},{rest}"
+    confirm("a huge order number is taken", add_file(member, round, file) == 200)
+  }
+
+  var file: Text = header
+  for part in 6..parts {
+    file.add("{part.zero_pad(190)},{year}-05-01,{part_number(part)},1000000000000,piece,1,USD\n")
+  }
+
+  confirm("the largest file is added", add_file(member, round, file) == 200)
+  confirm("one more line is refused", add_file(member, round, "{header},{rest}") == 413)
+  own = fetch(member, "/rounds/{round}/purchases")
+  confirm("every added order is kept", own.at("orders").items().count() == parts - 5)
 }
 
 fn fill_catalog(operator: web.Client, round: Str, shape: Shape) {
@@ -207,6 +233,7 @@ fn main() {
     round = open_round(operator, year)
     fill_catalog(operator, round, shape)
     if shape == :one_family { try_huge_cells(members[0], round, year) }
+    if shape == :own_trunks { try_adding_files(members[0], round, year) }
     statuses =
       tasks.map_index(companies, company => upload(members[company], round, year, company, parts))
     confirm("the largest files are taken", statuses.all(status => status == 200))
