@@ -44,10 +44,22 @@ pub data Line { order_number: Text, bought: Order }
 // number of its own changes nothing.
 pub fn merge(lines: [Line]) -> List<Order> {
   claim are_totals(result, redated(lines))
+  claim every part: Text { pieces_of(result, part) == pieces_of(bought_in(lines), part) }
+  claim every part: Text { cost_of(result, part) == cost_of(bought_in(lines), part) }
 
   var orders = add_up(dated_by_order(lines)).values()
   orders.sort_by(order => (order.part[..], order.date))
   orders
+}
+
+pub spec fn bought_in(lines: [Line]) -> [Order] { lines.map(line => line.bought) }
+
+pub spec fn pieces_of(purchases: [Order], part: Str) -> Int {
+  purchases.sum(it => if it.part == part { it.pieces } else { 0 })
+}
+
+pub spec fn cost_of(purchases: [Order], part: Str) -> Int {
+  purchases.sum(it => if it.part == part { it.cost } else { 0 })
 }
 
 // Cutting a line in two gives the same orders, wherever the halves go and however the file is
@@ -188,6 +200,11 @@ fn add_up(purchases: [Order]) -> Map<(Text, Date), Order> {
 
   claim every key: (Text, Date) { (result.get(key)?.cost else 0) == cost_on(purchases, key) }
 
+  claim every part: Text {
+    pieces_of(result.values(), part) == pieces_of(purchases, part)
+  }
+
+  claim every part: Text { cost_of(result.values(), part) == cost_of(purchases, part) }
   claim every it in purchases { result.has((it.part, it.date)) }
   claim every key, order in result { key == (order.part, order.date) }
   claim every _, order in result {

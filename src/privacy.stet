@@ -2,6 +2,7 @@
 // goes for a refusal too. Nothing calls this code.
 import server/http { SignedIn }
 import ./access
+import ./purchase_file { PurchaseFile }
 import ./purchases
 import ./results
 import ./state { State }
@@ -90,4 +91,18 @@ pub fn upload_keeps_secrets(
   spec is_alike =
     look_alike(one, other, caller.id, id) and identical(one.rounds, other.rounds) and same_own_keys
   proof_only(not is_alike or identical(first, second))
+}
+
+pub fn adding_keeps_secrets(
+  one: State,
+  other: State,
+  caller: SignedIn<Text>,
+  id: Str,
+  file: PurchaseFile,
+) -> ProofOnly<Bool> fails nothing {
+  claim result
+
+  first = outcome(() => purchases.added_to_own(one, caller, id, file))
+  second = outcome(() => purchases.added_to_own(other, caller, id, file))
+  proof_only(not look_alike(one, other, caller.id, id) or identical(first, second))
 }

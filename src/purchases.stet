@@ -7,7 +7,7 @@ import server/private_rows { Private }
 import server/saved_state { Tx }
 import server/verbs { Verbs }
 import ./access
-import ./orders { Line, Money }
+import ./orders { Line, Money, Order, bought_in, cost_of, pieces_of }
 import ./purchase_file { PurchaseFile, fewest_lines, max_lines }
 import ./state { Contribution, State, database }
 import ./terms { Terms }
@@ -49,14 +49,56 @@ fn add_file(caller: SignedIn<Text>, request: Request, id: Str, body: http.Body) 
 
   // This merges inside the change, or of two files that are sent at once, one could be lost.
   database.write(request, caller, (state, tx) => {
-    (contribution, receipt) = added_to_own(state, caller, id, file)
-    save(edit state, tx, id, contribution)
-    http.json_of(200, receipt)
+    http.json_of(200, save_added(edit state, tx, caller, id, file))
   })
 }
 
+fn save_added(
+  edit state: State,
+  tx: Tx,
+  caller: SignedIn<Text>,
+  id: Str,
+  file: PurchaseFile,
+) -> Receipt {
+  require tx.user_id == caller.id
+  claim if fails { identical(state, old state) }
+  claim if succeeds and is_in_step(old state, caller.id, id) {
+    is_sum(
+      state.uploaded(caller.id, id),
+      (old state).uploaded(caller.id, id),
+      bought_in(file.lines),
+    )
+  }
+
+  (contribution, receipt) = added_to_own(state, caller, id, file)
+  save(edit state, tx, id, contribution)
+  receipt
+}
+
+// Of each part, `total` has just what the other two have, in pieces and in money.
+spec fn is_sum(total: [Order], earlier: [Order], added: [Order]) -> Bool {
+  every part: Text {
+    pieces_of(total, part) == pieces_of(earlier, part) + pieces_of(added, part)
+      and cost_of(total, part) == cost_of(earlier, part) + cost_of(added, part)
+  }
+}
+
+// The orders come to what the lines do, if those were saved.
+spec fn has_lines_in_step(contribution: Contribution) -> Bool {
+  contribution.lines.is_empty()
+    or is_sum(contribution.orders, [], bought_in(contribution.lines.value))
+}
+
+// `save` keeps this true.
+spec fn is_in_step(state: State, company: Str, id: Str) -> Bool {
+  own = state.contributions.row((company, id))?.read(private_rows.read_as(company)) else return true
+  has_lines_in_step(own)
+}
+
 fn save(edit state: State, tx: Tx, id: Str, take contribution: Contribution) {
+  proved require has_lines_in_step(contribution)
   claim if succeeds { state.uploaded(tx.user_id, id) == old contribution.orders }
+  claim if fails { identical(state, old state) }
 
   // While the file was being read, the round may have closed, or another upload taken its year.
   _ = terms_for_upload(state, tx.user_id, id, tx.now)
@@ -115,6 +157,17 @@ pub fn added_to_own(
 
 // All the lines are merged afresh, so it can't matter how an order was split between files.
 fn with_file(earlier: Contribution, file: PurchaseFile) -> (Contribution, Receipt) {
+  claim if succeeds { has_lines_in_step(result.0) }
+  claim if succeeds and has_lines_in_step(earlier) {
+    is_sum(result.0.orders, earlier.orders, bought_in(file.lines))
+  }
+
+  // The orders are those of one file with all the lines, so what's proved of splitting applies.
+  claim if succeeds {
+    result.0.lines.value == lines_of(earlier) + file.lines
+      and result.0.orders == orders.merge(result.0.lines.value)
+  }
+
   lines = lines_of(earlier) + file.lines
 
   // Only an order that an earlier version saved can count as more than one.
