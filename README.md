@@ -1,7 +1,7 @@
 # Confidential Parts Price Benchmark
 An HTTP service where electronics buyers upload last year's purchases in secret, and learn how their prices compare, adjusted for order size and currency.
 
-An *operator* invites companies and opens a *round*, with its exchange rates, privacy thresholds and catalog of parts. Each member uploads a CSV file. When the round closes, the service fits a curve of price against order size for each part, and each member gets a report of where it could save most.
+An *operator* invites companies and opens a *round*, with its exchange rates, privacy thresholds and catalog of parts. Each member uploads one or more CSV files. When the round closes, the service fits a curve of price against order size for each part, and each member gets a report of where it could save most.
 
 ## Try it
     stet build
@@ -54,7 +54,8 @@ The last member paid about twice what the others would have for an order of that
 | `POST /rounds/:id/close` | operator | Closes a round now. Otherwise it closes at `closes_at` |
 | `GET /rounds`, `GET /rounds/:id` | signed in | Terms and status: `open`, `closing` or `published` |
 | `GET /rounds/:id/parts?limit=&from=` | signed in | A page of the catalog, with any `reference_price`. Pass its `next` as `from` |
-| `PUT`, `GET`, `DELETE /rounds/:id/purchases` | member | Replaces, shows or withdraws its own purchases |
+| `PUT`, `GET`, `DELETE /rounds/:id/purchases` | member | Replaces, shows or withdraws all of its own purchases |
+| `POST /rounds/:id/purchases` | member | Adds a file to them |
 | `GET /rounds/:id/benchmarks` | member | The curves for the families that it contributed to |
 | `GET /rounds/:id/report` | member | Its own prices against those. Parts with their own or a like-for-like benchmark come first, and each group has its biggest savings first |
 | `POST /join`, `POST /login`, `GET /healthz` | anyone | |
@@ -92,6 +93,20 @@ A `reel` needs its own `reel_size` if the catalog has none, or if its `part` has
 
 Other columns are ignored. A line whose `part` isn't in the catalog, such as freight, tooling or a rebate, is left out whatever its other cells hold, and listed in the reply's `unmatched_lines`. It still counts toward the limit on lines. Broken CSV, a missing or repeated column from this table, or a wrong line for a catalog part refuses the whole file.
 
+## Adding a file
+To send one quarter at a time, or invoices that turn up later, `POST` a file where you would `PUT` it. Before closing the round above:
+
+```sh
+printf 'order,date,part,quantity,unit,price,currency\nPO2,2026-10-05,RC0603FR-0710KL,1,reel,50,USD\n' |
+  call $member $round/purchases -H 'Content-Type: text/csv' --data-binary @-
+```
+
+The reply is `{"matched_lines":1,"orders":2,"spend":450.00,"unmatched_lines":[]}`. The lines are those of the file just sent, while `orders` and `spend` cover all that the member now has in the round.
+- The files count as if they were pasted into one, so an order that's delivered over two quarters is still one order. But purchases that were saved before this route existed have no order numbers, so `PUT` them again before you add a later delivery.
+- A file or a caller that `PUT` would refuse gets the same refusal. A file that would take the member past 50,000 matched lines in the round gets a 413 `too_large`. A refused file changes nothing.
+
+**A line that's sent twice counts twice,** since the service can't tell a repeat from a second purchase. **To start again, `PUT` a file,** which replaces everything. To retry safely when a reply may be lost, give each file its own `Idempotency-Key` header: a repeat with that key within a day adds nothing.
+
 ## Reference prices
 Most parts have too few buyers for a benchmark of their own, and against its family's raw prices a dear part looks overpriced. So the operator can give a part a *reference price*, which is a public list price for one piece in an order of 1,000, in the round's currency. Such parts are compared *like for like*, by the share of their reference that was paid. Before closing the round above:
 
@@ -118,7 +133,7 @@ In a report, the fair price is that curve's ratio at each order's size, times th
 **A wrong reference gives a wrong comparison.** Nothing checks one. If it's a tenth of the real list price, a fair price shows as about 900% over, and it can skew the curve for the pool's other parts too. It can't be mended after closing, so members should look through the catalog before then.
 
 ## How a benchmark is made
-1. A member's lines for a part are merged into one order if they have the same order number, and then if they have the same date.
+1. A member's lines for a part, from all of its files, are merged into one order if they have the same order number, and then if they have the same date.
 2. A part gets its own benchmark, with or without a reference, unless it has too few companies or one that's over the allowed share.
 3. The remaining parts that have references are pooled by family, like for like. If a pool fails the thresholds too, it moves up to the broader family.
 4. All that's left, with or without a reference, is pooled by raw price in the same way, starting again from each part's own family. So a family may have a benchmark of each kind. Each order counts in one benchmark at most, so benchmarks can't be subtracted from each other.
@@ -145,10 +160,10 @@ The numbers are those of the rules in NOTES.md. The proofs trust the library's s
 
 | | Proved | Only tested |
 |-|-|-|
-| 1 | A request can open or change only its sender's purchases, though removing a company deletes its own. Only the closing job can open everyone's. Apart from the benchmarks that the caller may see, nothing that others uploaded changes how its file is read, or the reply or refusal when it asks for its purchases, benchmarks or report | That the handlers add no telling refusal of their own, and that the other routes, and saving a file, don't show who has uploaded. That a price never decides which benchmarks appear |
+| 1 | A request can open or change only its sender's purchases, though removing a company deletes its own. Only the closing job can open everyone's. Apart from the benchmarks that the caller may see, nothing that others uploaded changes how its file is read or added to its others, or the reply or refusal when it asks for its purchases, benchmarks or report | That the handlers add no telling refusal of their own, and that the other routes, and saving a file, don't show who has uploaded. That a price never decides which benchmarks appear |
 | 2 | Closing fits each curve to orders that were saved for that round, and for that benchmark's part or family. No company counts twice in it, and no order, though the proof can't tell a company's orders apart if they have the same pieces and cost. The orders are from as many companies as that round asks for, counting any wild one, and none is over its allowed share of them. The check passes every pool that meets both. All of that goes for like-for-like benchmarks too | That no order is left out of its pool, which pool it rolls up into, that every pool that passes gets a benchmark, and that the job saves just those. Drawn rounds are compared with a plain model |
-| 3 | The benchmarks route returns exactly the round's benchmarks in the families that the caller's saved orders for that round fall under, and a report depends on no others. No route can read the rest, unless a way is added to src/state.stet. Saving orders puts them under their sender and their round | That the orders that are saved are those of the file that was sent, and that a curve is shown with the right fields |
-| 4 | Merging dates each order by its earliest line, and gives one order for each part and day, with exactly its lines' pieces and cost. Cutting a line in two and shuffling the lines gives the same orders, if the new line has the order's number and no earlier date, or the order's date and a new number or none. The formula for weights never gives an order's unmerged shares more in all than the whole | That the fit uses those weights, and that a split file gives the same curves and reports, on drawn markets. Shares that aren't merged can still move a curve more, by their sizes. The proof starts from the lines as they're read, and supposes that the catalog gives each part one family |
+| 3 | The benchmarks route returns exactly the round's benchmarks in the families that the caller's saved orders for that round fall under, and a report depends on no others. No route can read the rest, unless a way is added to src/state.stet. Saving orders puts them under their sender and their round | That the orders that are saved are those of the files that were sent, and that a curve is shown with the right fields |
+| 4 | Merging dates each order by its earliest line, and gives one order for each part and day, with exactly its lines' pieces and cost. Cutting a line in two and shuffling the lines gives the same orders, if the new line has the order's number and no earlier date, or the order's date and a new number or none. Adding a file merges the earlier lines and the new ones together. The formula for weights never gives an order's unmerged shares more in all than the whole | That the fit uses those weights, and that a split file gives the same curves and reports, on drawn markets. That an order split between files gives the same orders. Shares that aren't merged can still move a curve more, by their sizes. The proof starts from the lines as they're read, and supposes that the catalog gives each part one family |
 | 5 | No route or job changes a round's terms, reopens it, changes a listed part, or changes published benchmarks. After closing, none takes purchases, or deletes those of a company that's still a member | That closing finishes after a crash or a failed disk |
 | 6 | Once a line's cells are read, its pieces are exact for its unit or reel, and its cost for its month's rate. Two such lines for a part, with the same date, pieces and cost, are the same order or are both refused | Reading the cells, and that spellings and aliases find the same part, with drawn spellings, units and rates |
 | 7 | | The fit, how it discounts outliers, and the rules for samples and for a wild price, which are tried on drawn markets |
@@ -158,6 +173,8 @@ The numbers are those of the rules in NOTES.md. The proofs trust the library's s
 | 11 | | That only the latest operator's password, tokens and invitations work, in drawn histories of starts, and that a crash or a failed disk leaves none half replaced |
 | 12 | | That scaling a part's reference and prices changes no like-for-like curve, premium or position, on drawn markets. That each price is divided by its own part's reference, and that a report uses the benchmark that a part's orders went into |
 | 13 | No route or job adds, changes or removes a round's references once it has closed, or its deadline has passed | That the report then stays the same |
+| 14 | Once a file's lines are read, adding them leaves the member with exactly its earlier pieces and cost of each part, plus theirs. That supposes that its saved orders add up to its saved lines, if it has any, which is proved of all that the two routes save | That a good file is taken, the limit on lines, and what the reply and `GET` show, in drawn histories. That files sent at once all count, and that a crash or a failed disk leaves none half added |
+| 15 | The steps that add a file and save it change nothing if they fail | That the routes as a whole change nothing when they refuse a file |
 
 It's also proved that a part's savings are never negative, or more than was spent on it. The rest of a report is only tested. The store's rules, in src/state.stet, are checked at every change as well as proved.
 
@@ -169,4 +186,4 @@ Nothing checks that an upload is true. A member can pass one order off as many, 
 Whoever runs the machine can read the data folder, which isn't encrypted, and the log shows who uploaded.
 
 ## Size
-A file may have 50,000 lines, 200 columns and 16 MiB. A catalog holds 200,000 numbers and aliases, sent up to 10,000 at a time. References are sent up to 10,000 and 16 MiB at a time. The data is held in memory: 100 companies with 50,000 orders each, and a full catalog with references, took up to 2 GB, and closed in under 20 seconds.
+A file may have 50,000 lines, 200 columns and 16 MiB, and a member's files in a round may have 50,000 matched lines in all. Adding a file merges and saves all of them again, which keeps other writes waiting for up to about 0.3 s. A catalog holds 200,000 numbers and aliases, sent up to 10,000 at a time. References are sent up to 10,000 and 16 MiB at a time. The data is held in memory: 100 companies with 50,000 orders each took 2 GB, or 4 GB with the longest part numbers and families. With a full catalog and references, they closed in under 20 seconds.
