@@ -156,27 +156,66 @@ The rule has limits:
 In drawn markets of five companies, a sixth's order of 10 to 100 pieces, at 3 to 10 times the fair price, moves the curve by over 25% in about one in a hundred.
 
 ## What's proved, and what's only tested
-The numbers are those of the rules in NOTES.md. The proofs trust the library's sign-in, storage and job queue, and say nothing of a call that panics, or of how long a reply takes.
+The numbers are those of the rules in NOTES.md. These gaps apply to all of them:
+- The proofs trust the library's sign-in, storage and job queue. They say nothing of a call that panics, or of how long a reply takes.
+- The proofs about purchases start from a file's lines, once they're read. Reading the file, finding each line's part, and passing those lines on to be saved are only tested.
+- A company means one account. Only the operator can tell whether two accounts are separate companies.
 
-| | Proved | Only tested |
-|-|-|-|
-| 1 | A request can open or change only its sender's purchases, though removing a company deletes its own. Only the closing job can open everyone's. Apart from the benchmarks that the caller may see, nothing that others uploaded changes how its file is read or added to its others, or the reply or refusal when it asks for its purchases, benchmarks or report | That the handlers add no telling refusal of their own, and that the other routes, and saving a file, don't show who has uploaded. That a price never decides which benchmarks appear |
-| 2 | Closing fits each curve to orders that were saved for that round, and for that benchmark's part or family. No company counts twice in it, and no order, though the proof can't tell a company's orders apart if they have the same pieces and cost. The orders are from as many companies as that round asks for, counting any wild one, and none is over its allowed share of them. The check passes every pool that meets both. All of that goes for like-for-like benchmarks too | That no order is left out of its pool, which pool it rolls up into, that every pool that passes gets a benchmark, and that the job saves just those. Drawn rounds are compared with a plain model |
-| 3 | The benchmarks route returns exactly the round's benchmarks in the families that the caller's saved orders for that round fall under, and a report depends on no others. No route can read the rest, unless a way is added to src/state.stet. Saving orders puts them under their sender and their round | That the orders that are saved are those of the files that were sent, and that a curve is shown with the right fields |
-| 4 | Merging dates each order by its earliest line, and gives one order for each part and day, with exactly its lines' pieces and cost. Cutting a line in two and shuffling the lines gives the same orders, if the new line has the order's number and no earlier date, or the order's date and a new number or none. Adding a file merges the earlier lines and the new ones together. The formula for weights never gives an order's unmerged shares more in all than the whole | That the fit uses those weights, and that a split file gives the same curves and reports, on drawn markets. That an order split between files gives the same orders. Shares that aren't merged can still move a curve more, by their sizes. The proof starts from the lines as they're read, and supposes that the catalog gives each part one family |
-| 5 | No route or job changes a round's terms, reopens it, changes a listed part, or changes published benchmarks. After closing, none takes purchases, or deletes those of a company that's still a member | That closing finishes after a crash or a failed disk |
-| 6 | Once a line's cells are read, its pieces are exact for its unit or reel, and its cost for its month's rate. Two such lines for a part, with the same date, pieces and cost, are the same order or are both refused | Reading the cells, and that spellings and aliases find the same part, with drawn spellings, units and rates |
-| 7 | | The fit, how it discounts outliers, and the rules for samples and for a wild price, which are tried on drawn markets |
-| 8 | | That a line outside the catalog is listed and changes no other, with generated cells |
-| 9 | No route or job saves a company's purchases in a round while it has any in another for that year. A company here is one account, and purchases that are already in two rounds stay | The refusal, and that the year is free for other companies and after a withdrawal |
-| 10 | A reel with no size of its own is refused, unless its name was found to be that of the listed reel | Comparing the names, with drawn endings |
-| 11 | | That only the latest operator's password, tokens and invitations work, in drawn histories of starts, and that a crash or a failed disk leaves none half replaced |
-| 12 | | That scaling a part's reference and prices changes no like-for-like curve, premium or position, on drawn markets. That each price is divided by its own part's reference, and that a report uses the benchmark that a part's orders went into |
-| 13 | No route or job adds, changes or removes a round's references once it has closed, or its deadline has passed | That the report then stays the same |
-| 14 | Once a file's lines are read, adding them leaves the member with exactly its earlier pieces and cost of each part, plus theirs. That supposes that its saved orders add up to its saved lines, if it has any, which is proved of all that the two routes save | That a good file is taken, the limit on lines, and what the reply and `GET` show, in drawn histories. That files sent at once all count, and that a crash or a failed disk leaves none half added |
-| 15 | The steps that add a file and save it change nothing if they fail | That the routes as a whole change nothing when they refuse a file |
+**1. Nobody else sees or changes my purchases.**
+- Proved: Only my own requests and the closing job can read them. Only I can change them, unless the operator removes my company. What others uploaded makes no difference to how my file is read or added. When I ask for my purchases, benchmarks or report, it shows only through the benchmarks that I may see.
+- Only tested: That nothing else, such as another route or a refusal to save my file, shows who has uploaded. That a price never decides which benchmarks appear.
 
-It's also proved that a part's savings are never negative, or more than was spent on it. The rest of a report is only tested. The store's rules, in src/state.stet, are checked at every change as well as proved.
+**2. A benchmark needs enough companies, and none over the allowed share.**
+- Proved: Every curve, like for like or not, is fitted to orders that meet both of its round's thresholds. Those orders were saved for that round, and for that part or family. A company counts once, even if its price is wild. No order counts twice, though the proof can't tell apart a company's orders that have the same pieces and cost.
+- Only tested: That every part or family that qualifies gets a benchmark, that each order goes into the right one, and that just those benchmarks are published. Drawn rounds are compared with a plain model.
+
+**3. I see benchmarks only for families that I contributed to.**
+- Proved: I get exactly the round's benchmarks for the families that my saved orders fall under, and my report depends on no others. No route can read the rest, unless a new way to read them is added to src/state.stet.
+- Only tested: That a curve is shown with the right fields.
+
+**4. Splitting an order never increases its influence.**
+- Proved: Merging gives one order for each part and day, with exactly its lines' pieces and cost, dated by its earliest line. Shuffling the lines changes no order. Nor does cutting a line in two, if the new line has the same order number and no earlier date, or has the order's date and a new number or none. Even if the halves aren't merged, the formula for weights gives them no more in all than the whole.
+- Only tested: That an order that's split between files is merged in the same way. That the fit uses those weights, and that a split file gives the same curves and reports.
+- Halves that aren't merged can still move a curve more, since each is placed at its own size.
+
+**5. A round's terms never change, and nor do its benchmarks once it closes.**
+- Proved: No route or job changes a round's terms, a listed part or published benchmarks, or reopens a round. After closing, no purchases are saved, and they're deleted only with their company.
+- Only tested: That closing finishes after a crash or a failed disk.
+
+**6. A purchase counts the same, whatever its spelling, reel size or currency.**
+- Proved: A line's pieces are exact for its unit or reel, and its cost is exact for its month's rate. Two lines for a part that come to the same date, pieces and cost count alike, or are both refused.
+- Only tested: That a part's spellings and aliases all find it.
+
+**7. One company's wild price doesn't drag the benchmark.** Only tested, like the rest of the fit, on drawn markets. **It doesn't always hold:** REVIEWS.md has markets where one price more than doubles the benchmark.
+
+**8. A line for something outside the catalog changes no other line.** Only tested.
+
+**9. My purchases go to only one round for a year.**
+- Proved: No route or job saves them in a round while I have any in another for that year. Any that an earlier version saved in two rounds can stay.
+- Only tested: The `year_taken` reply, and that the year is free for other companies, and for me after I withdraw.
+
+**10. A reel isn't counted at the size of a differently named reel.**
+- Proved: If a line's reel is found to be named differently from the catalog's, the line is refused unless it has its own size.
+- Only tested: Telling whether the names differ.
+
+**11. Nothing that a replaced operator held lets anyone in.** Only tested, including a crash or a failed disk during the start that replaces it.
+
+**12. Like for like, a part never looks overpriced just for being dearer.** Only tested, on drawn markets.
+
+**13. Once a round closes, its references and my report never change.**
+- Proved: No route or job adds, changes or removes a reference once the round has closed, or its deadline has passed.
+- Only tested: That the report then stays the same.
+
+**14. Adding a file leaves me with what I had, plus what it holds.**
+- Proved: That holds exactly, for each part's pieces and cost, provided that my saved lines still add up to my saved orders. Each upload or added file works out lines and orders that do.
+- Only tested: That those lines are saved whole for the next file. That a good file is taken, the limit on lines, and what the reply and `GET` show. That files sent at once all count, and that a crash or a failed disk leaves none half added.
+- That the purchases that are added to and those that are saved belong to the same member is checked on every call.
+
+**15. A refused file changes nothing.**
+- Proved: The steps that add a file and save it change nothing if they fail.
+- Only tested: That the request as a whole changes nothing when it's refused.
+
+It's also proved that the formula for savings never gives less than nothing, or more than was spent. The rest of a report, including the amounts that go into that formula, is only tested. The store's rules, in src/state.stet, are checked at every change as well as proved.
 
 ## What it doesn't protect against
 Members that pool what they know, or an operator that invents companies, can narrow down the remaining members' prices. So can one member that compares two rounds for the same year, if some companies are in both, because they were invited again or uploaded before there was a rule against it. The thresholds count a whole benchmark's companies, so its slope may rest on two, and at a size that only one bought, it may be close to that one's price.
