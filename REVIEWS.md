@@ -48,3 +48,39 @@ Two gaps that the owner has already accepted are still there. Two wild companies
 
 ### What README.md called proved
 Rules 4 and 14 said more than their claims. Each added file is merged with the member's saved lines, but no claim says that those lines are saved as they were read. In a scratch copy that didn't save lines of five pieces or fewer, and so would lose them at the next add, the claims of `save`, `save_added` and `with_file` were still proved. The program does save them, as the model above shows.
+
+## 2027-01-08, at 7353d58
+A second review, of what the first didn't try. Everything was seen through the built server, in rounds that ask for five companies.
+
+### Three bugs, worst first
+**1. A third order at the same size and price moves a benchmark from 1.732 to 1.016.**
+- **Input:** six companies each buy 1,000 of one part, with a share of 50%. Three pay 1.00, and three pay 3.00. One that pays 3.00 places that same order three times, on different days.
+- **Right answer:** a `price_at_1000` of 1.732, as it is if that company orders once, twice or four times. README.md says "Every company has the same weight", and no company's size or price has changed.
+- **What it did:** **1.016**, with a spread of 14% in place of 73%. Another company that paid 3.00 has savings of 1,984.00 in place of 1,268.00. If one that pays 1.00 orders three times instead, it's **2.953**, and those that paid 3.00 are `typical`, with savings of 47.00.
+- **How often:** I drew 2,000 markets of six companies, and compared one company's ordering twice with its ordering three times. The curve moved by over 25% in 874 where half pay double, and in 379 where prices range from 1 to 20, as in a family of unlike parts. It did in 1 where prices are within 25% of a curve, and in none within 10%.
+
+**2. The order in which companies joined can nearly triple a benchmark.**
+- **Input:** A buys 100 at 1.00, B 2,500 at 1.10, C and D 5,000 at 1.20 each, and E 10,000 at 0.80, with a share of 50%. They join in the order A to E. On a fresh server, E joins first, and the files are the same.
+- **Right answer:** the same curve both times, since README.md makes a benchmark from the orders alone. Nobody paid over 1.20, so the flat one is the believable one.
+- **What it did:** the first gives **2.989** at 1,000, with an exponent of -0.585. The second gives **1.083**, with an exponent of 0. In the first, A is 91.3% under a fair price of 11.50, and E, which paid the least, has savings of 228.12. C's savings are 170.94 in the first, and 585.00 in the second.
+- **How often:** 70 of this market's 120 orderings give 2.989. In drawn markets of five or six companies with round sizes and prices, reversing the companies moved the curve by over 25% in 25 of 20,000 with prices from 0.80 to 1.20, and in 184 with prices from 0.90 to 3.50.
+
+**3. An alias that has a packaging ending isn't found without its separators.**
+- **Input:** README.md's own catalog, where `RC0603FR-0710KL` has the alias `311-10.0KHRTR-ND`. A file has a line for `31110.0KHRTRND`, which is that alias with its dashes dropped.
+- **Right answer:** it counts as that part. README.md says that `part` is "a number or an alias", and that separators don't matter, and so does rule 6. It's found if `311-10.0KHRTR-ND` is listed as a part's number.
+- **What it did:** the line is left out, and listed in `unmatched_lines`. A file of only such lines gets a 400, and a reference with that spelling is `unmatched`. The aliases `LTC99#TRPBF` and `ADP1-REEL7` likewise miss `LTC99TRPBF` and `ADP1REEL7`.
+
+### For the owner to decide
+1. **Nothing that an operator reads says which way a rate goes.** It's what one unit is worth in the round's currency. With the usual quote of `"JPY": [150]` in a round in USD, 1,000 at 150 JPY counts as 22,500,000.00, with a 200. Terms can't be changed.
+2. A flat curve still gives a position and savings. Five companies each buy 10,000 at 0.50, and one also buys 10 at 4.00, 100 at 2.00 and 1,000 at 1.00, all on one ordinary curve. That one is `high`, with 680.56 in `part_savings`. Only its row's `is_size_adjusted` warns of it.
+3. Within ten minutes of a login, `DELETE /me` removes a company and its purchases with just its token. README.md says that the route takes `password`.
+4. README.md says that case doesn't matter in a part number, but that's only so for A to Z: `кр1533ла3` doesn't find `КР1533ЛА3`. The common ending `-T/R` isn't taken as packaging either. Both lines are left out as unmatched.
+5. README.md's 4 GB for the largest round is the server at rest. With 40 members fetching their reports at once, it peaked at 8 GB.
+
+### Tried, and found right
+- **Pools and reports:** 60 drawn rounds with references and nested families matched a separate model, in which benchmarks appear, who sees them, and 4,185 rows' scopes, premiums and savings, with their totals.
+- **Ordinary markets:** in 12,000 with prices within 10% or 20% of a falling curve, no size-adjusted curve was off by double from a price that was paid. In 30,000 more, of five companies and mostly flatter and noisier, 3 curves gave over double one.
+- **Size:** 100 companies with 50,000 lines each, and 200,000 parts with references and the longest names. An upload took at most 2.4 s, ten at a time, a restart after a kill 13 s, and closing 9 s. With nearly all five million orders in one pool, closing took 24 s.
+- **The data folder:** a journal that's cut short, changed or missing stops the start, and so does a second server on it. A linked folder works. Files that couldn't be written got a 507, and just the accepted ones were there after a kill.
+- **Requests:** uploads that broke off midway changed nothing. An `Idempotency-Key` held across a new login, a new password and the largest reply, was refused for another file, and didn't cross between members. A new password ended the old tokens.
+- **The operator's input:** deadlines in 9999 or with an offset, repeated and tiny rates, and paging through a catalog of odd part numbers.
