@@ -91,6 +91,30 @@ test "a steep curve is found, though all but two of its orders are of one size" 
   expect fit(market).exponent == -0.5
 }
 
+test "a fair price isn't far over anything that was paid" {
+  cases: List<(List<(Pieces, F64)>, F64)> = [
+    ([(500, 1.0), (2000, 1.1), (2500, 1.0), (3000, 0.9), (4000, 0.8)], 1.375),
+    ([(1000, 1.0), (4000, 1.1), (5000, 1.0), (5000, 0.95), (8000, 0.8), (2500, 1.5)], 1.875),
+  ]
+
+  (purchases, most) = each(cases)
+  curve = fit(market_of(purchases))
+  for (pieces, _) in purchases { expect 0.64 <= curve.price_at(pieces) <= most }
+}
+
+test "a real discount stays, even beside one piece at a wild price" {
+  market = market_of([(100, 4.0), (400, 2.0), (1600, 1.0), (2500, 0.8), (6400, 0.5), (10_000, 0.4)])
+  curve = fit(market + List.filled(each(0, 1), bought(6, 1, 0.01)))
+  expect curve.price_at_1000 == 1.265 and curve.exponent == -0.5
+}
+
+test "a real discount stays, even if a large buyer gets one piece at its usual price" {
+  market =
+    market_of([(1000, 2.0), (1000, 2.0), (1600, 1.581139), (4000, 1.0), (4000, 1.0), (4000, 1.0)])
+  curve = fit(market + List.filled(each(0, 1), bought(5, 1, 1.0)))
+  expect curve.price_at_1000 == 2.0 and curve.exponent == -0.5
+}
+
 // Returns a size from `least` to `most`. Each doubling is as likely as any other.
 fn draw_size(edit rng: random.Rng, least: Pieces, most: Pieces) -> Pieces {
   size = F64(least) * (F64(most) / F64(least)).pow(rng.float())
