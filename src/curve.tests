@@ -221,6 +221,70 @@ test "a markup on samples doesn't spoil the curve for the orders where the money
   expect kind.miss_percent() < 7.0
 }
 
+// Five to eight companies place one to three orders each. The sizes are round and the prices are
+// few, as in real files, so ties are common.
+fn round_market(edit rng: random.Rng, prices: [F64]) -> List<Purchase> {
+  sizes = [1, 100, 500, 1000, 2000, 2500, 4000, 5000, 5000, 10_000, 1_000_000]
+  (companies, most_orders) = (5 + rng.below(4), 1 + rng.below(3))
+  var market = List<Purchase>()
+  for company in 0..companies {
+    for _ in 0..=rng.below(most_orders) {
+      market.push(bought(company, sizes[rng.below(sizes.size)], prices[rng.below(prices.size)]))
+    }
+  }
+
+  market
+}
+
+// The curve's prices at each company's largest order, as shares of the lowest and the highest price
+// that was paid. Returns the least of the first, and the greatest of the second.
+fn reach_of(curve: Curve, market: [Purchase]) -> (F64, F64) {
+  paid = market.map(it => F64(it.cost) / 1e14 / F64(it.pieces)).sorted_by(it => it)
+  fair = market
+    .filter(it => market.all(other => other.company != it.company or other.pieces <= it.pieces))
+    .map(it => curve.price_at(it.pieces))
+    .sorted_by(it => it)
+  (fair[0] / paid[0], fair[fair.size - 1] / paid[paid.size - 1])
+}
+
+test "where no price is over twice another, every curve keeps to the limit" {
+  set_time_limit(120s)
+  prices = each([0.8, 1.0, 1.1, 1.2], [0.07, 0.07, 0.11, 0.14], [33.3, 33.3, 66.6, 66.6])
+  var rng = random.new(1)
+  for _ in 0..5 * markets_drawn {
+    market = round_market(edit rng, prices)
+
+    // These parts' prices are far apart, but their ratios are the market's prices.
+    unlike = market.map(it => {
+      reference = Reference.units(1_000_000 * (1 + rng.below(50)))
+      Purchase { ..it, cost: it.cost * reference.to_int(:down), reference }
+    })
+
+    for curve in [fit(market), fit(unlike, :reference)] {
+      (least, most) = reach_of(curve, market)
+      expect least >= 0.8 * 0.9995 and most <= 1.25 * 1.0005  // A curve has four digits.
+    }
+  }
+}
+
+test "a curve that's brought within the limit gives away no price" {
+  for cents in 108..=112 {
+    paid: List<(Pieces, F64)> = [
+      (500, 1.0),
+      (2000, F64(cents) / 100.0),
+      (2500, 1.0),
+      (3000, 0.9),
+      (4000, 0.8),
+    ]
+    curve = fit(market_of(paid))
+
+    // A curve that stopped at the limit would be a known multiple of the highest or lowest price.
+    (least, most) = reach_of(curve, market_of(paid))
+    expect least > 0.801 and most < 1.249
+    for (pieces, price) in paid { expect not is_within(0.1, curve.price_at(pieces), price) }
+  }
+}
+
 test "a noisy market's curve is found, though a quarter of its buyers pay five times too much" {
   var rng = random.new(u64(each(0..20))), purchases = List<Purchase>()
   for company in 0..20 {
