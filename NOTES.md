@@ -10,7 +10,7 @@
 4. Splitting one order across many lines or files never increases its influence.
 5. The terms that I uploaded under never change, and once a round closes, neither do its benchmarks.
 6. The same purchase counts the same, whatever its spelling, reel size or currency.
-7. One company's wild price doesn't drag the benchmark with it, whatever the size of its order.
+7. One company's wild price doesn't drag the benchmark with it, whatever the size of its order. Rule 16 comes first, since it covers a wild company too.
 8. What I write on a line for something outside the catalog never changes how my other lines count.
 9. No upload puts my purchases in a second round for the same year.
 10. A reel is never counted at the size that's listed for a differently named reel.
@@ -19,6 +19,7 @@
 13. Once a round closes, its references and my report never change.
 14. After I add a file, I have bought, of each part, exactly what I had before and what the file holds, in pieces and in money.
 15. A refused file changes nothing.
+16. Where no price in a benchmark is over twice another, its curve is at most 1.25 times the highest and at least 0.8 times the lowest, at the size of each company's largest order, rounding aside. Bringing a curve within that gives away nobody's exact price.
 
 ## Other rules
 - The operator sets each round's thresholds: how many companies are enough, and what share is allowed. Fewer than five are never enough, since a member could then solve a benchmark for the others' prices.

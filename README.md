@@ -140,6 +140,11 @@ In a report, the fair price is that curve's ratio at each order's size, times th
 5. Every company has the same weight, which is shared among its orders by their pieces.
 6. The curve is `price_at_1000 * (pieces / 1000) ^ exponent`, with an exponent from -1 to 0. Prices far from it are faded out, and its slope is held to what the rest of the companies support without any one. `spread_percent` is how far prices typically are from it. A like-for-like curve is fitted to each price divided by its part's reference, and has `ratio_at_1000` in place of `price_at_1000`.
 
+### The limit on a curve
+**Where a benchmark's highest price is at most twice its lowest, the curve is at most 1.25 times the highest, and at least 0.8 times the lowest, at the size of each company's largest order,** rounding aside. That includes a company that's called wild below. Like for like, the prices are the ratios.
+
+A curve that's outside the limit loses a quarter of its slope at a time, and has its level fitted again, until it's inside. It isn't set on the limit, which would give away the highest or the lowest price. The limit says nothing of a company's smaller orders, and a single price that's over twice another lifts it.
+
 ### Samples
 An order of a few pieces weighs next to nothing beside its company's production orders, and those may be too alike in size to give a slope. So each company's *price break*, from its smallest order to its largest, is a check on the fit: **the slope that the breaks agree on is used instead, if it suits at least two more of them, and barely moves the curve at the sizes that carry the weight.**
 
@@ -150,6 +155,7 @@ One company's price at a size of its own can't be told from a real premium or di
 
 The rule has limits:
 - A real premium or discount that large is called `high` or `low`, until a second company's prices confirm it. A smaller one can still tilt the curve.
+- The limit on a curve comes first, so a wild company's order can flatten the curve if no price is over twice another.
 - The others have to agree: the company must be over five times as far from their trend as they are. So two wild companies can shield each other. If the others' sizes are too alike for a slope, it must be off by double from their flat price too.
 - It sets aside one company at most. If several qualify, that's the one without which the rest agree best. If they agree within about 10% either way, the flatter curve wins.
 
@@ -214,6 +220,8 @@ The numbers are those of the rules in NOTES.md. These gaps apply to all of them:
 **15. A refused file changes nothing.**
 - Proved: The steps that add a file and save it change nothing if they fail.
 - Only tested: That the request as a whole changes nothing when it's refused.
+
+**16. Where no price is over twice another, the curve keeps to the limit.** It's checked on every fit, and tested on drawn markets. That a curve that's brought within it gives away no price is only tested, on a few markets.
 
 It's also proved that the formula for savings never gives less than nothing, or more than was spent. The rest of a report, including the amounts that go into that formula, is only tested. The store's rules, in src/state.stet, are checked at every change as well as proved.
 

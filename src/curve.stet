@@ -49,6 +49,11 @@ const min_deviation = 0.1
 const wild_factor = 2.0
 const wild_scatters = 5.0
 
+// Where no price is over `close_factor` times another, the curve stays within `max_overshoot` times
+// those prices, up or down, at the size of each company's largest order.
+const close_factor = 2.0
+const max_overshoot = 1.25
+
 data Point { company: Int, pieces: Pieces, log_size: F64, log_price: F64, weight: Int }
 data Line { level: F64, slope: F64 }
 
@@ -89,6 +94,7 @@ pub fn fit(purchases: [Purchase], basis: Basis? = none) -> Curve {
 
   // Every company counts toward the level and the spread, where a wild price just fades.
   line = refined(line, points, deviation, may_tilt: false)
+  line = within_limit(line, points, deviation)
   spread = discounted(points, line, deviation).scatter(line.slope)
   Curve {
     price_at_1000: round_price(line.level.exp()),
@@ -270,6 +276,30 @@ fn is_ruled_out(slope: F64, fitted: F64, points: [Point], deviation: F64) -> Boo
     rest = everyone.without(discounted(its_points, line, deviation))
     (slope - fitted).powi(2) * rest.x_variance() > allowed.powi(2)
   })
+}
+
+// Flattens the line until it keeps to `max_overshoot`, even at a wild company's size. The steps are
+// coarse, and the level is fitted afresh, since a line that stopped right at the limit would give
+// away the highest or the lowest price.
+fn within_limit(take line: Line, points: [Point], deviation: F64) -> Line {
+  lowest = points.min_by(it => it.log_price)?.log_price else panic("a fit has points")
+  highest = points.max_by(it => it.log_price)?.log_price else panic("a fit has points")
+
+  // Rounding can take a price that's exactly twice another just over that.
+  if highest - lowest > close_factor.ln() + 1e-9 { return line }
+
+  (least, most) = (lowest - max_overshoot.ln(), highest + max_overshoot.ln())
+  sizes = points
+    .group_by(point => point.company)
+    .filter_map((_, own) => own.max_by(point => point.pieces)?.log_size)
+
+  // This ends, because a line that's nearly flat is close to an average of the prices.
+  while sizes.any(size => not (least <= line.level + line.slope * size <= most)) {
+    flatter = line_through_median(points, round_to(0.75 * line.slope, 3))
+    line = refined(flatter, points, deviation, may_tilt: false)
+  }
+
+  line
 }
 
 // The least value that has more than half of the weight at or below it.
