@@ -774,6 +774,20 @@ test "members who also bought samples aren't all told that their prices are low"
   })
 }
 
+test "a repeat order doesn't move a benchmark" {
+  (repeater, times) = (each(0, 3), each(1..=4))
+  purchases = List.filled_by(6, company => {
+    List.filled(if company == repeater { times } else { 1 }, (1000, [1.0, 3.0][company / 3]))
+  })
+
+  with_server(() => {
+    (round, members) = chip_round(purchases)
+    expect members[5].get("{round}/benchmarks").json_at("benchmarks.0.curve")
+      == `{"price_at_1000":1.732,"exponent":0,"spread_percent":73,"is_size_adjusted":false}`
+    expect members[5].get("{round}/report").json_at("totals.part_savings") == "1268.00"
+  })
+}
+
 test "splitting an order across a hundred lines changes nobody's results" {
   with_server(() => {
     Market { operator, ann, rivals, .. } = five_buyers()
