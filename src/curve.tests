@@ -285,6 +285,34 @@ test "a curve that's brought within the limit gives away no price" {
   }
 }
 
+const price_lists: List<List<F64>> = [[1.0, 3.0], [0.8, 1.0, 1.1, 1.2], [0.9, 1.0, 1.5, 2.0, 3.5]]
+
+test "a company that repeats all of its orders equally often changes no curve" {
+  set_time_limit(120s)
+  prices = each(price_lists)
+  var rng = random.new(1)
+  for _ in 0..5 * markets_drawn {
+    market = round_market(edit rng, prices)
+    (company, repeats) = (rng.below(5), 1 + rng.below(12))
+    again = market.filter(it => it.company == company).flat_map(it => List.filled(repeats, it))
+    expect fit(market + again) == fit(market)
+  }
+}
+
+test "two camps of as many companies meet halfway, however each company's weight is shared out" {
+  var rng = random.new(1)
+  for _ in 0..markets_drawn {
+    var market = List<Purchase>()
+    for company in 0..2 * (3 + rng.below(3)) {
+      for _ in 0..=rng.below(4) {
+        market.push(bought(company, 1000 + rng.below(999), [1.0, 3.0][company % 2]))
+      }
+    }
+
+    expect fit(market).price_at_1000 == 1.732
+  }
+}
+
 test "a noisy market's curve is found, though a quarter of its buyers pay five times too much" {
   var rng = random.new(u64(each(0..20))), purchases = List<Purchase>()
   for company in 0..20 {
