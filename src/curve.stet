@@ -68,18 +68,27 @@ fn price_on(basis: Basis?, purchase: Purchase) -> F64 {
   orders.ratio_per_piece(purchase.cost, purchase.pieces, reference)
 }
 
+fn points_of(purchases: [Purchase], basis: Basis?) -> List<Point> {
+  by_company = purchases.group_by(it => it.company).map((_, own) => company_points(own, basis))
+  by_company.flat_map(own => own)
+}
+
+// Orders of the same size and price make one point, so repeating them all changes not even the
+// rounding of a weight. The points are sorted by size, and then by price.
+fn company_points(own: [Purchase], basis: Basis?) -> List<Point> {
+  volume = own.sum(it => i128(it.pieces))
+  ranked = own.map(it => (it.pieces, price_on(basis, it).ln())).sorted_by(it => it)
+  ranked.chunks_by(it => it).map(repeats => {
+    (pieces, log_price) = repeats[0]
+    weight = order_weight(pieces * repeats.size, volume)
+    Point { company: own[0].company, pieces, log_size: log_size(pieces), log_price, weight }
+  })
+}
+
 pub fn fit(purchases: [Purchase], basis: Basis? = none) -> Curve {
   require not purchases.is_empty()
 
-  volumes = pools.volumes_by_company(purchases)
-  points = purchases.map(purchase => Point {
-    company: purchase.company,
-    pieces: purchase.pieces,
-    log_size: log_size(purchase.pieces),
-    log_price: price_on(basis, purchase).ln(),
-    weight: order_weight(purchase.pieces, volumes[purchase.company]),
-  })
-
+  points = points_of(purchases, basis)
   wild = wild_company(points)
   trusted = points.filter(point => point.company != wild)
   is_sloped = sizes_vary(trusted)
@@ -223,7 +232,8 @@ fn supported_slope(line: Line, points: [Point], deviation: F64) -> F64 {
 // How a company's log size and log price change from its smallest order to its largest.
 data PriceBreak { run: F64, rise: F64 }
 
-// Returns none if the company's orders are all of one size.
+// Returns none if the company's orders are all of one size. Of several at a size, it takes the
+// first, which is the cheapest.
 fn price_break(its_points: [Point]) -> PriceBreak? {
   smallest = try its_points.min_by(point => point.pieces)
   largest = try its_points.max_by(point => point.pieces)
@@ -302,18 +312,22 @@ fn within_limit(take line: Line, points: [Point], deviation: F64) -> Line {
   line
 }
 
-// The least value that has more than half of the weight at or below it.
+// The least value that has more than half of the weight at or below it. `points` has all of a
+// company's points, or none.
 fn median(points: [Point], value: fn(Point) -> F64) -> F64 {
   var ranked = points.map(point => (value(point), point.weight))
   ranked.sort_by(((amount, _)) => amount)
-  half = points.sum(point => point.weight) / 2
+
+  // Weights are rounded down, so this is half of what they'd come to otherwise. That keeps a tie a
+  // tie, whichever side lost more to rounding.
+  half = points.sum(point => point.weight).round_up(company_weight) / 2
   var passed = 0
   for (amount, weight) in ranked {
     passed += weight
     if passed > half { return amount }
   }
 
-  panic("a company's largest order has some weight")
+  panic("rounding takes far less than half of the weight")
 }
 
 // Adding zero turns -0 into 0.
