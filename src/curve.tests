@@ -115,6 +115,29 @@ test "a real discount stays, even if a large buyer gets one piece at its usual p
   expect curve.price_at_1000 == 2.0 and curve.exponent == -0.5
 }
 
+test "all 120 orders of joining give five companies one curve" {
+  cases: List<List<(Pieces, F64)>> = [
+    [(100, 1.0), (2500, 1.1), (5000, 1.2), (5000, 1.2), (10_000, 0.8)],
+    [(5000, 2.0), (1000, 3.5), (500, 0.9), (2500, 1.5), (2500, 1.5)],
+  ]
+
+  for purchases in cases {
+    for ordering in 0..120 {
+      var joined = List<(Pieces, F64)>(), choices = ordering
+      for earlier, purchase in purchases {
+        joined.insert(choices % (earlier + 1), purchase)
+        choices /= earlier + 1
+      }
+
+      expect fit(market_of(joined)) == fit(market_of(purchases))
+    }
+  }
+
+  // A steep curve suits the first market just as well, but nobody paid over 1.20.
+  curve = fit(market_of(cases[0]))
+  expect curve.price_at_1000 == 1.083 and curve.exponent == 0.0
+}
+
 // Returns a size from `least` to `most`. Each doubling is as likely as any other.
 fn draw_size(edit rng: random.Rng, least: Pieces, most: Pieces) -> Pieces {
   size = F64(least) * (F64(most) / F64(least)).pow(rng.float())
