@@ -81,6 +81,26 @@ test "like for like, making a part dearer changes no curve and no premium" (fact
 
 const families: List<Family> = ["a", "a/b", "a/b/c", "a/d"]
 
+test "no benchmark of any kind depends on the order in which companies joined" (_seed: sim.Seed) {
+  uploads = List.filled_by(6, _ => List.filled_by(8, _ => {
+    part = Sim.below(1 + Sim.below(20))
+    (pieces, price) = (sim.one_of([10, 2500, 5000, 5000]), sim.one_of([0.8, 1.0, 1.2, 3.5]))
+    order_of(families[part % 4], "P{part}", pieces, price)
+  }))
+
+  var shuffled = List<List<Order>>()
+  for own in uploads { shuffled.insert(Sim.below(shuffled.size + 1), own) }
+  var references = References()
+  for part in 0..20 by 3 { references["P{part}"] = 3 }
+  outcomes = [uploads, shuffled].map(joined => {
+    var market = Market(references)
+    for own in joined { market.add_company(own) }
+    all_for(market, Thresholds { min_companies: 5, max_share_percent: 50 })
+  })
+
+  expect outcomes[0] == outcomes[1]
+}
+
 test "a report compares each part with the benchmark that its orders went into" (_seed: sim.Seed) {
   // An order's cost tells which part it's for.
   uploads = List.filled_by(8, _ => List.filled_by(5, _ => {

@@ -322,6 +322,19 @@ test "a company that repeats all of its orders equally often changes no curve" {
   }
 }
 
+test "a curve is the same whatever its companies are called, and whichever order comes first" {
+  set_time_limit(120s)
+  prices = each(price_lists)
+  var rng = random.new(1), names = List.filled_by(8, company => company)
+  for _ in 0..5 * markets_drawn {
+    market = round_market(edit rng, prices)
+    rng.shuffle(edit names)
+    var shuffled = market.map(it => Purchase { ..it, company: names[it.company] })
+    rng.shuffle(edit shuffled)
+    expect fit(shuffled) == fit(market)
+  }
+}
+
 test "two camps of as many companies meet halfway, however each company's weight is shared out" {
   var rng = random.new(1)
   for _ in 0..markets_drawn {
