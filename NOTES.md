@@ -20,7 +20,7 @@
 14. After I add a file, I have bought, of each part, exactly what I had before and what the file holds, in pieces and in money.
 15. A refused file changes nothing.
 16. Where no price in a benchmark is over twice another, its curve is at most 1.25 times the highest and at least 0.8 times the lowest, at the size of each company's largest order, rounding aside. Bringing a curve within that gives away nobody's exact price.
-17. A curve doesn't change when a company repeats all of its orders equally often, so long as the thresholds are still met.
+17. A curve doesn't depend on the companies' names, or on who joined or uploaded first. Nor does it change when a company repeats all of its orders equally often, so long as the thresholds are still met.
 
 ## Other rules
 - The operator sets each round's thresholds: how many companies are enough, and what share is allowed. Fewer than five are never enough, since a member could then solve a benchmark for the others' prices.
@@ -57,6 +57,7 @@
 - Each line is converted at its own month's rate, and an order is dated by its first line.
 - Buying a part opens the benchmarks of its family and of each broader one, including those of other parts that are listed directly in them. It doesn't open a sibling family's.
 - A curve is flat, with `is_size_adjusted` false, unless some order is at least twice another whichever company is left out. A wild company's orders don't count toward that.
+- If leaving out one company or another supports two slopes equally well, the curve is held to the flatter.
 - If a company paid several prices at its smallest or its largest size, its price break uses the lowest.
 - A price is `high` or `low` if it's further from the curve than the spread, and than 1%.
 - A part's savings are what was spent less what the curve gives for the same orders, so a cheap order offsets a dear one. Savings against a part's own benchmark, a like-for-like one and a family's ordinary one are totaled apart, since each is less sure than the one before.

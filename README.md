@@ -223,7 +223,7 @@ The numbers are those of the rules in NOTES.md. These gaps apply to all of them:
 
 **16. Where no price is over twice another, the curve keeps to the limit.** It's checked on every fit, and tested on drawn markets. That a curve that's brought within it gives away no price is only tested, on a few markets.
 
-**17. A company that repeats all of its orders changes no curve.** Only tested, on drawn markets.
+**17. A curve doesn't depend on who joined first, or change when a company repeats all of its orders.** Only tested, on drawn markets.
 
 It's also proved that the formula for savings never gives less than nothing, or more than was spent. The rest of a report, including the amounts that go into that formula, is only tested. The store's rules, in src/state.stet, are checked at every change as well as proved.
 

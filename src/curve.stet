@@ -68,8 +68,11 @@ fn price_on(basis: Basis?, purchase: Purchase) -> F64 {
   orders.ratio_per_piece(purchase.cost, purchase.pieces, reference)
 }
 
+// The order of the points can settle a tie, if only by how a sum is rounded. So the companies are
+// sorted by what they bought, and never by who they are or who came first.
 fn points_of(purchases: [Purchase], basis: Basis?) -> List<Point> {
-  by_company = purchases.group_by(it => it.company).map((_, own) => company_points(own, basis))
+  var by_company = purchases.group_by(it => it.company).map((_, own) => company_points(own, basis))
+  by_company.sort_by(own => own.map(it => (it.pieces, it.log_price, it.weight)))
   by_company.flat_map(own => own)
 }
 
@@ -225,7 +228,8 @@ fn supported_slope(line: Line, points: [Point], deviation: F64) -> F64 {
     (slope, 3.0 * rest.scatter(slope) / (rest.x_variance() * F64(confirming)).sqrt())
   })
 
-  (agreed, margin) = estimates.min_by(estimate => estimate.1) else return line.slope
+  // If they agree on two slopes equally well, apart from rounding, the flatter one wins.
+  (agreed, margin) = estimates.min_by(((slope, error)) => (round_to(error, 4), -slope)) else return line.slope
   line.slope.clamp(agreed - margin, agreed + margin).clamp(steepest_slope, 0.0)
 }
 
