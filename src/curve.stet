@@ -229,7 +229,8 @@ fn supported_slope(line: Line, points: [Point], deviation: F64) -> F64 {
   })
 
   // If they agree on two slopes equally well, apart from rounding, the flatter one wins.
-  (agreed, margin) = estimates.min_by(((slope, error)) => (round_to(error, 4), -slope)) else return line.slope
+  (agreed, margin) =
+    estimates.min_by(((slope, error)) => (round_to(error, 4), -slope)) else return line.slope
   line.slope.clamp(agreed - margin, agreed + margin).clamp(steepest_slope, 0.0)
 }
 

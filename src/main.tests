@@ -1449,6 +1449,63 @@ test "whatever fails, a file is added wholly or not at all, and a retry with its
   })
 }
 
+// ## Idempotency keys
+
+const second_file: List<Text> = ["PO2,2026-05-04,P,1000,piece,2.00,USD,"]
+const second_receipt = `{"matched_lines":1,"orders":2,"spend":4000.00,"unmatched_lines":[]}`
+
+fn with_key(member: TestClient, key: Str) -> TestClient {
+  member.with_header("idempotency-key", key)
+}
+
+fn spends_shown(member: TestClient, round: Str) -> List<Text> {
+  reply = member.get("{round}/purchases")
+  List.filled_by(reply.int_at("orders.size"), index => reply.json_at("orders.{index}.spend"))
+}
+
+test "a file that was thrown out counts again under its old key" {
+  with_server(() => {
+    operator = log_in("operator")
+    (round, ann) = (pq_round(operator), new_member(operator, "ann"))
+    (q1, q2) = (with_key(ann, "q1"), with_key(ann, "q2"))
+    for _ in 0..2 {
+      expect upload(q1, round, first_file).body == first_receipt
+      expect spends_shown(ann, round) == ["2000.00"]
+      expect add_file(q2, round, second_file).body == second_receipt
+      expect spends_shown(ann, round) == ["2000.00", "2000.00"]
+    }
+
+    kill()
+    start([])
+    retried = add_file(q2, round, second_file)
+    expect retried.body == second_receipt and retried.header("x-already-done") == "1"
+    other = add_file(q2, round, first_file)
+    expect other.status() == 409 and other.text_at("error") == "key_reused"
+    expect other.header("x-key-conflict") == "key_reused"
+    expect spends_shown(ann, round) == ["2000.00", "2000.00"]
+
+    for _ in 0..2 {
+      expect with_key(ann, "q3").delete("{round}/purchases").status() == 204
+      expect ann.get("{round}/purchases").status() == 404
+      expect add_file(q2, round, second_file).body == first_receipt
+      expect spends_shown(ann, round) == ["2000.00"]
+    }
+  })
+}
+
+test "starting again in one round frees no key in another" {
+  with_server(() => {
+    operator = log_in("operator")
+    (round, other) = (pq_round(operator), open_round(operator, terms_for(2025)))
+    ann = new_member(operator, "ann")
+    expect add_file(with_key(ann, "q2"), round, second_file).body == first_receipt
+    expect upload(ann, other, dated(2025, [row("R-10K", "1")])).status() == 200
+    expect ann.delete("{other}/purchases").status() == 204
+    expect add_file(with_key(ann, "q2"), round, second_file).body == first_receipt
+    expect ann.get("{round}/purchases").int_at("orders.0.pieces") == 1000
+  })
+}
+
 // ## Secrecy
 
 // Rounds belong to no member, so an open one and a published one are there before any is set up.
