@@ -1506,6 +1506,69 @@ test "starting again in one round frees no key in another" {
   })
 }
 
+// A file that got a 200, and hasn't been replaced or withdrawn since.
+data Counted { round: Text, key: Text?, pieces: Int, day: Int, receipt: Text }
+
+fn pieces_in(counted: [Counted], round: Str) -> Int {
+  counted.filter(it => it.round == round).sum(it => it.pieces)
+}
+
+// There are few keys and files, so that they often come again.
+test "whatever its key, a file that gets a 200 counts once, until it's thrown out" (
+  _seed: sim.Seed,
+) {
+  set_time_limit(5m)
+  with_server(() => {
+    operator = log_in("operator")
+    paths = [open_round(operator, terms_for(2025)), open_round(operator, terms_for(2026))]
+    ann = new_member(operator, "ann")
+    var counted = List<Counted>(), today = 0
+    for _ in 0..30 {
+      (year, pieces) = (sim.one_of([2026, 2026, 2025]), sim.one_of([1, 100]))
+      round = paths[year - 2025]
+      key: Text? = if Sim.below(4) < 3 { "q{Sim.below(2)}" } else { none }
+      sender = key.map(it => with_key(ann, it)) else ann
+      rows = ["PO1,{year}-02-03,R-10K,{pieces},piece,1,USD,"]
+      same_key = counted.filter(it => key is not none and it.key == key)
+      match Sim.below(10) {
+        0..=5 => {
+          reply = add_file(sender, round, rows)
+          if same_key.first_where(it => it.round == round and it.pieces == pieces) is some(first) {
+            expect reply.status() == 200 and reply.body == first.receipt
+          } else if same_key.any(it => it.day == today) {
+            expect reply.status() == 409 and reply.text_at("error") == "key_reused"
+          } else {
+            counted.push(Counted { round, key, pieces, day: today, receipt: reply.body })
+            expect reply.json_at("spend") == "{pieces_in(counted, round)}.00"
+          }
+        }
+        6 => {
+          expect upload(sender, round, rows).json_at("spend") == "{pieces}.00"
+          counted.retain(it => it.round != round)
+          counted.push(Counted { round, key: none, pieces, day: today, receipt: "" })
+        }
+        7 => {
+          status = sender.delete("{round}/purchases").status()
+          expect status == if pieces_in(counted, round) > 0 { 204 } else { 404 }
+          counted.retain(it => it.round != round)
+        }
+        8 if today < 5 => {  // The rounds close within a week.
+          wait(day)
+          today += 1
+        }
+        else => {
+          kill()
+          start([])
+        }
+      }
+
+      for path in paths {
+        expect totals_shown(ann, path)[0].0 == pieces_in(counted, path)
+      }
+    }
+  })
+}
+
 // ## Secrecy
 
 // Rounds belong to no member, so an open one and a published one are there before any is set up.
