@@ -1,7 +1,7 @@
 # Notes
 
 ## Open questions
-- Should a member have to `PUT` again before it adds to purchases that an earlier version saved? Those have no order numbers, so an added line can join one of their orders only by its date, and a later delivery counts as an order of its own. That adds no weight, but rule 4 would have the two merged. For now the file is taken, since the service can't tell such a delivery from a new order.
+None.
 
 ## Rules that must always hold
 1. Nobody else sees or changes my purchases, not even the operator.
@@ -21,6 +21,7 @@
 15. A refused file changes nothing.
 16. Where no price in a benchmark is over twice another, its curve is at most 1.25 times the highest and at least 0.8 times the lowest, at the size of each company's largest order, rounding aside. Bringing a curve within that gives away nobody's exact price.
 17. A curve doesn't depend on the companies' names, or on who joined or uploaded first. Nor does it change when a company repeats all of its orders equally often, so long as the thresholds are still met.
+18. When a file of mine gets a 200, it counts, until I replace or withdraw it.
 
 ## Other rules
 - The operator sets each round's thresholds: how many companies are enough, and what share is allowed. Fewer than five are never enough, since a member could then solve a benchmark for the others' prices.
@@ -44,6 +45,9 @@
 - An upload that the year rules out gets `year_taken` even if its file is wrong too.
 - Purchases that an earlier version saved in two rounds for one year stay in both. Their company can't replace or add to either until it withdraws the other.
 - A member's files are merged as if they were one. So an added line joins an earlier order for its part that has its number or its date, and can move that order to an earlier day.
+- A file may be added to purchases that an earlier version saved without order numbers. Its lines join those orders only by date.
+- A retry of an added file gets its first reply, so its `orders` and `spend` leave out later files, and a line that was unmatched stays so.
+- A `DELETE` of purchases that's retried gets a 404, even under the same key.
 - Only matched lines are kept, with a hash in place of each order number. So a member sends a line again to count a part that was added to the catalog later.
 - A member's files in a round may have 50,000 matched lines in all, however few orders they make. A file that's wrong too gets its 400, and not the 413.
 - An order that an earlier version saved counts toward that limit as the fewest lines that it could have come from. That's one, unless it's over a trillion in pieces or cost.

@@ -105,7 +105,14 @@ The reply is `{"matched_lines":1,"orders":2,"spend":450.00,"unmatched_lines":[]}
 - The files count as if they were pasted into one, so an order that's delivered over two quarters is still one order. But purchases that were saved before this route existed have no order numbers, so `PUT` them again before you add a later delivery.
 - A file or a caller that `PUT` would refuse gets the same refusal. A file that would take the member past 50,000 matched lines in the round gets a 413 `too_large`. A refused file changes nothing.
 
-**A line that's sent twice counts twice,** since the service can't tell a repeat from a second purchase. **To start again, `PUT` a file,** which replaces everything. To retry safely when a reply may be lost, give each file its own `Idempotency-Key` header: a repeat with that key within a day adds nothing.
+**A line that's sent twice counts twice,** since the service can't tell a repeat from a second purchase. **To start again, `PUT` a file,** which replaces everything.
+
+To retry safely when a reply may be lost, give each added file its own `Idempotency-Key` header.
+- While the file counts, a repeat with its key adds nothing. For a day, the key gets a 409 `key_reused` with a different file or round.
+- `PUT` and `DELETE` take effect whatever their key, so a late retry of either throws out the files that were added in between.
+- A file that's thrown out frees its key, and counts again if it's added again.
+
+A key from before the upgrade to these rules is held for its day even if an earlier `PUT` threw its file out. A repeat under it is added only if none of its lines still counts. A new `PUT` frees it.
 
 ## Reference prices
 Most parts have too few buyers for a benchmark of their own, and against its family's raw prices a dear part looks overpriced. So the operator can give a part a *reference price*, which is a public list price for one piece in an order of 1,000, in the round's currency. Such parts are compared *like for like*, by the share of their reference that was paid. Before closing the round above:
@@ -224,6 +231,8 @@ The numbers are those of the rules in NOTES.md. These gaps apply to all of them:
 **16. Where no price is over twice another, the curve keeps to the limit.** It's checked on every fit, and tested on drawn markets. That a curve that's brought within it gives away no price is only tested, on a few markets.
 
 **17. A curve doesn't depend on who joined first, or change when a company repeats all of its orders.** Only tested, on drawn markets.
+
+**18. A file that gets a 200 counts, until I replace or withdraw it.** Only tested, on drawn histories of keys, restarts and two rounds, and with retries that race or follow a crash.
 
 It's also proved that the formula for savings never gives less than nothing, or more than was spent. The rest of a report, including the amounts that go into that formula, is only tested. The store's rules, in src/state.stet, are checked at every change as well as proved.
 

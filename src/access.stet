@@ -57,7 +57,7 @@ pub fn Viewer.results(self, state: State, round_id: Str) -> Results {
   _ = state.round(round_id)
   publication = state.publication(round_id)
     else fail error.conflict("the round's benchmarks aren't published yet", code: "not_published")
-  own = @contribution(state, round_id) else Contribution { orders: [] }
+  own = @contribution(state, round_id) else Contribution()
   benchmarks = visible_to(own.orders, publication.benchmarks)
   Results { own_orders: own.orders, benchmarks }
 }

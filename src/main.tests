@@ -6,6 +6,7 @@ import server/access_test { Customer }
 import server/request_search
 import server/scenarios { Reply, TestClient, anonymous, as_user, day, kill, start, wait }
 import server/two_worlds
+import server/verbs { Verbs }
 import ./clients {
   add_file, await_benchmarks, close_round, invite, join, log_in, new_member, oldest_two_rounds,
   open_round, row, set_references, try_login, upload,
@@ -18,10 +19,12 @@ import ./samples { dated, terms_asking, terms_for, terms_json }
 
 with scenarios
 
-fn with_server(scene: fn()) {
-  operator = ["OPERATOR_NAME=operator", "OPERATOR_PASSWORD=operator password"]
-  scenarios.run(main, settings: operator, scene)
-}
+const operator_settings: List<Text> = [
+  "OPERATOR_NAME=operator",
+  "OPERATOR_PASSWORD=operator password",
+]
+
+fn with_server(scene: fn()) { scenarios.run(main, settings: operator_settings, scene) }
 
 // ## Companies
 
@@ -1503,6 +1506,107 @@ test "starting again in one round frees no key in another" {
     expect ann.delete("{other}/purchases").status() == 204
     expect add_file(with_key(ann, "q2"), round, second_file).body == first_receipt
     expect ann.get("{round}/purchases").int_at("orders.0.pieces") == 1000
+  })
+}
+
+test "a file that's sent twice at once under one key counts once, even if it races with an upload" {
+  with_server(() => {
+    operator = log_in("operator")
+    (round, ann) = (pq_round(operator), with_key(new_member(operator, "ann"), "q2"))
+    statuses = simulate(only: [], () => tasks.map_index(3, i => {
+      if i == 0 { return upload(ann, round, first_file).status() }
+      add_file(ann, round, second_file).status()
+    }))
+
+    expect statuses == [200, 200, 200]
+    expect add_file(ann, round, second_file).body == second_receipt
+    expect spends_shown(ann, round) == ["2000.00", "2000.00"]
+  })
+}
+
+test "a retry gets its first receipt, though more of its lines are in the catalog by now" {
+  with_server(() => {
+    operator = log_in("operator")
+    (round, ann) = (pq_round(operator), with_key(new_member(operator, "ann"), "q2"))
+    rows = [row("LATE", "1")] + second_file + [freight]
+    receipt = first_receipt.replace("[]", "[2,4]")
+    expect add_file(ann, round, rows).body == receipt
+    listing = `{"parts":[{"number":"LATE","family":"chips"}]}`
+    expect operator.post("{round}/parts", listing).status() == 204
+    expect add_file(ann, round, rows).body == receipt
+    expect spends_shown(ann, round) == ["2000.00"]
+  })
+}
+
+test "a key is its member's own, and can't be empty" {
+  with_server(() => {
+    operator = log_in("operator")
+    (round, ann, bo) = (pq_round(operator), new_member(operator, "ann"), new_member(operator, "bo"))
+    expect add_file(with_key(ann, "q2"), round, first_file).body == first_receipt
+    expect add_file(with_key(bo, "q2"), round, second_file).body == first_receipt
+    expect add_file(with_key(bo, " "), round, first_file).text_at("error") == "odd_key"
+    expect spends_shown(bo, round) == ["2000.00"]
+  })
+}
+
+// Adds a file as an earlier version did, which left its key to the library.
+fn add_as_before(
+  caller: http.SignedIn<Text>,
+  request: http.Request,
+  id: Str,
+  body: http.Body,
+) -> http.Response {
+  database.write(request, caller, (saved, tx) => {
+    file = purchases.read_file(saved, caller, id, tx.now, body.bytes)
+    (added, receipt) = purchases.added_to_own(saved, caller, id, file)
+    as_before = state.Contribution { orders: added.orders, lines: added.lines }
+    saved.contributions.put((caller.id, id), private_rows.Private(caller.id, as_before))
+    http.json_of(200, receipt)
+  })
+}
+
+fn serve_as_before() {
+  with saved_state.Store = database.open() {
+    http.serve(
+      "127.0.0.1",
+      8090,
+      http.Config {},
+      sign_in,
+      http.coded_errors,
+      router => router.write("POST /rounds/:id/purchases", add_as_before),
+      store: database.upkeep(),
+    )
+  }
+}
+
+fn either_version() -> u8 {
+  if Env.get("VERSION") != "earlier" { return main() }
+  serve_as_before() catch _ { return 1 }
+  0
+}
+
+test "a key that an earlier version took holds just while its file counts" {
+  scenarios.run(either_version, settings: operator_settings, () => {
+    operator = log_in("operator")
+    (round, ann) = (pq_round(operator), new_member(operator, "ann"))
+    (q1, q2) = (with_key(ann, "q1"), with_key(ann, "q2"))
+    start(["VERSION=earlier"])
+    expect add_file(q2, round, second_file).body == first_receipt
+    start(["VERSION=this"])
+    expect ann.delete("{round}/purchases").status() == 204
+    start(["VERSION=earlier"])
+    expect add_file(q1, round, first_file).body == first_receipt
+
+    start(["VERSION=this"])
+    expect add_file(q1, round, first_file).body == first_receipt
+    expect add_file(q1, round, second_file).text_at("error") == "key_reused"
+    expect add_file(q2, round, second_file).body == second_receipt
+    expect add_file(q2, round, second_file).status() == 200
+    expect spends_shown(ann, round) == ["2000.00", "2000.00"]
+
+    expect upload(q1, round, first_file).body == first_receipt
+    expect add_file(q1, round, first_file).status() == 200
+    expect spends_shown(ann, round) == ["4000.00"]
   })
 }
 

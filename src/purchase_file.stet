@@ -40,8 +40,13 @@ data Row is csv.Csv {
   reel_size: ReelSize?,
 }
 
-// `unmatched_lines` has the numbers of the lines whose part isn't in the catalog.
-pub data PurchaseFile { lines: List<Line> = [], unmatched_lines: List<Int> = [] }
+// `matched_lines` has the numbers of `lines`, and `unmatched_lines` those of the lines whose part
+// isn't in the catalog.
+pub data PurchaseFile {
+  lines: List<Line> = [],
+  matched_lines: List<Int> = [],
+  unmatched_lines: List<Int> = [],
+}
 
 // `find_part` looks up a `parts.spelling_key`. Fails with 400 at the first line that's wrong.
 pub fn parse(bytes: [u8], terms: Terms, find_part: fn(Str) -> Part?) -> PurchaseFile {
@@ -64,6 +69,7 @@ pub fn parse(bytes: [u8], terms: Terms, find_part: fn(Str) -> Part?) -> Purchase
         }
 
         file.lines.push(Line { order_number: order_key(row.order), bought })
+        file.matched_lines.push(line_number)
       }
     }
   }

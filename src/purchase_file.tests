@@ -171,8 +171,11 @@ test "other columns change nothing, wherever they are and whatever they're calle
   }
 
   wider = rows.map(row => row.join(",")).join(sim.one_of(["\n", "\r\n"]))
-  expect parse_text(wider)
-    == PurchaseFile { lines: parse_text(file).lines, unmatched_lines: [wider.count("\n") + 1] }
+  expect parse_text(wider) == PurchaseFile {
+    lines: parse_text(file).lines,
+    matched_lines: [wider.count("\n") - 1],
+    unmatched_lines: [wider.count("\n") + 1],
+  }
 }
 
 test "a column that's read can't come twice" {
@@ -197,8 +200,12 @@ test "whatever a line for an unlisted part holds, it's listed and changes no oth
   var cells = unlisted.cells.map(cell => "\"{cell.replace("\"", "\"\"")}\"")
   cells.insert(2, "FREIGHT")
   rows.insert(unlisted.position, cells.join(","))
-  expect parse_text(csv_of(rows))
-    == PurchaseFile { lines: alone.lines, unmatched_lines: [unlisted.position + 2] }
+  height = 1 + rows[unlisted.position].count("\n")
+  expect parse_text(csv_of(rows)) == PurchaseFile {
+    lines: alone.lines,
+    matched_lines: [0, 1].map(it => it + 2 + if it < unlisted.position { 0 } else { height }),
+    unmatched_lines: [unlisted.position + 2],
+  }
 }
 
 test "unlisted lines count toward the limit on lines" {

@@ -4,11 +4,13 @@ import json { Json }
 import time { Date }
 import server/http { Request, Response, SignedIn }
 import server/private_rows { Private }
+import server/rules
 import server/saved_state { Tx }
 import server/verbs { Verbs }
 import ./access
 import ./orders { Line, Money, Order, bought_in, cost_of, pieces_of }
 import ./purchase_file { PurchaseFile, fewest_lines, max_lines }
+import ./retries { FileKey, KeyedFile, Receipt }
 import ./state { Contribution, State, database }
 import ./terms { Terms }
 
@@ -21,14 +23,6 @@ pub fn add_routes(edit router: http.Router<Text>) {
   })
 }
 
-// The lines are those of the file that was just sent. `orders` and `spend` cover every file.
-pub data Receipt is Json {
-  matched_lines: Int,
-  orders: Int,
-  spend: Money,
-  unmatched_lines: List<Int>,
-}
-
 // A file replaces the member's earlier ones, so sending it twice doesn't count it twice.
 fn upload(caller: SignedIn<Text>, request: Request, id: Str, body: http.Body) -> Response {
   now = Clock.now()
@@ -37,7 +31,7 @@ fn upload(caller: SignedIn<Text>, request: Request, id: Str, body: http.Body) ->
   // terms and listed parts never change.
   (contribution, receipt) =
     database.read(request, state => read_upload(state, caller, id, now, body.bytes))
-  database.write(request, caller, (state, tx) => {
+  database.write(request, ignoring_key(caller), (state, tx) => {
     save(edit state, tx, id, contribution)
     http.json_of(200, receipt)
   })
@@ -45,12 +39,57 @@ fn upload(caller: SignedIn<Text>, request: Request, id: Str, body: http.Body) ->
 
 fn add_file(caller: SignedIn<Text>, request: Request, id: Str, body: http.Body) -> Response {
   now = Clock.now()
-  file = database.read(request, state => read_file(state, caller, id, now, body.bytes))
+  (file, earlier) = database.read(request, state => {
+    (read_file(state, caller, id, now, body.bytes), own_purchases(state, caller, id))
+  })
+
+  key = retries.key_of(request, body.bytes)
+  author = if earlier.uses_library_keys { rules.caller(caller) } else { ignoring_key(caller) }
 
   // This merges inside the change, or of two files that are sent at once, one could be lost.
-  database.write(request, caller, (state, tx) => {
-    http.json_of(200, save_added(edit state, tx, caller, id, file))
-  })
+  response =
+    database.write(request, author, (state, tx) => add_once(edit state, tx, caller, id, file, key))
+
+  // The library takes a file for a repeat even if it has since been thrown out.
+  if earlier.uses_library_keys and response.is_repeat and not shares_a_line(earlier, file) {
+    return database.change(caller, (state, tx) => add_once(edit state, tx, caller, id, file, key))
+  }
+
+  response
+}
+
+fn ignoring_key(caller: SignedIn<Text>) -> rules.Actor<Text> {
+  rules.caller(caller).ignore_idempotency_key()
+}
+
+fn shares_a_line(contribution: Contribution, file: PurchaseFile) -> Bool {
+  sent = Set.of(file.lines)
+  contribution.lines.any(line => sent.has(line))
+}
+
+// A retry of a file that still counts gets its first receipt, and adds nothing.
+fn add_once(
+  edit state: State,
+  tx: Tx,
+  caller: SignedIn<Text>,
+  id: Str,
+  file: PurchaseFile,
+  key: FileKey?,
+) -> Response {
+  if key is some(sent) {
+    if own_purchases(state, caller, id).keyed_files.first_where(it => it.key == sent)
+        is some(first) {
+      return http.json_of(200, first.first_receipt(file)).as_repeat()
+    }
+
+    for (_, round_id) in state.contributions.keys_in(:under(caller.id)) {
+      for other in own_purchases(state, caller, round_id).keyed_files.value {
+        other.check_not_reused(sent, tx.now)
+      }
+    }
+  }
+
+  http.json_of(200, save_added(edit state, tx, caller, id, file, key))
 }
 
 fn save_added(
@@ -59,6 +98,7 @@ fn save_added(
   caller: SignedIn<Text>,
   id: Str,
   file: PurchaseFile,
+  key: FileKey?,
 ) -> Receipt {
   require tx.user_id == caller.id
   claim if fails { identical(state, old state) }
@@ -70,7 +110,17 @@ fn save_added(
     )
   }
 
-  (contribution, receipt) = added_to_own(state, caller, id, file)
+  var (contribution, receipt) = added_to_own(state, caller, id, file)
+  if key is some(sent) {
+    contribution.keyed_files.edit_value(files => files.push(KeyedFile {
+      key: sent,
+      added_at: tx.now,
+      matched_lines: file.matched_lines,
+      orders: receipt.orders,
+      spend: receipt.spend,
+    }))
+  }
+
   save(edit state, tx, id, contribution)
   receipt
 }
@@ -128,7 +178,7 @@ pub fn read_upload(
   now: Moment,
   sent: [u8],
 ) -> (Contribution, Receipt) {
-  with_file(Contribution { orders: [] }, read_file(state, caller, id, now, sent))
+  with_file(Contribution(), read_file(state, caller, id, now, sent))
 }
 
 pub fn read_file(
@@ -151,8 +201,11 @@ pub fn added_to_own(
   id: Str,
   file: PurchaseFile,
 ) -> (Contribution, Receipt) {
-  own = access.viewer_for(state, caller).contribution(state, id) else Contribution { orders: [] }
-  with_file(own, file)
+  with_file(own_purchases(state, caller, id), file)
+}
+
+fn own_purchases(state: State, caller: SignedIn<Text>, id: Str) -> Contribution {
+  access.viewer_for(state, caller).contribution(state, id) else Contribution()
 }
 
 // All the lines are merged afresh, so it can't matter how an order was split between files.
@@ -183,7 +236,7 @@ fn with_file(earlier: Contribution, file: PurchaseFile) -> (Contribution, Receip
     unmatched_lines: file.unmatched_lines,
   }
 
-  (Contribution { orders: merged, lines: Frozen.of(lines) }, receipt)
+  (Contribution { ..earlier, orders: merged, lines: Frozen.of(lines) }, receipt)
 }
 
 // An earlier version saved only orders, so each of those stands as a line with no number.
@@ -218,7 +271,7 @@ pub fn orders_reply(state: State, caller: SignedIn<Text>, id: Str) -> OrdersRepl
 }
 
 fn withdraw(caller: SignedIn<Text>, request: Request, id: Str) -> Response {
-  database.write(request, caller, (state, tx) => {
+  database.write(request, ignoring_key(caller), (state, tx) => {
     _ = state.open_round(id, tx.now)
     if not state.contributions.has((tx.user_id, id)) { fail error.not_found() }
     state.contributions.remove((tx.user_id, id))

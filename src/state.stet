@@ -7,6 +7,7 @@ import server/store
 import ./benchmark { Benchmark }
 import ./orders { Line, Order }
 import ./parts { Part, Reference }
+import ./retries { KeyedFile }
 import ./terms { Terms }
 
 pub const operator_role = 1
@@ -52,7 +53,13 @@ pub data Contribution {
   // What `orders` was merged from, or nothing in data from before this field. It's frozen so that
   // reading the orders doesn't copy it.
   lines: Frozen<List<Line>> = Frozen.of([]),
+  // They're kept here so that whatever throws a file out frees its key too.
+  keyed_files: Frozen<List<KeyedFile>> = Frozen.of([]),
+  // It's true in data from before `keyed_files`, when only the library kept a file's key.
+  uses_library_keys: Bool = true,
 }
+
+pub fn Contribution.new() -> Contribution { Contribution { orders: [], uses_library_keys: false } }
 
 pub data Publication { benchmarks: List<Benchmark> }
 
