@@ -316,6 +316,56 @@ test "a company that's invited again starts afresh" {
   })
 }
 
+// Opens a round that also lists parts whose aliases have packaging endings.
+fn alias_round(operator: TestClient) -> Text {
+  round = open_round(operator)
+  listings = `{"parts":[{"number":"L7805","family":"chips"},`
+    + `{"number":"RC0603FR-0710KL","family":"passives","aliases":["311-10.0KHRTR-ND"]},`
+    + `{"number":"Q","family":"chips","reel_size":2500,"aliases":["LTC99#TRPBF","ADP1-REEL7"]}]}`
+  expect operator.post("{round}/parts", listings).status() == 204
+  round
+}
+
+// The part that a line with this spelling counts as.
+fn counted_as(member: TestClient, round: Str, spelling: Str) -> Text? {
+  reply = upload(member, round, [row(spelling, "1")])
+  if reply.contains("no line has a part") { return none }
+  expect reply.status() == 200
+  member.get("{round}/purchases").text_at("orders.0.part")
+}
+
+test "an alias with a packaging ending is found without its separators" {
+  with_server(() => {
+    operator = log_in("operator")
+    (round, ann) = (alias_round(operator), new_member(operator, "ann"))
+    kill()
+    start([])
+    expect counted_as(ann, round, "31110.0KHRTRND") == "RC0603FR-0710KL"
+    expect set_references(operator, round, [("31110.0KHRTRND", "2")]).int_at("matched") == 1
+    expect references_shown(ann, round) == "31110.0KHRTR=2 RC0603FR0710KL=2"
+    for spelling in ["LTC99TRPBF", "ADP1REEL7"] { expect counted_as(ann, round, spelling) == "Q" }
+    for spelling in ["ADP1REEL7", "ADP1-REEL7"] {
+      refused = upload(ann, round, [one_reel(spelling)])
+      expect refused.status() == 400 and refused.text_at("message").starts_with("reel_size: ")
+    }
+  })
+}
+
+test "an alias lends its ending to no other spelling, part or round" {
+  with_server(() => {
+    operator = log_in("operator")
+    (round, ann) = (alias_round(operator), new_member(operator, "ann"))
+    elsewhere = `{"parts":[{"number":"L7805","family":"chips","aliases":["L7805-TR"]}]}`
+    expect operator.post("{open_round(operator)}/parts", elsewhere).status() == 204
+    for spelling in ["LTC99TUBE", "L7805TR"] { expect counted_as(ann, round, spelling) is none }
+
+    own = `{"parts":[{"number":"LTC99TRPBF","family":"chips"}]}`
+    expect operator.post("{round}/parts", own).status() == 204
+    expect counted_as(ann, round, "LTC99TRPBF") == "LTC99TRPBF"
+    expect counted_as(ann, round, "LTC99#TRPBF") == "Q"
+  })
+}
+
 // ## Reels
 
 fn one_reel(part: Str) -> Text { "PO1,2026-05-01,{part},1,reel,5000,USD," }
