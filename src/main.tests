@@ -366,6 +366,43 @@ test "an alias lends its ending to no other spelling, part or round" {
   })
 }
 
+fn list_part(operator: TestClient, round: Str, number: Str, aliases: List<Text>) {
+  listing = json.object().put("number", number).put("family", "chips").put("aliases", aliases)
+  expect operator.post("{round}/parts", "\{\"parts\":[{listing.finish()}]}").status() == 204
+}
+
+fn unmatched_in(receipt: Reply) -> List<Int> {
+  json.try_decode<List<Int>>(receipt.json_at("unmatched_lines")) else panic("they're line numbers")
+}
+
+test "aliases are found by just the spellings that would find them as numbers" (_seed: sim.Seed) {
+  stems = List.filled_by(20, index => "{index}{drawn.plain_number()}")
+
+  // Each part has two aliases, which often differ only in their endings.
+  aliases = List.filled_by(2, _ => stems.map(it => drawn.same_letters(it)))
+  others = stems.map(it => drawn.ending_in(it, drawn.some_endings(2)))
+  spellings = others + aliases.flat_map(pairs => pairs.flat_map(pair => pair))
+  rows = spellings.map(it => row("\"{it}\"", "1"))
+  with_server(() => {
+    operator = log_in("operator")
+    (by_alias, ann) = (open_round(operator), new_member(operator, "ann"))
+    var unmatched = List.filled_by(rows.size, index => index + 2)
+    for pairs in aliases {
+      by_number = open_round(operator)
+      for index, pair in pairs {
+        list_part(operator, by_number, pair[0], [])
+        list_part(operator, by_alias, "Z{index}", [pair[0]])
+      }
+
+      missed = unmatched_in(upload(ann, by_number, rows))
+      unmatched.retain(it => missed.has(it))
+      expect ann.delete("{by_number}/purchases").status() == 204
+    }
+
+    expect unmatched_in(upload(ann, by_alias, rows)) == unmatched
+  })
+}
+
 // ## Reels
 
 fn one_reel(part: Str) -> Text { "PO1,2026-05-01,{part},1,reel,5000,USD," }
