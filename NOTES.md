@@ -56,7 +56,7 @@ None.
 - A part number's separators are a space, a tab and `- _ / # , +`. A point or a dash outside ASCII is part of the number. A spelling of over 1,000 bytes matches no part.
 - A separator between digits doesn't matter, since exports often drop them. So `BAV99,215` finds `BAV99215`, and `R-1,5K` finds `R-15K`.
 - `L7805-TR` means `L7805` if the catalog has that, and otherwise `L7805TR`.
-- `L7805TR` doesn't find `L7805`, unless it's an alias. An unmatched line is listed, while a wrong match would go unseen.
+- `L7805TR` doesn't find `L7805`, unless it or `L7805-TR` is an alias. An unmatched line is listed, while a wrong match would go unseen.
 - A reel's ending counts with or without separators, and before other endings, so `AD8605REEL` and `AD8605-REEL-13-ND` both name a reel. If a line names several, each has to be in the catalog's number.
 - Each line is converted at its own month's rate, and an order is dated by its first line.
 - Buying a part opens the benchmarks of its family and of each broader one, including those of other parts that are listed directly in them. It doesn't open a sibling family's.

@@ -89,6 +89,8 @@ Withdrawing from an open round frees the year. So if a round's terms have a mist
 | `price`, `currency` | The price of one such unit, to six places at most |
 | `reel_size` | The pieces on a reel, in place of the catalog's. The column is optional |
 
+An alias is found by the same spellings as a number, so `31110.0KHRTRND` finds `311-10.0KHRTR-ND`. **An earlier version didn't save an alias's packaging ending, so the operator has to send such an alias again** before it's found without the separator. Sending the whole catalog again is safe.
+
 A `reel` needs its own `reel_size` if the catalog has none, or if its `part` has the ending `REEL`, `REEL7` or `REEL13` and the catalog's number doesn't have the same one. Aliases don't count for that. The exception is a plain `REEL` where the number has none of the three. **Every other spelling takes the catalog's size.** So with `AD8605-REEL7` listed, `AD8605` and `AD8605/TR` take its size, while `AD8605-REEL13` and `AD8605-REEL` need their own.
 
 Other columns are ignored. A line whose `part` isn't in the catalog, such as freight, tooling or a rebate, is left out whatever its other cells hold, and listed in the reply's `unmatched_lines`. It still counts toward the limit on lines. Broken CSV, a missing or repeated column from this table, or a wrong line for a catalog part refuses the whole file.

@@ -47,6 +47,13 @@ fn add(caller: Staff<Text>, request: Request, id: Str, new: NewParts) -> Respons
           }
         }
       }
+
+      for alias in listing.aliases {
+        (key, letters) = (parts.spelling_key(alias), parts.letters_of(alias))
+        if letters != key and not state.aliases.has((id, key, letters)) {
+          state.aliases.insert((id, key, letters), ())
+        }
+      }
     }
 
     if state.parts.count_under(id) > max_spellings_per_round {

@@ -366,6 +366,15 @@ test "an alias lends its ending to no other spelling, part or round" {
   })
 }
 
+test "an alias may differ from its part's number only by an ending" {
+  with_server(() => {
+    operator = log_in("operator")
+    (round, ann) = (alias_round(operator), new_member(operator, "ann"))
+    for _ in 0..2 { list_part(operator, round, "L7805", ["L7805-TR"]) }
+    expect counted_as(ann, round, "L7805TR") == "L7805"
+  })
+}
+
 fn list_part(operator: TestClient, round: Str, number: Str, aliases: List<Text>) {
   listing = json.object().put("number", number).put("family", "chips").put("aliases", aliases)
   expect operator.post("{round}/parts", "\{\"parts\":[{listing.finish()}]}").status() == 204

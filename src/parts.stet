@@ -62,6 +62,9 @@ fn words_of(spelling: Str) -> List<Text> {
   upper.split_in(separators).filter(word => not word.is_empty()).map(word => copy word)
 }
 
+// The spelling in upper case, with its packaging codes but no separators.
+pub fn letters_of(spelling: Str) -> Text { words_of(spelling).join("") }
+
 // Spellings have the same key if they differ only in case, separators, or packaging codes that come
 // after a separator.
 pub fn spelling_key(spelling: Str) -> Text {
@@ -74,24 +77,24 @@ pub fn spelling_key(spelling: Str) -> Text {
 const max_spelling_size = 1000
 const max_endings_tried = 8
 
-// Returns the part that a member's spelling means. `look_up` finds one by its `spelling_key`.
-pub fn find(spelling: Str, look_up: fn(Str) -> Part?) -> Part? {
+// Returns the part that a member's spelling means. `look_up` finds one by its `spelling_key`, and
+// `has_alias` says whether an alias has that key, and letters that start with its second argument.
+pub fn find(spelling: Str, look_up: fn(Str) -> Part?, has_alias: fn(Str, Str) -> Bool) -> Part? {
   if unicode.trim(spelling).size > max_spelling_size { return none }
   key = spelling_key(spelling)
   if look_up(key) is some(part) { return part }
 
   // The catalog may have the same letters under another key, if just one of the two spellings has a
   // separator before a packaging code.
-  letters = words_of(spelling).join("")
+  letters = letters_of(spelling)
   var stem = letters[..]
   for _ in 0..=max_endings_tried {
     if look_up(stem) is some(part) {
       if stem.size > key.size { return part }
 
-      // ADTR isn't AD, unless the part's number shows that its TR is packaging, as AD-TR does.
-      if spelling_key(part.number) == stem and words_of(part.number).join("").starts_with(key) {
-        return part
-      }
+      // ADTR isn't AD, unless a number or an alias shows that its TR is packaging, as AD-TR does.
+      has_number = spelling_key(part.number) == stem and letters_of(part.number).starts_with(key)
+      if has_number or has_alias(stem, key) { return part }
     }
 
     code = try packaging_codes.first_where(it => stem.ends_with(it))
@@ -111,7 +114,7 @@ pub fn Part.is_listed_reel(self, spelling: Str) -> Bool {
 // The reels among the packaging codes that a spelling ends in. Separators don't matter here, since
 // `find` and an alias can both match a code that has none before it.
 fn reels_named(spelling: Str) -> List<Text> {
-  letters = words_of(spelling).join("")
+  letters = letters_of(spelling)
   var stem = letters[..], reels = List<Text>()
   while packaging_codes.first_where(it => stem.ends_with(it)) is some(code) {
     if code.starts_with("REEL") { reels.push_unique(code) }

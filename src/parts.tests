@@ -31,7 +31,17 @@ fn found_in(catalog: [(Str, PartNumber)], spelling: Str) -> Text? {
     (spelling_key(listed), Part { number, family: "chips", reel_size: none })
   })
 
-  find(spelling, key => by_key.get(key))?.number
+  find(
+    spelling,
+    key => by_key.get(key),
+    (key, start) => {
+      catalog.any(
+        ((listed, number)) => listed != number
+          and spelling_key(listed) == key
+          and letters_of(listed).starts_with(start)
+      )
+    },
+  )?.number
 }
 
 test "letters that only look like packaging don't lead to another part" {

@@ -48,7 +48,7 @@ pub data PurchaseFile {
   unmatched_lines: List<Int> = [],
 }
 
-// `find_part` looks up a `parts.spelling_key`. Fails with 400 at the first line that's wrong.
+// `find_part` is given a line's spelling. Fails with 400 at the first line that's wrong.
 pub fn parse(bytes: [u8], terms: Terms, find_part: fn(Str) -> Part?) -> PurchaseFile {
   text = bytes.utf8() else fail error.bad_request("the file must be CSV, in UTF-8")
   entries = read_entries(text, find_part) catch failure {
@@ -95,7 +95,7 @@ fn read_entries(text: Str, find_part: fn(Str) -> Part?) -> List<(Int, Entry)> {
     if entries.is_empty() { check_columns(reader, options) }
     if entries.size == max_lines { fail error.new(413, "a file may have {max_lines} lines") }
     spelling = reader.get("part") else panic("the columns were checked")
-    entry: Entry = match parts.find(spelling, find_part) {
+    entry: Entry = match find_part(spelling) {
       none => :unlisted
       some(part) => :listed(part, reader.decode<Row>(options))
     }

@@ -3,13 +3,15 @@ import ./drawn { Month }
 import ./samples { csv_of, sample_terms }
 import ./terms { Rate }
 
-fn find_sample_part(key: Str) -> Part? {
+fn sample_part(key: Str) -> Part? {
   match key {
     "R10K" => Part { number: "R-10K", family: "resistors", reel_size: 5000 }
     "MCU32" => Part { number: "MCU-32", family: "chips", reel_size: none }
     else => none
   }
 }
+
+fn find_sample_part(spelling: Str) -> Part? { parts.find(spelling, sample_part, (_, _) => false) }
 
 fn parse_text(text: Str) -> PurchaseFile { parse(text, sample_terms(), find_sample_part) }
 

@@ -189,7 +189,7 @@ pub fn read_file(
   sent: [u8],
 ) -> PurchaseFile {
   terms = terms_for_upload(state, caller.id, id, now)
-  file = purchase_file.parse(sent, terms, key => state.parts.get((id, key)))
+  file = purchase_file.parse(sent, terms, spelling => state.find_part(id, spelling))
   error.check(not file.lines.is_empty(), "no line has a part that's in the round's catalog")
   file
 }

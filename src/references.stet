@@ -33,7 +33,7 @@ fn set(caller: Staff<Text>, request: Request, id: Str, new: NewReferences) -> Re
     var prices = Map<Text, Reference?>(), unmatched = List<Text>()
     for index, entry in new.references {
       price = entry.price else fail error.bad_request("references[{index}] needs a price, or null")
-      match parts.find(entry.part, key => state.parts.get((id, key))) {
+      match state.find_part(id, entry.part) {
         none => unmatched.push(entry.part)
         some(part) => if prices.get_or_insert(part.number, price) != price {
           fail error.bad_request("references[{index}] gives its part a second price")

@@ -73,6 +73,8 @@ pub type State {
   pub rounds: store.Table<Text, Round, store.InMemory, RoundIndexes> = store.Table(),
   // By round and `parts.spelling_key`. A part has a row for its number, and one for each alias.
   pub parts: store.Table<(Text, Text), Part> = store.Table(),
+  // The aliases that have a packaging ending, by round, key and `parts.letters_of`.
+  pub aliases: store.Table<(Text, Text, Text), ()> = store.Table(),
   // By round and part number.
   pub references: store.Table<(Text, Text), Reference> = store.Table(),
   // By company and round.
@@ -99,6 +101,14 @@ pub fn State.open_round(self, id: Str, now: Moment) -> Round {
 
 fn State.is_open(self, round_id: Str, now: Moment) -> Bool {
   @rounds.get(round_id) is some(round) and round.status == :open and now < round.terms.closes_at
+}
+
+pub fn State.find_part(self, round_id: Str, spelling: Str) -> Part? {
+  parts.find(
+    spelling,
+    key => @parts.get((round_id, key)),
+    (key, start) => @aliases.count_prefix((round_id, key, start)) > 0,
+  )
 }
 
 // By part number.
@@ -140,6 +150,7 @@ pub fn State.remove_member(edit self, edit tx: Tx, _member_id: Str) {
     invitations: _,
     rounds: _,
     parts: _,
+    aliases: _,
     references: _,
     contributions: _,
     publications: _,
@@ -162,6 +173,7 @@ pub State is saved_state.Stored {
       invitations: _,
       rounds,
       parts: catalog,
+      aliases,
       references,
       contributions,
       publications,
@@ -194,6 +206,7 @@ pub State is saved_state.Stored {
     proved require kept_published_once
 
     parts_stay = catalog.all_old_rows(before.parts, _ => false)
+      and aliases.all_old_rows(before.aliases, _ => false)
     kept_parts_stay = tx.keeps_rule("a part number never changes its meaning", parts_stay)
     proved require kept_parts_stay
 
