@@ -178,7 +178,7 @@ The numbers are those of the rules in NOTES.md. These gaps apply to all of them:
 
 **1. Nobody else sees or changes my purchases.**
 - Proved: Only my own requests and the closing job can read them. Only I can change them, unless the operator removes my company. What others uploaded makes no difference to how my file is read or added. When I ask for my purchases, benchmarks or report, it shows only through the benchmarks that I may see.
-- Only tested: That nothing else, such as another route or a refusal to save my file, shows who has uploaded. That a price never decides which benchmarks appear.
+- Only tested: That nothing else, such as another route, the check of my file's key or a refusal to save it, shows who has uploaded. That a price never decides which benchmarks appear.
 
 **2. A benchmark needs enough companies, and none over the allowed share.**
 - Proved: Every curve, like for like or not, is fitted to orders that meet both of its round's thresholds. Those orders were saved for that round, and for that part or family. A company counts once, even if its price is wild. No order counts twice, though the proof can't tell apart a company's orders that have the same pieces and cost.
@@ -223,7 +223,7 @@ The numbers are those of the rules in NOTES.md. These gaps apply to all of them:
 
 **14. Adding a file leaves me with what I had, plus what it holds.**
 - Proved: That holds exactly, for each part's pieces and cost, provided that my saved lines still add up to my saved orders. Each upload or added file works out lines and orders that do.
-- Only tested: That those lines are saved whole for the next file. That a good file is taken, the limit on lines, and what the reply and `GET` show. That files sent at once all count, and that a crash or a failed disk leaves none half added.
+- Only tested: That those lines are saved whole for the next file. Telling a new file from a retry, which adds nothing. That a good file is taken, the limit on lines, and what the reply and `GET` show. That files sent at once all count, and that a crash or a failed disk leaves none half added.
 - That the purchases that are added to and those that are saved belong to the same member is checked on every call.
 
 **15. A refused file changes nothing.**

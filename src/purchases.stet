@@ -76,6 +76,9 @@ fn add_once(
   file: PurchaseFile,
   key: FileKey?,
 ) -> Response {
+  require tx.user_id == caller.id
+  claim if fails { identical(state, old state) }
+
   if key is some(sent) {
     if own_purchases(state, caller, id).keyed_files.first_where(it => it.key == sent)
         is some(first) {

@@ -103,7 +103,8 @@ fn State.is_open(self, round_id: Str, now: Moment) -> Bool {
   @rounds.get(round_id) is some(round) and round.status == :open and now < round.terms.closes_at
 }
 
-pub fn State.find_part(self, round_id: Str, spelling: Str) -> Part? {
+// It's inline so that the proofs in privacy.stet see which tables it reads.
+pub inline fn State.find_part(self, round_id: Str, spelling: Str) -> Part? {
   parts.find(
     spelling,
     key => @parts.get((round_id, key)),
