@@ -114,7 +114,7 @@ To retry safely when a reply may be lost, give each added file its own `Idempote
 - `PUT` and `DELETE` take effect whatever their key, so a late retry of either throws out the files that were added in between.
 - A file that's thrown out frees its key, and counts again if it's added again.
 
-A key from before the upgrade to these rules is held for its day even if an earlier `PUT` threw its file out. A repeat under it is added only if none of its lines still counts. A new `PUT` frees it.
+An earlier version didn't record which files it had thrown out. So a key that it took lasts a day, or until the next `PUT` or `DELETE`, and a repeat under it is added unless the member still has all of that file's lines.
 
 ## Reference prices
 Most parts have too few buyers for a benchmark of their own, and against its family's raw prices a dear part looks overpriced. So the operator can give a part a *reference price*, which is a public list price for one piece in an order of 1,000, in the round's currency. Such parts are compared *like for like*, by the share of their reference that was paid. Before closing the round above:

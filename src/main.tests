@@ -1620,6 +1620,19 @@ test "a file that's sent twice at once under one key counts once, even if it rac
   })
 }
 
+test "whatever fails, a retry that overlaps its first try gets a 200 only if the file is saved" {
+  set_time_limit(5m)
+  with_server(() => {
+    operator = log_in("operator")
+    (round, ann) = (pq_round(operator), with_key(new_member(operator, "ann"), "q2"))
+    expect upload(ann, round, first_file).status() == 200
+    tries = simulate(() => tasks.map_index(2, _ => add_file(ann, round, second_file)))
+    shown = spends_shown(ann, round)
+    expect shown == ["2000.00", "2000.00"]
+      or (shown == ["2000.00"] and tries.all(it => it.end is not :status(200)))
+  })
+}
+
 test "a retry gets its first receipt, though more of its lines are in the catalog by now" {
   with_server(() => {
     operator = log_in("operator")
@@ -1688,6 +1701,7 @@ test "a key that an earlier version took holds just while its file counts" {
     (q1, q2) = (with_key(ann, "q1"), with_key(ann, "q2"))
     start(["VERSION=earlier"])
     expect add_file(q2, round, second_file).body == first_receipt
+    expect add_file(with_key(ann, "both"), round, first_file + pieces_of_p(1)).status() == 200
     start(["VERSION=this"])
     expect ann.delete("{round}/purchases").status() == 204
     start(["VERSION=earlier"])
@@ -1699,6 +1713,8 @@ test "a key that an earlier version took holds just while its file counts" {
     expect add_file(q2, round, second_file).body == second_receipt
     expect add_file(q2, round, second_file).status() == 200
     expect spends_shown(ann, round) == ["2000.00", "2000.00"]
+    expect add_file(with_key(ann, "both"), round, first_file + pieces_of_p(1)).status() == 200
+    expect spends_shown(ann, round) == ["4002.00", "2000.00"]
 
     expect upload(q1, round, first_file).body == first_receipt
     expect add_file(q1, round, first_file).status() == 200

@@ -51,7 +51,9 @@ fn add_file(caller: SignedIn<Text>, request: Request, id: Str, body: http.Body) 
     database.write(request, author, (state, tx) => add_once(edit state, tx, caller, id, file, key))
 
   // The library takes a file for a repeat even if it has since been thrown out.
-  if earlier.uses_library_keys and response.is_repeat and not shares_a_line(earlier, file) {
+  if earlier.uses_library_keys
+      and response.is_repeat
+      and not has_lines_of(earlier, file, response) {
     return database.change(caller, (state, tx) => add_once(edit state, tx, caller, id, file, key))
   }
 
@@ -62,9 +64,13 @@ fn ignoring_key(caller: SignedIn<Text>) -> rules.Actor<Text> {
   rules.caller(caller).ignore_idempotency_key()
 }
 
-fn shares_a_line(contribution: Contribution, file: PurchaseFile) -> Bool {
-  sent = Set.of(file.lines)
-  contribution.lines.any(line => sent.has(line))
+// Whether it still has as many of the file's lines as the first reply matched. More may match by
+// now.
+fn has_lines_of(contribution: Contribution, file: PurchaseFile, first_reply: Response) -> Bool {
+  body = first_reply.bytes()?.utf8() else panic("it's JSON")
+  first = json.try_decode<Receipt>(body) else panic("it's a receipt")
+  saved = Set.of(contribution.lines.value)
+  file.lines.count(line => saved.has(line)) >= first.matched_lines
 }
 
 // A retry of a file that still counts gets its first receipt, and adds nothing.
