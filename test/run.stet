@@ -76,7 +76,7 @@ fn add_parts(operator: web.Client, round: Str, shape: Shape, first: Int, count: 
     Listing {
       number: part_number(part),
       family: shape.family(part),
-      aliases: ["A{part}", "B{part}", "C{part}"],
+      aliases: ["A{part}", "B{part}-TR", "C{part}{"-TR".repeat(30)}"],
     }
   })
 
@@ -102,8 +102,13 @@ fn send_file(member: web.Client, round: Str, file: Str) -> Int {
   member.send("/rounds/{round}/purchases", request).status() else panic("an upload got no reply")
 }
 
-fn add_file(member: web.Client, round: Str, file: Str) -> Int {
-  request = web.Request { method: "POST", body: :bytes("text/csv", file) }
+fn add_file(member: web.Client, round: Str, file: Str, key: Text) -> Int {
+  request = web.Request {
+    method: "POST",
+    headers: [("idempotency-key", key)],
+    body: :bytes("text/csv", file),
+  }
+
   member.send("/rounds/{round}/purchases", request).status() else panic("a file got no reply")
 }
 
@@ -134,7 +139,7 @@ fn try_adding_files(member: web.Client, round: Str, year: Int) {
   confirm("a member starts again", send_file(member, round, "{header},{rest}") == 200)
   for index in 0..5 {
     file = "{header}{"{index}".repeat(16_000_000)},{rest}"
-    confirm("a huge order number is taken", add_file(member, round, file) == 200)
+    confirm("a huge order number is taken", add_file(member, round, file, "{index}") == 200)
   }
 
   var file: Text = header
@@ -142,8 +147,9 @@ fn try_adding_files(member: web.Client, round: Str, year: Int) {
     file.add("{part.zero_pad(190)},{year}-05-01,{part_number(part)},1000000000000,piece,1,USD\n")
   }
 
-  confirm("the largest file is added", add_file(member, round, file) == 200)
-  confirm("one more line is refused", add_file(member, round, "{header},{rest}") == 413)
+  confirm("the largest file is added", add_file(member, round, file, "largest") == 200)
+  confirm("its retry adds nothing", add_file(member, round, file, "largest") == 200)
+  confirm("one more line is refused", add_file(member, round, "{header},{rest}", "more") == 413)
   own = fetch(member, "/rounds/{round}/purchases")
   confirm("every added order is kept", own.at("orders").items().count() == parts - 5)
 }
