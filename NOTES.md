@@ -1,7 +1,7 @@
 # Notes
 
 ## Open questions
-None.
+- Should rule 16 cover a company whose largest order is tiny? Six companies on a real discount, from 1,000 at 2.00 to 4,000 at 1.00, get 2.00 at 1,000. If a seventh buys only one piece, at 1.00, the curve has to be at most 2.50 there, so they get 1.248. That's against rule 7, but for now the limit wins, since it was asked for with wild companies included.
 
 ## Rules that must always hold
 1. Nobody else sees or changes my purchases, not even the operator.

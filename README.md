@@ -152,7 +152,7 @@ In a report, the fair price is that curve's ratio at each order's size, times th
 ### The limit on a curve
 **Where a benchmark's highest price is at most twice its lowest, the curve is at most 1.25 times the highest, and at least 0.8 times the lowest, at the size of each company's largest order,** rounding aside. That includes a company that's called wild below. Like for like, the prices are the ratios.
 
-A curve that's outside the limit loses a quarter of its slope at a time, and has its level fitted again, until it's inside. It isn't set on the limit, which would give away the highest or the lowest price. The limit says nothing of a company's smaller orders, and a single price that's over twice another lifts it.
+A curve that's outside the limit loses a quarter of its slope at a time, and has its level fitted again, until it's inside. It isn't set on the limit, which would give away the highest or the lowest price. The limit says nothing of a company's smaller orders. A single price that's over twice another lifts it, unless that's a wild company's, and then it still holds among the others.
 
 ### Samples
 An order of a few pieces weighs next to nothing beside its company's production orders, and those may be too alike in size to give a slope. So each company's *price break*, from its smallest order to its largest, is a check on the fit: **the slope that the breaks agree on is used instead, if it suits at least two more of them, and barely moves the curve at the sizes that carry the weight.**

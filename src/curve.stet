@@ -106,7 +106,9 @@ pub fn fit(purchases: [Purchase], basis: Basis? = none) -> Curve {
 
   // Every company counts toward the level and the spread, where a wild price just fades.
   line = refined(line, points, deviation, may_tilt: false)
-  line = within_limit(line, points, deviation)
+
+  // A wild price that lifted the limit for the other companies would drag their curve.
+  line = within_limit(line, points, deviation) else within_limit(line, trusted, deviation) else line
   spread = discounted(points, line, deviation).scatter(line.slope)
   Curve {
     price_at_1000: round_price(line.level.exp()),
@@ -295,13 +297,14 @@ fn is_ruled_out(slope: F64, fitted: F64, points: [Point], deviation: F64) -> Boo
 
 // Flattens the line until it keeps to `max_overshoot`, even at a wild company's size. The steps are
 // coarse, and the level is fitted afresh, since a line that stopped right at the limit would give
-// away the highest or the lowest price.
-fn within_limit(take line: Line, points: [Point], deviation: F64) -> Line {
+// away the highest or the lowest price. Returns none if the prices are too far apart to have a
+// limit.
+fn within_limit(take line: Line, points: [Point], deviation: F64) -> Line? {
   lowest = points.min_by(it => it.log_price)?.log_price else panic("a fit has points")
   highest = points.max_by(it => it.log_price)?.log_price else panic("a fit has points")
 
   // Rounding can take a price that's exactly twice another just over that.
-  if highest - lowest > close_factor.ln() + 1e-9 { return line }
+  if highest - lowest > close_factor.ln() + 1e-9 { return none }
 
   (least, most) = (lowest - max_overshoot.ln(), highest + max_overshoot.ln())
   sizes = points

@@ -102,6 +102,11 @@ test "a fair price isn't far over anything that was paid" {
   for (pieces, _) in purchases { expect 0.64 <= curve.price_at(pieces) <= most }
 }
 
+test "a wild price doesn't free the other companies' curve from the limit" {
+  market = market_of([(500, 1.0), (2000, 1.1), (2500, 1.0), (3000, 0.9), (4000, 0.8)])
+  expect stays_within(1.0, market, [bought(9, each(1000, 3000), each(0.1, 10.0))])
+}
+
 test "a real discount stays, even beside one piece at a wild price" {
   market = market_of([(100, 4.0), (400, 2.0), (1600, 1.0), (2500, 0.8), (6400, 0.5), (10_000, 0.4)])
   curve = fit(market + List.filled(each(0, 1), bought(6, 1, 0.01)))
