@@ -1,8 +1,5 @@
 # Notes
 
-## Open questions
-- Should rule 16 cover a company whose largest order is tiny? Six companies on a real discount, from 1,000 at 2.00 to 4,000 at 1.00, get 2.00 at 1,000. If a seventh buys only one piece, at 1.00, the curve has to be at most 2.50 there, so they get 1.248. That's against rule 7, but for now the limit wins, since it was asked for with wild companies included.
-
 ## Rules that must always hold
 1. Nobody else sees or changes my purchases, not even the operator.
 2. A benchmark appears only when enough separate companies contributed to it, and none supplied more than the allowed share of its volume.
@@ -10,7 +7,7 @@
 4. Splitting one order across many lines or files never increases its influence.
 5. The terms that I uploaded under never change, and once a round closes, neither do its benchmarks.
 6. The same purchase counts the same, whatever its spelling, reel size or currency.
-7. One company's wild price doesn't drag the benchmark with it, whatever the size of its order. Rule 16 comes first, since it covers a wild company too.
+7. One company's wild price doesn't drag the benchmark with it, whatever the size of its order. Rule 16 comes first, even for a company that's wild or whose largest order is tiny.
 8. What I write on a line for something outside the catalog never changes how my other lines count.
 9. No upload puts my purchases in a second round for the same year.
 10. A reel is never counted at the size that's listed for a differently named reel.

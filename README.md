@@ -154,6 +154,8 @@ In a report, the fair price is that curve's ratio at each order's size, times th
 
 A curve that's outside the limit loses a quarter of its slope at a time, and has its level fitted again, until it's inside. It isn't set on the limit, which would give away the highest or the lowest price. The limit says nothing of a company's smaller orders. A single price that's over twice another lifts it, unless that's a wild company's, and then it still holds among the others.
 
+**The limit wins even for a company whose largest order is tiny, and that can flatten a real discount.** Say that two companies buy 1,000 pieces at 2.00, one buys 1,600 at 1.581139, and three buy 4,000 at 1.00. Their curve gives 2 at 1,000, with an exponent of -0.5. If a seventh buys only one piece, at 1.00, the curve gives 1.248, with an exponent of -0.089 and a spread of 24%.
+
 ### Samples
 An order of a few pieces weighs next to nothing beside its company's production orders, and those may be too alike in size to give a slope. So each company's *price break*, from its smallest order to its largest, is a check on the fit: **the slope that the breaks agree on is used instead, if it suits at least two more of them, and barely moves the curve at the sizes that carry the weight.**
 

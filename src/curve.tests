@@ -113,11 +113,18 @@ test "a real discount stays, even beside one piece at a wild price" {
   expect curve.price_at_1000 == 1.265 and curve.exponent == -0.5
 }
 
+// The price halves from 1,000 pieces to 4,000, so no price is over twice another.
+const halving_market =
+  market_of([(1000, 2.0), (1000, 2.0), (1600, 1.581139), (4000, 1.0), (4000, 1.0), (4000, 1.0)])
+
 test "a real discount stays, even if a large buyer gets one piece at its usual price" {
-  market =
-    market_of([(1000, 2.0), (1000, 2.0), (1600, 1.581139), (4000, 1.0), (4000, 1.0), (4000, 1.0)])
-  curve = fit(market + List.filled(each(0, 1), bought(5, 1, 1.0)))
+  curve = fit(halving_market + List.filled(each(0, 1), bought(5, 1, 1.0)))
   expect curve.price_at_1000 == 2.0 and curve.exponent == -0.5
+}
+
+test "the limit flattens a real discount, if a company's largest order is one piece" {
+  curve = fit(halving_market + [bought(6, 1, 1.0)])
+  expect curve.price_at_1000 == 1.248 and curve.exponent == -0.089 and curve.spread_percent == 24.0
 }
 
 test "all 120 orders of joining give five companies one curve" {
