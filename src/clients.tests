@@ -30,6 +30,40 @@ pub fn open_round(operator: TestClient, terms: Str = samples.terms_json) -> Text
   round
 }
 
+pub data Listing {
+  number: Text,
+  family: Text = "chips",
+  reel_size: Int? = none,
+  aliases: List<Text> = [],
+}
+
+data NewParts is json.Json { parts: List<Listing> }
+
+pub fn try_listing(operator: TestClient, round: Str, parts: [Listing]) -> Reply {
+  operator.post("{round}/parts", json.encode(NewParts { parts }))
+}
+
+pub fn list_parts(operator: TestClient, round: Str, parts: [Listing]) {
+  expect try_listing(operator, round, parts).status() == 204
+}
+
+pub fn list_part(
+  operator: TestClient,
+  round: Str,
+  number: Str,
+  aliases: List<Text> = [],
+  family: Str = "chips",
+) {
+  list_parts(operator, round, [Listing { number, family, aliases }])
+}
+
+// Opens a round that lists these parts as well as the usual ones.
+pub fn round_with(operator: TestClient, parts: [Listing]) -> Text {
+  round = open_round(operator)
+  list_parts(operator, round, parts)
+  round
+}
+
 // Returns their paths, with the newer first.
 pub fn oldest_two_rounds(client: TestClient) -> List<Text> {
   listed = client.get("/rounds")

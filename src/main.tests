@@ -8,8 +8,9 @@ import server/scenarios { Reply, TestClient, anonymous, as_user, day, kill, star
 import server/two_worlds
 import server/verbs { Verbs }
 import ./clients {
-  add_file, await_benchmarks, close_round, invite, join, log_in, new_member, oldest_two_rounds,
-  open_round, row, set_references, try_login, upload,
+  Listing, add_file, await_benchmarks, close_round, invite, join, list_part, list_parts, log_in,
+  new_member, oldest_two_rounds, open_round, round_with, row, set_references, try_listing,
+  try_login, upload,
 }
 import ./drawn { Bought, Listed }
 import ./model
@@ -118,12 +119,13 @@ test "a round with unsafe or impossible terms is refused" {
 test "a catalog can gain aliases, but a contradiction saves nothing" {
   with_server(() => {
     operator = log_in("operator")
-    path = "{open_round(operator)}/parts"
-    with_alias = `{"parts":[{"number":"MCU-32","family":"chips","aliases":["497-32"]}]}`
-    expect operator.post(path, with_alias).status() == 204
+    round = open_round(operator)
+    list_part(operator, round, "MCU-32", ["497-32"])
 
-    stolen = `{"parts":[{"number":"A1","family":"a"},{"number":"r10k/tr","family":"a"}]}`
-    expect operator.post(path, stolen).text_at("message") == "parts[1] contradicts a listed part"
+    stolen = ["A1", "r10k/tr"].map(number => Listing { number, family: "a" })
+    expect try_listing(operator, round, stolen).text_at("message")
+      == "parts[1] contradicts a listed part"
+    path = "{round}/parts"
     expect operator.get(path).int_at("parts.size") == 7
 
     first = operator.get("{path}?limit=1")
@@ -160,8 +162,7 @@ test "the operator and a member may each spell a part, or its alias, in any way"
   with_server(() => {
     operator = log_in("operator")
     (round, ann) = (open_round(operator), new_member(operator, "ann"))
-    listing = json.object().put("number", listed).put("family", "chips").put("aliases", [alias])
-    expect operator.post("{round}/parts", "\{\"parts\":[{listing.finish()}]}").status() == 204
+    list_part(operator, round, listed, [alias])
     expect upload(ann, round, rows).body
       == `{"matched_lines":2,"orders":1,"spend":4000.00,"unmatched_lines":[]}`
     expect ann.get("{round}/purchases").text_at("orders.0.part") == listed
@@ -173,8 +174,7 @@ test "a separator before a packaging ending doesn't hide a listed part" {
   with_server(() => {
     operator = log_in("operator")
     (round, ann) = (open_round(operator), new_member(operator, "ann"))
-    listing = `{"parts":[{"number":"NUMBER","family":"chips"}]}`.replace("NUMBER", listed)
-    expect operator.post("{round}/parts", listing).status() == 204
+    list_part(operator, round, listed)
     expect upload(ann, round, [row(listed, "2"), row(written, "2")]).body
       == `{"matched_lines":2,"orders":1,"spend":4000.00,"unmatched_lines":[]}`
   })
@@ -184,11 +184,10 @@ test "a line with a listed number's letters finds it, wherever either has separa
   _seed: sim.Seed,
 ) {
   pairs = List.filled_by(20, index => drawn.same_letters("{index}{drawn.plain_number()}"))
-  listings = pairs.map(it => "{json.object().put("number", it[0]).put("family", "chips").finish()}")
+  listings = pairs.map(it => Listing { number: it[0] })
   with_server(() => {
     operator = log_in("operator")
-    (round, ann) = (open_round(operator), new_member(operator, "ann"))
-    expect operator.post("{round}/parts", "\{\"parts\":[{listings.join(",")}]}").status() == 204
+    (round, ann) = (round_with(operator, listings), new_member(operator, "ann"))
     expect upload(ann, round, pairs.flat_map(pair => pair.map(it => row("\"{it}\"", "1")))).body
       == `{"matched_lines":40,"orders":20,"spend":40000.00,"unmatched_lines":[]}`
   })
@@ -210,8 +209,7 @@ test "freight, rebates and tooling are left out, but a wrong line for a part ref
   with_server(() => {
     operator = log_in("operator")
     (round, ann) = (open_round(operator), new_member(operator, "ann"))
-    listing = `{"parts":[{"number":"LM358DR","family":"chips"}]}`
-    expect operator.post("{round}/parts", listing).status() == 204
+    list_part(operator, round, "LM358DR")
     file = """
       order,date,part,quantity,unit,price,currency
       PO1,2026-05-04,LM358DR,1000,piece,0.10,USD
@@ -233,15 +231,6 @@ test "freight, rebates and tooling are left out, but a wrong line for a part ref
 
 // ## One round a year
 
-// Opens a round that also lists two chips, on reels of 2,500 and 3,000.
-fn reel_round(operator: TestClient, year: Int = 2026) -> Text {
-  round = open_round(operator, terms_asking(5, 90, year))
-  listings = `{"parts":[{"number":"LM358DR","family":"chips","reel_size":2500},`
-    + `{"number":"AD8605-REEL7","family":"chips","reel_size":3000}]}`
-  expect operator.post("{round}/parts", listings).status() == 204
-  round
-}
-
 // Whether this refuses an upload because the member has purchases in `round`.
 fn is_taken_by(reply: Reply, round: Str) -> Bool {
   reply.status() == 409
@@ -252,30 +241,30 @@ fn is_taken_by(reply: Reply, round: Str) -> Bool {
 test "a company's purchases go to only one round for a year" {
   with_server(() => {
     operator = log_in("operator")
-    (a, b, c) = (reel_round(operator), reel_round(operator), reel_round(operator, 2025))
+    (a, b, c) = (open_round(operator), open_round(operator), open_round(operator, terms_for(2025)))
     (ann, bo) = (new_member(operator, "ann"), new_member(operator, "bo"))
     for price in ["1", "2"] {
-      expect upload(ann, a, [row("LM358DR", price)]).status() == 200
+      expect upload(ann, a, [row("MCU-32", price)]).status() == 200
     }
 
     for price in ["3", "-1"] {
-      expect is_taken_by(upload(ann, b, [row("LM358DR", price)]), a)
+      expect is_taken_by(upload(ann, b, [row("MCU-32", price)]), a)
     }
 
     expect ann.get("{a}/purchases").body
-      == `{"orders":[{"part":"LM358DR","date":"2026-05-01","pieces":1000,"spend":2000.00}]}`
+      == `{"orders":[{"part":"MCU-32","date":"2026-05-01","pieces":1000,"spend":2000.00}]}`
     expect ann.get("{b}/purchases").status() == 404
-    expect upload(ann, c, dated(2025, [row("LM358DR", "3")])).status() == 200
-    expect upload(bo, b, [row("LM358DR", "3")]).status() == 200
+    expect upload(ann, c, dated(2025, [row("MCU-32", "3")])).status() == 200
+    expect upload(bo, b, [row("MCU-32", "3")]).status() == 200
   })
 }
 
 test "a refused file or a withdrawal leaves the year free, but closing doesn't" {
   with_server(() => {
     operator = log_in("operator")
-    (a, b, ann) = (reel_round(operator), reel_round(operator), new_member(operator, "ann"))
-    good = row("LM358DR", "1")
-    expect upload(ann, a, [good, row("LM358DR", "-1")]).status() == 400
+    (a, b, ann) = (open_round(operator), open_round(operator), new_member(operator, "ann"))
+    good = row("MCU-32", "1")
+    expect upload(ann, a, [good, row("MCU-32", "-1")]).status() == 400
     expect upload(ann, b, [good]).status() == 200
     expect ann.delete("{b}/purchases").status() == 204
     expect upload(ann, a, [good]).status() == 200
@@ -292,9 +281,9 @@ test "a refused file or a withdrawal leaves the year free, but closing doesn't" 
 test "of two uploads at once to rounds for one year, just one is taken" {
   with_server(() => {
     operator = log_in("operator")
-    (rounds, ann) = ([reel_round(operator), reel_round(operator)], new_member(operator, "ann"))
+    (rounds, ann) = ([open_round(operator), open_round(operator)], new_member(operator, "ann"))
     replies = simulate(only: [], () => {
-      tasks.map_index(2, i => upload(ann, rounds[i], [row("LM358DR", "1")]))
+      tasks.map_index(2, i => upload(ann, rounds[i], [row("MCU-32", "1")]))
     })
 
     (taken, refused) = if replies[0].status() == 200 { (0, 1) } else { (1, 0) }
@@ -307,24 +296,21 @@ test "of two uploads at once to rounds for one year, just one is taken" {
 test "a company that's invited again starts afresh" {
   with_server(() => {
     operator = log_in("operator")
-    (a, b, ann) = (reel_round(operator), reel_round(operator), new_member(operator, "ann"))
-    expect upload(ann, a, [row("LM358DR", "1")]).status() == 200
+    (a, b, ann) = (open_round(operator), open_round(operator), new_member(operator, "ann"))
+    expect upload(ann, a, [row("MCU-32", "1")]).status() == 200
     close_round(operator, a)
     expect ann.delete("/me").status() == 204
     wait(1m)
-    expect upload(new_member(operator, "ann"), b, [row("LM358DR", "1")]).status() == 200
+    expect upload(new_member(operator, "ann"), b, [row("MCU-32", "1")]).status() == 200
   })
 }
 
-// Opens a round that also lists parts whose aliases have packaging endings.
-fn alias_round(operator: TestClient) -> Text {
-  round = open_round(operator)
-  listings = `{"parts":[{"number":"L7805","family":"chips"},`
-    + `{"number":"RC0603FR-0710KL","family":"passives","aliases":["311-10.0KHRTR-ND"]},`
-    + `{"number":"Q","family":"chips","reel_size":2500,"aliases":["LTC99#TRPBF","ADP1-REEL7"]}]}`
-  expect operator.post("{round}/parts", listings).status() == 204
-  round
-}
+// The aliases have packaging endings.
+const aliased_parts: List<Listing> = [
+  Listing { number: "L7805" },
+  Listing { number: "RC0603FR-0710KL", family: "passives", aliases: ["311-10.0KHRTR-ND"] },
+  Listing { number: "Q", reel_size: 2500, aliases: ["LTC99#TRPBF", "ADP1-REEL7"] },
+]
 
 // The part that a line with this spelling counts as.
 fn counted_as(member: TestClient, round: Str, spelling: Str) -> Text? {
@@ -337,7 +323,7 @@ fn counted_as(member: TestClient, round: Str, spelling: Str) -> Text? {
 test "an alias with a packaging ending is found without its separators" {
   with_server(() => {
     operator = log_in("operator")
-    (round, ann) = (alias_round(operator), new_member(operator, "ann"))
+    (round, ann) = (round_with(operator, aliased_parts), new_member(operator, "ann"))
     kill()
     start([])
     expect counted_as(ann, round, "31110.0KHRTRND") == "RC0603FR-0710KL"
@@ -354,13 +340,11 @@ test "an alias with a packaging ending is found without its separators" {
 test "an alias lends its ending to no other spelling, part or round" {
   with_server(() => {
     operator = log_in("operator")
-    (round, ann) = (alias_round(operator), new_member(operator, "ann"))
-    elsewhere = `{"parts":[{"number":"L7805","family":"chips","aliases":["L7805-TR"]}]}`
-    expect operator.post("{open_round(operator)}/parts", elsewhere).status() == 204
+    (round, ann) = (round_with(operator, aliased_parts), new_member(operator, "ann"))
+    list_part(operator, open_round(operator), "L7805", ["L7805-TR"])
     for spelling in ["LTC99TUBE", "L7805TR"] { expect counted_as(ann, round, spelling) is none }
 
-    own = `{"parts":[{"number":"LTC99TRPBF","family":"chips"}]}`
-    expect operator.post("{round}/parts", own).status() == 204
+    list_part(operator, round, "LTC99TRPBF")
     expect counted_as(ann, round, "LTC99TRPBF") == "LTC99TRPBF"
     expect counted_as(ann, round, "LTC99#TRPBF") == "Q"
   })
@@ -369,15 +353,10 @@ test "an alias lends its ending to no other spelling, part or round" {
 test "an alias may differ from its part's number only by an ending" {
   with_server(() => {
     operator = log_in("operator")
-    (round, ann) = (alias_round(operator), new_member(operator, "ann"))
+    (round, ann) = (round_with(operator, aliased_parts), new_member(operator, "ann"))
     for _ in 0..2 { list_part(operator, round, "L7805", ["L7805-TR"]) }
     expect counted_as(ann, round, "L7805TR") == "L7805"
   })
-}
-
-fn list_part(operator: TestClient, round: Str, number: Str, aliases: List<Text>) {
-  listing = json.object().put("number", number).put("family", "chips").put("aliases", aliases)
-  expect operator.post("{round}/parts", "\{\"parts\":[{listing.finish()}]}").status() == 204
 }
 
 fn unmatched_in(receipt: Reply) -> List<Int> {
@@ -399,7 +378,7 @@ test "aliases are found by just the spellings that would find them as numbers" (
     for pairs in aliases {
       by_number = open_round(operator)
       for index, pair in pairs {
-        list_part(operator, by_number, pair[0], [])
+        list_part(operator, by_number, pair[0])
         list_part(operator, by_alias, "Z{index}", [pair[0]])
       }
 
@@ -414,13 +393,18 @@ test "aliases are found by just the spellings that would find them as numbers" (
 
 // ## Reels
 
+const reeled_parts: List<Listing> = [
+  Listing { number: "LM358DR", reel_size: 2500 },
+  Listing { number: "AD8605-REEL7", reel_size: 3000 },
+]
+
 fn one_reel(part: Str) -> Text { "PO1,2026-05-01,{part},1,reel,5000,USD," }
 
 test "a reel that's named differently from the listed one needs its own size" {
   part = each("AD8605-REEL13", "ad8605/reel13-nd", "AD8605-REEL", "AD8605REEL", "LM358DR-REEL7")
   with_server(() => {
     operator = log_in("operator")
-    (round, ann) = (reel_round(operator), new_member(operator, "ann"))
+    (round, ann) = (round_with(operator, reeled_parts), new_member(operator, "ann"))
     reply = upload(ann, round, [one_reel(part)])
     expect reply.status() == 400
     message = reply.text_at("message")
@@ -432,7 +416,7 @@ test "a reel that's named differently from the listed one needs its own size" {
 test "every other spelling takes the catalog's size" {
   with_server(() => {
     operator = log_in("operator")
-    (round, ann) = (reel_round(operator), new_member(operator, "ann"))
+    (round, ann) = (round_with(operator, reeled_parts), new_member(operator, "ann"))
     for (part, pieces) in [
       ("AD8605-REEL7", 3000),
       ("ad8605reel7", 3000),
@@ -449,7 +433,7 @@ test "every other spelling takes the catalog's size" {
 test "another reel of a listed part counts with its own size, or by the piece" {
   with_server(() => {
     operator = log_in("operator")
-    (round, ann) = (reel_round(operator), new_member(operator, "ann"))
+    (round, ann) = (round_with(operator, reeled_parts), new_member(operator, "ann"))
     rows: List<Text> = [
       "PO1,2026-05-01,AD8605-REEL13,1,reel,5000,USD,10000",
       "PO2,2026-06-01,AD8605-REEL13,400,piece,0.60,USD,",
@@ -472,8 +456,8 @@ fn start_as(name: Str) {
 test "a new operator shuts out the old one and its invitations, and no other start does" {
   with_server(() => {
     first = log_in("operator")
-    (round, ann, bolt) = (reel_round(first), new_member(first, "ann"), invite(first, "Bolt"))
-    expect upload(ann, round, [row("LM358DR", "1")]).status() == 200
+    (round, ann, bolt) = (open_round(first), new_member(first, "ann"), invite(first, "Bolt"))
+    expect upload(ann, round, [row("MCU-32", "1")]).status() == 200
     purchases = ann.get("{round}/purchases").body
 
     start_as("operator2")
@@ -946,22 +930,13 @@ test "however the members split and shuffle their files, they get the same curve
 
 // ## Reference prices
 
-// Opens a round that also lists M1 to M6, N1 to N5, P and J1. M2 has the alias X2.
-fn mcu_round(operator: TestClient, family_of_m4_and_m5: Str = "ics/mcu") -> Text {
-  round = open_round(operator)
-  for number in "M1 M2 M3 M4 M5 M6 N1 N2 N3 N4 N5 P J1".words() {
-    family = match number {
-      "M4" | "M5" => family_of_m4_and_m5
-      "J1" => "connectors"
-      else => "ics/mcu"
-    }
-
-    aliases: List<Text> = if number == "M2" { ["X2"] } else { [] }
-    listing = json.object().put("number", number).put("family", family).put("aliases", aliases)
-    expect operator.post("{round}/parts", "\{\"parts\":[{listing.finish()}]}").status() == 204
-  }
-
-  round
+fn mcu_parts(family_of_m4_and_m5: Str = "ics/mcu") -> List<Listing> {
+  "M1 M2 M3 M4 M5 M6 N1 N2 N3 N4 N5 P J1".words().map(number => match number {
+    "M2" => Listing { number, family: "ics/mcu", aliases: ["X2"] }
+    "M4" | "M5" => Listing { number, family: family_of_m4_and_m5 }
+    "J1" => Listing { number, family: "connectors" }
+    else => Listing { number, family: "ics/mcu" }
+  })
 }
 
 const mcu_references: List<(Text, Text)> = [
@@ -984,7 +959,7 @@ fn references_shown(client: TestClient, round: Str) -> Text {
 test "references are matched as purchases are, and can be replaced or removed" {
   with_server(() => {
     operator = log_in("operator")
-    (round, other) = (mcu_round(operator), mcu_round(operator))
+    (round, other) = (round_with(operator, mcu_parts()), round_with(operator, mcu_parts()))
     ann = buyers_of(operator, round, McuCase {}.files)[4]
     sent: List<(Text, Text)> = [
       ("m1/tr", "1"),
@@ -1015,7 +990,7 @@ test "references are matched as purchases are, and can be replaced or removed" {
 test "a request may be empty, repeat a price or remove nothing, and every digit is kept" {
   with_server(() => {
     operator = log_in("operator")
-    round = mcu_round(operator)
+    round = round_with(operator, mcu_parts())
     expect set_references(operator, round, []).body == `{"matched":0,"unmatched":[]}`
     sent: List<(Text, Text)> = [
       ("z ", "1"),
@@ -1029,8 +1004,7 @@ test "a request may be empty, repeat a price or remove nothing, and every digit 
     ]
 
     expect set_references(operator, round, sent).body == `{"matched":5,"unmatched":["z ","","z "]}`
-    with_alias = `{"parts":[{"number":"M1","family":"ics/mcu","aliases":["Z"]}]}`
-    expect operator.post("{round}/parts", with_alias).status() == 204
+    list_part(operator, round, "M1", ["Z"], family: "ics/mcu")
     expect references_shown(operator, round)
       == "31110K=999999.999999 M1=0.000001 M2=1000000 " + "R10K=999999.999999 X2=1000000 Z=0.000001"
   })
@@ -1039,7 +1013,7 @@ test "a request may be empty, repeat a price or remove nothing, and every digit 
 test "a refused request changes no reference" {
   with_server(() => {
     operator = log_in("operator")
-    round = mcu_round(operator)
+    round = round_with(operator, mcu_parts())
     expect set_references(operator, round, mcu_references).status() == 200
     ann = buyers_of(operator, round, McuCase {}.files)[4]
     good: (Text, Text) = ("M1", "3")
@@ -1100,7 +1074,7 @@ data McuCase {
 // Returns the round once it's published, and its members.
 fn McuCase.publish(self) -> (Text, List<TestClient>) {
   operator = log_in("operator")
-  round = mcu_round(operator, @family_of_m4_and_m5)
+  round = round_with(operator, mcu_parts(@family_of_m4_and_m5))
   expect set_references(operator, round, @references).status() == 200
   members = buyers_of(operator, round, @files)
   close_round(operator, round)
@@ -1230,7 +1204,7 @@ test "a like-for-like pool moves up, keeps to the allowed share, and is only for
 test "references that race with closing are either used or refused, and the report then stays" {
   with_server(() => {
     operator = log_in("operator")
-    round = mcu_round(operator)
+    round = round_with(operator, mcu_parts())
     expect set_references(operator, round, mcu_references[..3]).status() == 200
     e = buyers_of(operator, round, McuCase {}.files)[4]
     statuses = simulate(only: [], () => tasks.map_index(3, i => {
@@ -1245,7 +1219,8 @@ test "references that race with closing are either used or refused, and the repo
     expect report.contains("reference_price") == (statuses[1] == 200)
 
     expect set_references(operator, round, [("M5", "null")]).status() == 409
-    expect set_references(operator, mcu_round(operator), [("M5", "7")]).status() == 200
+    expect set_references(operator, round_with(operator, mcu_parts()), [("M5", "7")]).status()
+      == 200
     kill()
     start([])
     expect e.get("{round}/report").body == report.body
@@ -1254,14 +1229,10 @@ test "references that race with closing are either used or refused, and the repo
 
 // ## Adding a file
 
-// Opens a round that also lists P, and Q on reels of 2,500.
-fn pq_round(operator: TestClient) -> Text {
-  round = open_round(operator)
-  listings = `{"parts":[{"number":"P","family":"ics/mcu"},`
-    + `{"number":"Q","family":"ics/mcu","reel_size":2500}]}`
-  expect operator.post("{round}/parts", listings).status() == 204
-  round
-}
+const p_and_q: List<Listing> = [
+  Listing { number: "P", family: "ics/mcu" },
+  Listing { number: "Q", family: "ics/mcu", reel_size: 2500 },
+]
 
 const first_file: List<Text> = ["PO1,2026-02-03,P,1000,piece,2.00,USD,"]
 const first_receipt = `{"matched_lines":1,"orders":1,"spend":2000.00,"unmatched_lines":[]}`
@@ -1273,7 +1244,7 @@ const three_orders = `{"orders":[{"part":"P","date":"2026-02-03","pieces":1000,"
 
 // Ann uploads one order, and adds two. Returns the round, and Ann.
 fn upload_and_add(operator: TestClient) -> (Text, TestClient) {
-  (round, ann) = (pq_round(operator), new_member(operator, "ann"))
+  (round, ann) = (round_with(operator, p_and_q), new_member(operator, "ann"))
   expect upload(ann, round, first_file).body == first_receipt
   rows = ["PO2,2026-05-04,P,500,piece,2.20,USD,", freight, "PO3,2026-06-01,Q,2,reel,400,EUR,"]
   added = add_file(ann, round, rows)
@@ -1295,7 +1266,7 @@ test "an added file joins the earlier one, and survives a crash" {
 test "the first file can be added too, and a line that's sent twice counts twice" {
   with_server(() => {
     operator = log_in("operator")
-    (round, ann) = (pq_round(operator), new_member(operator, "ann"))
+    (round, ann) = (round_with(operator, p_and_q), new_member(operator, "ann"))
     expect add_file(ann, round, first_file).body == first_receipt
     expect add_file(ann, round, first_file).body == first_receipt.replace("2000.00", "4000.00")
   })
@@ -1340,7 +1311,7 @@ test "whoever can't upload can't add a file" {
     operator = log_in("operator")
     (round, ann) = upload_and_add(operator)
     bo = new_member(operator, "bo")
-    expect add_file(bo, pq_round(operator), first_file).status() == 200
+    expect add_file(bo, round_with(operator, p_and_q), first_file).status() == 200
     expect refusal_of(operator, round, first_file) is (403, "not_a_company", _)
     expect refusal_of(bo, round, first_file) is (409, "year_taken", _)
     expect refusal_of(anonymous(), round, first_file).0 == 401
@@ -1356,7 +1327,7 @@ test "whoever can't upload can't add a file" {
 test "added purchases count toward benchmarks and the report" {
   with_server(() => {
     operator = log_in("operator")
-    round = pq_round(operator)
+    round = round_with(operator, p_and_q)
     members = buyers_of(operator, round, List.filled(5, first_file))
     for member in members {
       expect add_file(member, round, ["PO2,2026-05-04,P,4000,piece,1.00,USD,"]).status() == 200
@@ -1376,7 +1347,7 @@ test "added purchases count toward benchmarks and the report" {
 test "an order that's split between files is one order, dated by its first line" {
   with_server(() => {
     operator = log_in("operator")
-    (round, ann) = (pq_round(operator), new_member(operator, "ann"))
+    (round, ann) = (round_with(operator, p_and_q), new_member(operator, "ann"))
     rows: List<Text> = ["PO1,2026-05-04,P,100,piece,1,USD,", "PO2,2026-05-04,P,20,piece,1,USD,"]
     expect upload(ann, round, rows).int_at("orders") == 1
     kill()
@@ -1395,11 +1366,9 @@ test "a member's files may have 50,000 matched lines in all, until it starts aga
   set_time_limit(5m)
   with_server(() => {
     operator = log_in("operator")
-    (round, ann) = (pq_round(operator), new_member(operator, "ann"))
-    listings = List.filled_by(50_001, i => "\{\"number\":\"N{i}\",\"family\":\"chips\"}")
-    for batch in listings.chunks(10_000) {
-      expect operator.post("{round}/parts", "\{\"parts\":[{batch.join(",")}]}").status() == 204
-    }
+    (round, ann) = (round_with(operator, p_and_q), new_member(operator, "ann"))
+    listings = List.filled_by(50_001, i => Listing { number: "N{i}" })
+    for batch in listings.chunks(10_000) { list_parts(operator, round, batch) }
 
     rows = List.filled_by(50_001, i => row("N{i}", "1"))
     expect upload(ann, round, rows[..30_000]).status() == 200
@@ -1490,7 +1459,7 @@ test "files that are added at once all count, unless the round closes first" {
   is_closing = each(false, true)
   with_server(() => {
     operator = log_in("operator")
-    (round, ann) = (pq_round(operator), new_member(operator, "ann"))
+    (round, ann) = (round_with(operator, p_and_q), new_member(operator, "ann"))
     expect upload(ann, round, first_file).status() == 200
     sizes = [1, 20, 300]
     statuses = simulate(only: [], () => tasks.map_index(if is_closing { 4 } else { 3 }, i => {
@@ -1508,7 +1477,7 @@ test "a file that races with an upload or a withdrawal brings nothing back" {
   is_withdrawn = each(true, false)
   with_server(() => {
     operator = log_in("operator")
-    (round, ann) = (pq_round(operator), new_member(operator, "ann"))
+    (round, ann) = (round_with(operator, p_and_q), new_member(operator, "ann"))
     expect upload(ann, round, first_file).status() == 200
     (added, _) = simulate(
       only: [],
@@ -1534,7 +1503,7 @@ test "whatever fails, a file is added wholly or not at all, and a retry with its
   set_time_limit(5m)
   with_server(() => {
     operator = log_in("operator")
-    (round, ann) = (pq_round(operator), new_member(operator, "ann"))
+    (round, ann) = (round_with(operator, p_and_q), new_member(operator, "ann"))
     expect upload(ann, round, first_file).status() == 200
     before = ann.get("{round}/purchases").body
     rows: List<Text> = ["PO2,2026-05-04,P,500,piece,2.20,USD,", "PO3,2026-06-01,Q,2,reel,400,EUR,"]
@@ -1565,7 +1534,7 @@ fn spends_shown(member: TestClient, round: Str) -> List<Text> {
 test "a file that was thrown out counts again under its old key" {
   with_server(() => {
     operator = log_in("operator")
-    (round, ann) = (pq_round(operator), new_member(operator, "ann"))
+    (round, ann) = (round_with(operator, p_and_q), new_member(operator, "ann"))
     (q1, q2) = (with_key(ann, "q1"), with_key(ann, "q2"))
     for _ in 0..2 {
       expect upload(q1, round, first_file).body == first_receipt
@@ -1595,7 +1564,7 @@ test "a file that was thrown out counts again under its old key" {
 test "starting again in one round frees no key in another" {
   with_server(() => {
     operator = log_in("operator")
-    (round, other) = (pq_round(operator), open_round(operator, terms_for(2025)))
+    (round, other) = (round_with(operator, p_and_q), open_round(operator, terms_for(2025)))
     ann = new_member(operator, "ann")
     expect add_file(with_key(ann, "q2"), round, second_file).body == first_receipt
     expect upload(ann, other, dated(2025, [row("R-10K", "1")])).status() == 200
@@ -1608,7 +1577,7 @@ test "starting again in one round frees no key in another" {
 test "a file that's sent twice at once under one key counts once, even if it races with an upload" {
   with_server(() => {
     operator = log_in("operator")
-    (round, ann) = (pq_round(operator), with_key(new_member(operator, "ann"), "q2"))
+    (round, ann) = (round_with(operator, p_and_q), with_key(new_member(operator, "ann"), "q2"))
     statuses = simulate(only: [], () => tasks.map_index(3, i => {
       if i == 0 { return upload(ann, round, first_file).status() }
       add_file(ann, round, second_file).status()
@@ -1624,7 +1593,7 @@ test "whatever fails, a retry that overlaps its first try gets a 200 only if the
   set_time_limit(5m)
   with_server(() => {
     operator = log_in("operator")
-    (round, ann) = (pq_round(operator), with_key(new_member(operator, "ann"), "q2"))
+    (round, ann) = (round_with(operator, p_and_q), with_key(new_member(operator, "ann"), "q2"))
     expect upload(ann, round, first_file).status() == 200
     tries = simulate(() => tasks.map_index(2, _ => add_file(ann, round, second_file)))
     shown = spends_shown(ann, round)
@@ -1636,12 +1605,11 @@ test "whatever fails, a retry that overlaps its first try gets a 200 only if the
 test "a retry gets its first receipt, though more of its lines are in the catalog by now" {
   with_server(() => {
     operator = log_in("operator")
-    (round, ann) = (pq_round(operator), with_key(new_member(operator, "ann"), "q2"))
+    (round, ann) = (round_with(operator, p_and_q), with_key(new_member(operator, "ann"), "q2"))
     rows = [row("LATE", "1")] + second_file + [freight]
     receipt = first_receipt.replace("[]", "[2,4]")
     expect add_file(ann, round, rows).body == receipt
-    listing = `{"parts":[{"number":"LATE","family":"chips"}]}`
-    expect operator.post("{round}/parts", listing).status() == 204
+    list_part(operator, round, "LATE")
     expect add_file(ann, round, rows).body == receipt
     expect spends_shown(ann, round) == ["2000.00"]
   })
@@ -1650,7 +1618,8 @@ test "a retry gets its first receipt, though more of its lines are in the catalo
 test "a key is its member's own, and can't be empty" {
   with_server(() => {
     operator = log_in("operator")
-    (round, ann, bo) = (pq_round(operator), new_member(operator, "ann"), new_member(operator, "bo"))
+    (round, ann, bo) =
+      (round_with(operator, p_and_q), new_member(operator, "ann"), new_member(operator, "bo"))
     expect add_file(with_key(ann, "q2"), round, first_file).body == first_receipt
     expect add_file(with_key(bo, "q2"), round, second_file).body == first_receipt
     expect add_file(with_key(bo, " "), round, first_file).text_at("error") == "odd_key"
@@ -1697,7 +1666,7 @@ fn either_version() -> u8 {
 test "a key that an earlier version took holds just while its file counts" {
   scenarios.run(either_version, settings: operator_settings, () => {
     operator = log_in("operator")
-    (round, ann) = (pq_round(operator), new_member(operator, "ann"))
+    (round, ann) = (round_with(operator, p_and_q), new_member(operator, "ann"))
     (q1, q2) = (with_key(ann, "q1"), with_key(ann, "q2"))
     start(["VERSION=earlier"])
     expect add_file(q2, round, second_file).body == first_receipt
@@ -1796,8 +1765,7 @@ fn with_rounds(scene: fn()) {
     Market { operator, round, rivals, .. } = five_buyers()
     rows = access_test.names.map(name => row("{name}-part", "2"))
     for index, name in access_test.names {
-      listing = `{"parts":[{"number":"NAME-part","family":"NAME"}]}`.replace("NAME", name)
-      expect operator.post("{round}/parts", listing).status() == 204
+      list_part(operator, round, "{name}-part", family: name)
       expect upload(new_member(operator, name), round, [rows[index]]).status() == 200
     }
 
