@@ -85,6 +85,15 @@ pub fn add_file(member: TestClient, round: Str, rows: [Text]) -> Reply {
   member.post("{round}/purchases", samples.csv_of(rows), :text)
 }
 
+// Returns a new member for each file, which it has uploaded.
+pub fn buyers_of(operator: TestClient, round: Str, files: [List<Text>]) -> List<TestClient> {
+  List.filled_by(files.size, index => {
+    member = new_member(operator, "buyer{index}")
+    expect upload(member, round, files[index]).status() == 200
+    member
+  })
+}
+
 // A row for an order of 1,000 pieces, at a price in dollars.
 pub fn row(part: Str, price: Str) -> Text { "PO1,2026-05-01,{part},1000,piece,{price},USD," }
 

@@ -8,8 +8,8 @@ import server/scenarios { Reply, TestClient, anonymous, as_user, day, kill, star
 import server/two_worlds
 import server/verbs { Verbs }
 import ./clients {
-  Listing, add_file, await_benchmarks, close_round, invite, join, list_part, list_parts, log_in,
-  new_member, oldest_two_rounds, open_round, round_with, row, set_references, try_listing,
+  Listing, add_file, await_benchmarks, buyers_of, close_round, invite, join, list_part, list_parts,
+  log_in, new_member, oldest_two_rounds, open_round, round_with, row, set_references, try_listing,
   try_login, upload,
 }
 import ./drawn { Bought, Listed }
@@ -776,13 +776,11 @@ test "a member learns where it overpays, in the round's currency" {
 fn chip_round(purchases: List<List<(Int, F64)>>) -> (Text, List<TestClient>) {
   operator = log_in("operator")
   round = open_round(operator, terms_asking(5, 90))
-  members = List.filled_by(purchases.size, i => new_member(operator, "buyer{i}"))
-  for index, own in purchases {
-    rows =
-      List.filled_by(own.size, i => ",2026-05-0{i + 1},MCU-32,{own[i].0},piece,{own[i].1},USD,")
-    expect upload(members[index], round, rows).status() == 200
-  }
+  files = purchases.map(own => {
+    List.filled_by(own.size, i => ",2026-05-0{i + 1},MCU-32,{own[i].0},piece,{own[i].1},USD,")
+  })
 
+  members = buyers_of(operator, round, files)
   close_round(operator, round)
   (round, members)
 }
@@ -1055,15 +1053,6 @@ const mcu_rows: List<Text> = [
   row("M4", "8.00"),
   row("M5", "16.00"),
 ]
-
-// Companies A, B and so on each upload one of the files.
-fn buyers_of(operator: TestClient, round: Str, files: [List<Text>]) -> List<TestClient> {
-  List.filled_by(files.size, index => {
-    member = new_member(operator, "buyer{index}")
-    expect upload(member, round, files[index]).status() == 200
-    member
-  })
-}
 
 data McuCase {
   references: List<(Text, Text)> = mcu_references,
