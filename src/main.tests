@@ -7,16 +7,17 @@ import server/request_search
 import server/scenarios { Reply, TestClient, anonymous, as_user, day, kill, start, wait }
 import server/two_worlds
 import server/verbs { Verbs }
-import ./clients {
-  Listing, add_file, await_benchmarks, buyers_of, close_round, invite, join, list_part, list_parts,
-  log_in, new_member, oldest_two_rounds, open_round, round_with, row, set_references, try_listing,
-  try_login, upload,
-}
 import ./drawn { Bought, Listed }
 import ./model
-import ./orders { Money }
-import ./pools { Scope }
 import ./samples { dated, terms_asking, terms_for, terms_json }
+import ./scenes/clients {
+  Buyers, Listing, add_file, await_benchmarks, buyers_of, close_round, five_buyers, invite, join,
+  list_part, list_parts, log_in, new_member, oldest_two_rounds, one_reel, open_round, round_with,
+  row, set_references, try_listing, try_login, upload,
+}
+import ./scenes/replies {
+  compared_for, published_to, references_shown, seen_by, spends_shown, totals_shown, unmatched_in,
+}
 
 with scenarios
 
@@ -25,7 +26,7 @@ const operator_settings: List<Text> = [
   "OPERATOR_PASSWORD=operator password",
 ]
 
-fn with_server(scene: fn()) { scenarios.run(main, settings: operator_settings, scene) }
+pub fn with_server(scene: fn()) { scenarios.run(main, settings: operator_settings, scene) }
 
 // ## Companies
 
@@ -359,10 +360,6 @@ test "an alias may differ from its part's number only by an ending" {
   })
 }
 
-fn unmatched_in(receipt: Reply) -> List<Int> {
-  json.try_decode<List<Int>>(receipt.json_at("unmatched_lines")) else panic("they're line numbers")
-}
-
 test "aliases are found by just the spellings that would find them as numbers" (_seed: sim.Seed) {
   stems = List.filled_by(20, index => "{index}{drawn.plain_number()}")
 
@@ -397,8 +394,6 @@ const reeled_parts: List<Listing> = [
   Listing { number: "LM358DR", reel_size: 2500 },
   Listing { number: "AD8605-REEL7", reel_size: 3000 },
 ]
-
-fn one_reel(part: Str) -> Text { "PO1,2026-05-01,{part},1,reel,5000,USD," }
 
 test "a reel that's named differently from the listed one needs its own size" {
   part = each("AD8605-REEL13", "ad8605/reel13-nd", "AD8605-REEL", "AD8605REEL", "LM358DR-REEL7")
@@ -545,57 +540,9 @@ test "whatever fails at a start, the operator is replaced wholly or not at all" 
 
 // ## Closing
 
-data Market { operator: TestClient, round: Text, ann: TestClient, rivals: List<TestClient> }
-
-// Five members buy the same resistor and chip, and one of three thinly reported passives each.
-fn five_buyers() -> Market {
-  operator = log_in("operator")
-  round = open_round(operator)
-  buyers = ["ann", "bo", "cy", "hal", "ida"].map(name => new_member(operator, name))
-  passives = ["R-22K", "R-47K", "C-100N"]
-  for index, buyer in buyers {
-    rows = [row("R-10K", "0.01"), row("MCU-32", "2"), row(passives[index % 3], "0.02")]
-    expect upload(buyer, round, rows).status() == 200
-  }
-
-  Market { operator, round, ann: buyers[0], rivals: buyers[1..] }
-}
-
-data Seen is json.Json { scope: Scope, companies: Int }
-
-// As `model.Published` has it.
-fn name_of(scope: Scope) -> Text {
-  scope.part else "{scope.family}{if scope.basis is none { "" } else { "*" }}"
-}
-
-fn published_to(member: TestClient, round: Str) -> List<model.Published> {
-  listed = member.get("{round}/benchmarks").json_at("benchmarks")
-  benchmarks = json.try_decode<List<Seen>>(listed) else panic("it's a list of benchmarks")
-  benchmarks.map(it => model.Published {
-    name: name_of(it.scope),
-    family: it.scope.family,
-    companies: it.companies,
-  })
-}
-
-data Against { scope: Scope }
-data Compared is json.Json { part: Text, benchmark: Against? }
-
-// Each part in the member's report, with the name of its benchmark.
-fn compared_for(member: TestClient, round: Str) -> Map<Text, Text?> {
-  listed = member.get("{round}/report").json_at("parts")
-  rows = json.try_decode<List<Compared>>(listed) else panic("it's a list of rows")
-  Map.of(rows, it => (it.part, it.benchmark.map(found => name_of(found.scope))))
-}
-
-// The part or family of each benchmark that the member can see.
-fn seen_by(member: TestClient, round: Str) -> List<Text> {
-  published_to(member, round).map(it => it.name)
-}
-
 test "a round closes at its deadline, and then takes no changes" {
   with_server(() => {
-    Market { operator, round, ann, .. } = five_buyers()
+    Buyers { operator, round, ann, .. } = five_buyers()
     wait(day * 6)
     expect ann.get("{round}/benchmarks").text_at("error") == "not_published"
     kill()
@@ -634,7 +581,7 @@ test "each round closes under its own thresholds" {
 
 test "a company counts once, however often it uploads or joins" {
   with_server(() => {
-    Market { operator, round, ann, rivals } = five_buyers()
+    Buyers { operator, round, ann, rivals } = five_buyers()
     expect upload(ann, round, [row("MCU-32", "2")]).status() == 200
     expect rivals[0].delete("/me").status() == 204
     wait(1m)
@@ -647,7 +594,7 @@ test "a company counts once, however often it uploads or joins" {
 
 test "a member sees benchmarks only for families that it contributed to in that round" {
   with_server(() => {
-    Market { operator, round, .. } = five_buyers()
+    Buyers { operator, round, .. } = five_buyers()
     others = ["di", "ed", "flo", "gus"].map(name => new_member(operator, name))
     for index, part in ["MCU-32", "C-100N", "R-10K"] {
       expect upload(others[index], round, [row(part, "1")]).status() == 200
@@ -706,7 +653,7 @@ test "two rounds at once publish and show just what a plain model does" (
 test "a member that leaves before closing isn't counted, and one that leaves after changes nothing" {
   is_before = each(true, false)
   with_server(() => {
-    Market { operator, round, ann, rivals } = five_buyers()
+    Buyers { operator, round, ann, rivals } = five_buyers()
     if is_before { expect rivals[0].delete("/me").status() == 204 }
     close_round(operator, round)
     if not is_before { expect rivals[0].delete("/me").status() == 204 }
@@ -717,7 +664,7 @@ test "a member that leaves before closing isn't counted, and one that leaves aft
 
 test "uploads that race with closing are either counted or refused" {
   with_server(() => {
-    Market { operator, round, ann, .. } = five_buyers()
+    Buyers { operator, round, ann, .. } = five_buyers()
     late = [new_member(operator, "di"), new_member(operator, "ed")]
     statuses = simulate(only: [], () => tasks.map_index(3, i => {
       if i == 2 { return operator.post("{round}/close", "").status() }
@@ -734,7 +681,7 @@ test "uploads that race with closing are either counted or refused" {
 test "whatever fails, an acknowledged upload is counted and an acknowledged closing finishes" {
   set_time_limit(5m)
   with_server(() => {
-    Market { operator, round, ann, .. } = five_buyers()
+    Buyers { operator, round, ann, .. } = five_buyers()
     di = new_member(operator, "di")
     (uploaded, closed) = simulate(() => {
       replies = (upload(di, round, [row("MCU-32", "2")]), operator.post("{round}/close", ""))
@@ -755,7 +702,7 @@ test "whatever fails, an acknowledged upload is counted and an acknowledged clos
 
 test "a member learns where it overpays, in the round's currency" {
   with_server(() => {
-    Market { operator, round, .. } = five_buyers()
+    Buyers { operator, round, .. } = five_buyers()
     di = new_member(operator, "di")
     rows = [row("MCU-32", "2"), "PO2,2026-03-01,311-10K-ND,1,reel,800,EUR,1000"]
     expect upload(di, round, rows).status() == 200
@@ -871,7 +818,7 @@ test "a repeat order doesn't move a benchmark" {
 
 test "splitting an order across a hundred lines changes nobody's results" {
   with_server(() => {
-    Market { operator, ann, rivals, .. } = five_buyers()
+    Buyers { operator, ann, rivals, .. } = five_buyers()
     bo = rivals[0]
     split = List.filled_by(100, i => "PO{i % 7},2026-0{5 + i / 20}-01,MCU-32,10,piece,2.3,USD,")
     whole: List<Text> = [row("MCU-32", "2.3")]
@@ -944,15 +891,6 @@ const mcu_references: List<(Text, Text)> = [
   ("M4", "10"),
   ("M5", "20"),
 ]
-
-data Spelled is json.Json { spelling: Text, reference_price: json.RawJson? }
-
-// Each spelling in the catalog that shows a reference, as in "M1=1 M2=2".
-fn references_shown(client: TestClient, round: Str) -> Text {
-  listed = client.get("{round}/parts").json_at("parts")
-  page = json.try_decode<List<Spelled>>(listed) else panic("it's a page of the catalog")
-  page.filter_map(it => it.reference_price.map(price => "{it.spelling}={price.text()}")).join(" ")
-}
 
 test "references are matched as purchases are, and can be replaced or removed" {
   with_server(() => {
@@ -1389,19 +1327,6 @@ test "however orders are split between files, they're the same as in one" (bough
   })
 }
 
-data Shown is json.Json { part: Text, pieces: Int, spend: Money }
-
-// The pieces and the cents of each part in `Listed`.
-fn totals_shown(member: TestClient, round: Str) -> List<(Int, Int)> {
-  reply = member.get("{round}/purchases")
-  listed = if reply.status() == 404 { "[]" } else { reply.json_at("orders") }
-  shown = json.try_decode<List<Shown>>(listed) else panic("it's a list of orders")
-  Listed.all[..].map(part => {
-    own = shown.filter(it => it.part == part.number)
-    (own.sum(it => it.pieces), own.sum(it => it.spend.units))
-  })
-}
-
 type FileStep = add([Bought; 3]) | add_wrong([Bought; 3]) | replace([Bought; 3]) | withdraw | crash
 
 test "after any history, a member has just what its accepted files held" (steps: [FileStep; 8]) {
@@ -1513,11 +1438,6 @@ const second_receipt = `{"matched_lines":1,"orders":2,"spend":4000.00,"unmatched
 
 fn with_key(member: TestClient, key: Str) -> TestClient {
   member.with_header("idempotency-key", key)
-}
-
-fn spends_shown(member: TestClient, round: Str) -> List<Text> {
-  reply = member.get("{round}/purchases")
-  List.filled_by(reply.int_at("orders.size"), index => reply.json_at("orders.{index}.spend"))
 }
 
 test "a file that was thrown out counts again under its old key" {
@@ -1751,7 +1671,7 @@ test "whatever its key, a file that gets a 200 counts once, until it's thrown ou
 fn with_rounds(scene: fn()) {
   with_server(() => {
     _ = open_round(log_in("operator"), terms_for(2025))
-    Market { operator, round, rivals, .. } = five_buyers()
+    Buyers { operator, round, rivals, .. } = five_buyers()
     rows = access_test.names.map(name => row("{name}-part", "2"))
     for index, name in access_test.names {
       list_part(operator, round, "{name}-part", family: name)
@@ -1848,7 +1768,7 @@ test "while a round is open, not even the operator can tell that Ann has uploade
 test "after closing, nobody can tell what Ann paid in a family that has no benchmark" {
   set_time_limit(5m)
   two_worlds.run(with_server, worlds => {
-    Market { operator, round, ann, rivals } = five_buyers()
+    Buyers { operator, round, ann, rivals } = five_buyers()
     (bo, cy) = (rivals[0], rivals[1])
 
     // This leaves four chip buyers.
@@ -1873,7 +1793,7 @@ test "a price in a published benchmark can't be told by the operator, or from ou
   // Ann's price is in a part's benchmark or a family's. Di buys in another family, or a sibling.
   (secret_part, other_part) = each(("R-10K", "C-100N"), ("R-22K", "MCU-32"))
   two_worlds.run(with_server, worlds => {
-    Market { operator, round, ann, rivals } = five_buyers()
+    Buyers { operator, round, ann, rivals } = five_buyers()
     (di, ed) = (new_member(operator, "di"), new_member(operator, "ed"))
     expect upload(di, round, [row(other_part, "0.02")]).status() == 200
 

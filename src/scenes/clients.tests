@@ -1,7 +1,7 @@
 // The steps that scenes take as the operator and as members.
 import json
 import server/scenarios { Reply, TestClient, anonymous, as_user, becomes_true }
-import ./samples
+import ../samples
 
 pub fn try_login(name: Str) -> Reply {
   anonymous().post("/login", "name={name}&password={name}+password", :form)
@@ -97,6 +97,8 @@ pub fn buyers_of(operator: TestClient, round: Str, files: [List<Text>]) -> List<
 // A row for an order of 1,000 pieces, at a price in dollars.
 pub fn row(part: Str, price: Str) -> Text { "PO1,2026-05-01,{part},1000,piece,{price},USD," }
 
+pub fn one_reel(part: Str) -> Text { "PO1,2026-05-01,{part},1,reel,5000,USD," }
+
 pub fn await_benchmarks(client: TestClient, round: Str) {
   expect becomes_true(15m, () => client.get(round).text_at("status") == "published")
 }
@@ -104,4 +106,20 @@ pub fn await_benchmarks(client: TestClient, round: Str) {
 pub fn close_round(operator: TestClient, round: Str) {
   expect operator.post("{round}/close", "").status() == 202
   await_benchmarks(operator, round)
+}
+
+pub data Buyers { operator: TestClient, round: Text, ann: TestClient, rivals: List<TestClient> }
+
+// Five members buy the same resistor and chip, and one of three thinly reported passives each.
+pub fn five_buyers() -> Buyers {
+  operator = log_in("operator")
+  round = open_round(operator)
+  buyers = ["ann", "bo", "cy", "hal", "ida"].map(name => new_member(operator, name))
+  passives = ["R-22K", "R-47K", "C-100N"]
+  for index, buyer in buyers {
+    rows = [row("R-10K", "0.01"), row("MCU-32", "2"), row(passives[index % 3], "0.02")]
+    expect upload(buyer, round, rows).status() == 200
+  }
+
+  Buyers { operator, round, ann: buyers[0], rivals: buyers[1..] }
 }
