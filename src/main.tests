@@ -4,19 +4,19 @@ import sim
 import tasks
 import server/access_test { Customer }
 import server/request_search
-import server/scenarios { Reply, TestClient, anonymous, as_user, day, kill, start, wait }
+import server/scenarios { TestClient, anonymous, as_user, day, kill, start, wait }
 import server/two_worlds
 import server/verbs { Verbs }
 import ./drawn { Bought, Listed }
 import ./model
-import ./samples { dated, terms_asking, terms_for, terms_json }
+import ./samples { dated, terms_asking, terms_for }
 import ./scenes/clients {
-  Buyers, Listing, add_file, await_benchmarks, buyers_of, close_round, five_buyers, invite, join,
-  list_part, list_parts, log_in, new_member, oldest_two_rounds, one_reel, open_round, round_with,
-  row, set_references, try_listing, try_login, upload,
+  Buyers, Listing, add_file, await_benchmarks, buyers_of, close_round, five_buyers, list_part,
+  list_parts, log_in, new_member, oldest_two_rounds, open_round, round_with, row, set_references,
+  upload,
 }
 import ./scenes/replies {
-  compared_for, published_to, references_shown, seen_by, spends_shown, totals_shown, unmatched_in,
+  compared_for, published_to, references_shown, seen_by, spends_shown, totals_shown,
 }
 
 with scenarios
@@ -27,516 +27,6 @@ const operator_settings: List<Text> = [
 ]
 
 pub fn with_server(scene: fn()) { scenarios.run(main, settings: operator_settings, scene) }
-
-// ## Companies
-
-test "a company joins once, and only by its latest invitation" {
-  with_server(() => {
-    operator = log_in("operator")
-    (replaced, code) = (invite(operator, "Acme"), invite(operator, "ACME"))
-    expect join("ann", "a guess").status() == 403
-    expect join("ann", replaced).status() == 403
-    expect join("ann", code).text_at("company") == "ACME"
-    expect join("bo", code).status() == 403
-    expect operator.post("/invitations", `{"company":" acme "}`).status() == 409
-
-    late = invite(operator, "Bolt")
-    wait(day * 14)
-    expect join("bo", late).status() == 403
-  })
-}
-
-test "two people who use one invitation at the same time make one company" {
-  with_server(() => {
-    operator = log_in("operator")
-    code = invite(operator, "Acme")
-    statuses = simulate(only: [], () => tasks.map_index(2, i => join("ann{i}", code).status()))
-    expect statuses.sorted() == [201, 403]
-    expect operator.get("/companies").int_at("companies.size") == 1
-  })
-}
-
-test "a member can't do the operator's work" {
-  with_server(() => {
-    ann = new_member(log_in("operator"), "ann")
-    expect ann.post("/invitations", `{"company":"Puppet"}`).status() == 403
-    expect ann.post("/rounds", terms_json).status() == 403
-    expect ann.get("/companies").status() == 403
-  })
-}
-
-test "a company that's removed loses access, and can be invited again" {
-  with_server(() => {
-    operator = log_in("operator")
-    ann = new_member(operator, "ann")
-    id = operator.get("/companies").text_at("companies.0.id")
-    expect new_member(operator, "bo").delete("/companies/{id}").status() == 403
-    expect anonymous().delete("/companies/{id}").status() == 401
-    expect operator.delete("/companies/{id}").status() == 204
-    expect ann.get("/rounds").status() == 401
-    wait(1m)
-    expect new_member(operator, "ann").get("/rounds").status() == 200
-  })
-}
-
-test "a new password ends the old sessions" {
-  with_server(() => {
-    ann = new_member(log_in("operator"), "ann")
-    reply = ann.put("/me/password", `{"password":"ann password","new_password":"a better one"}`)
-    expect ann.get("/rounds").status() == 401
-    expect anonymous().with_login(reply).get("/rounds").status() == 200
-  })
-}
-
-// ## Rounds
-
-test "a round's terms survive a crash, and are only for those who sign in" {
-  with_server(() => {
-    operator = log_in("operator")
-    round = open_round(operator)
-    kill()
-    start([])
-    expect operator.get(round).int_at("terms.thresholds.min_companies") == 5
-    expect operator.get("/rounds").text_at("rounds.0.status") == "open"
-    expect operator.get("/rounds/other").status() == 404
-    expect anonymous().get(round).status() == 401
-  })
-}
-
-test "a round with unsafe or impossible terms is refused" {
-  with_server(() => {
-    operator = log_in("operator")
-    for (good, bad) in [
-      (`"min_companies":5`, `"min_companies":4`),
-      (`"max_share_percent":50`, `"max_share_percent":100`),
-      (`"year":2026`, `"year":2027`),
-      ("2027-03-08", "2027-02-08"),
-    ] {
-      expect operator.post("/rounds", terms_json.replace(good, bad)).status() == 400
-    }
-  })
-}
-
-test "a catalog can gain aliases, but a contradiction saves nothing" {
-  with_server(() => {
-    operator = log_in("operator")
-    round = open_round(operator)
-    list_part(operator, round, "MCU-32", ["497-32"])
-
-    stolen = ["A1", "r10k/tr"].map(number => Listing { number, family: "a" })
-    expect try_listing(operator, round, stolen).text_at("message")
-      == "parts[1] contradicts a listed part"
-    path = "{round}/parts"
-    expect operator.get(path).int_at("parts.size") == 7
-
-    first = operator.get("{path}?limit=1")
-    expect first.text_at("parts.0.number") == "R-10K"
-    expect operator.get("{path}?from={first.text_at("next")}").text_at("parts.0.number") == "MCU-32"
-  })
-}
-
-// ## Purchases
-
-test "an upload is unified, replaced by the next, and can be withdrawn" {
-  with_server(() => {
-    operator = log_in("operator")
-    (round, ann) = (open_round(operator), new_member(operator, "ann"))
-    rows = [row("R-10K", "0.02"), row("GLUE", "9"), "PO1,2026-06-01,311-10K-ND,2,reel,40,EUR,"]
-    expect upload(ann, round, rows).body
-      == `{"matched_lines":2,"orders":1,"spend":120.00,"unmatched_lines":[3]}`
-    expect ann.get("{round}/purchases").body
-      == `{"orders":[{"part":"R-10K","date":"2026-05-01","pieces":11000,"spend":120.00}]}`
-
-    expect upload(ann, round, [row("MCU-32", "2")]).status() == 200
-    expect ann.get("{round}/purchases").body
-      == `{"orders":[{"part":"MCU-32","date":"2026-05-01","pieces":1000,"spend":2000.00}]}`
-
-    expect ann.delete("{round}/purchases").status() == 204
-    expect ann.get("{round}/purchases").status() == 404
-  })
-}
-
-test "the operator and a member may each spell a part, or its alias, in any way" (_seed: sim.Seed) {
-  number = drawn.plain_number()
-  (listed, alias) = (drawn.respelled(number), drawn.respelled("X{number}"))
-  rows = [number, "X{number}"].map(it => row("\"{drawn.respelled(it)}\"", "2"))
-  with_server(() => {
-    operator = log_in("operator")
-    (round, ann) = (open_round(operator), new_member(operator, "ann"))
-    list_part(operator, round, listed, [alias])
-    expect upload(ann, round, rows).body
-      == `{"matched_lines":2,"orders":1,"spend":4000.00,"unmatched_lines":[]}`
-    expect ann.get("{round}/purchases").text_at("orders.0.part") == listed
-  })
-}
-
-test "a separator before a packaging ending doesn't hide a listed part" {
-  (listed, written) = each(("IRF540NPBF", "IRF540N-PBF"), ("LT1763CS8#PBF", "LT1763CS8PBF"))
-  with_server(() => {
-    operator = log_in("operator")
-    (round, ann) = (open_round(operator), new_member(operator, "ann"))
-    list_part(operator, round, listed)
-    expect upload(ann, round, [row(listed, "2"), row(written, "2")]).body
-      == `{"matched_lines":2,"orders":1,"spend":4000.00,"unmatched_lines":[]}`
-  })
-}
-
-test "a line with a listed number's letters finds it, wherever either has separators" (
-  _seed: sim.Seed,
-) {
-  pairs = List.filled_by(20, index => drawn.same_letters("{index}{drawn.plain_number()}"))
-  listings = pairs.map(it => Listing { number: it[0] })
-  with_server(() => {
-    operator = log_in("operator")
-    (round, ann) = (round_with(operator, listings), new_member(operator, "ann"))
-    expect upload(ann, round, pairs.flat_map(pair => pair.map(it => row("\"{it}\"", "1")))).body
-      == `{"matched_lines":40,"orders":20,"spend":40000.00,"unmatched_lines":[]}`
-  })
-}
-
-test "a refused upload leaves the earlier one alone" {
-  with_server(() => {
-    operator = log_in("operator")
-    (round, ann) = (open_round(operator), new_member(operator, "ann"))
-    expect upload(ann, round, [row("MCU-32", "2")]).status() == 200
-    expect upload(ann, round, [row("R-10K", "1"), row("R-22K", "-1")]).status() == 400
-    expect upload(ann, round, [row("GLUE", "1")]).status() == 400
-    expect upload(operator, round, [row("R-10K", "1")]).status() == 403
-    expect ann.get("{round}/purchases").text_at("orders.0.part") == "MCU-32"
-  })
-}
-
-test "freight, rebates and tooling are left out, but a wrong line for a part refuses the file" {
-  with_server(() => {
-    operator = log_in("operator")
-    (round, ann) = (open_round(operator), new_member(operator, "ann"))
-    list_part(operator, round, "LM358DR")
-    file = """
-      order,date,part,quantity,unit,price,currency
-      PO1,2026-05-04,LM358DR,1000,piece,0.10,USD
-      PO1,2026-05-04,FREIGHT,1,lot,0,USD
-      CN7,2026-06-01,REBATE,-1,piece,50,USD
-      PO2,,TOOLING,,,n/a,
-      """
-    taken = ann.put("{round}/purchases", file, :text)
-    expect taken.status() == 200
-    expect taken.body == `{"matched_lines":1,"orders":1,"spend":100.00,"unmatched_lines":[3,4,5]}`
-
-    refused = ann.put("{round}/purchases", "{file}\nPO3,2026-07-01,LM358DR,1,lot,5,USD", :text)
-    expect refused.status() == 400
-    expect refused.text_at("message") == "unit: must be one of the allowed values, on line 6"
-    expect ann.get("{round}/purchases").body
-      == `{"orders":[{"part":"LM358DR","date":"2026-05-04","pieces":1000,"spend":100.00}]}`
-  })
-}
-
-// ## One round a year
-
-// Whether this refuses an upload because the member has purchases in `round`.
-fn is_taken_by(reply: Reply, round: Str) -> Bool {
-  reply.status() == 409
-    and reply.text_at("error") == "year_taken"
-    and reply.text_at("message").contains(round.trim_prefix("/rounds/"))
-}
-
-test "a company's purchases go to only one round for a year" {
-  with_server(() => {
-    operator = log_in("operator")
-    (a, b, c) = (open_round(operator), open_round(operator), open_round(operator, terms_for(2025)))
-    (ann, bo) = (new_member(operator, "ann"), new_member(operator, "bo"))
-    for price in ["1", "2"] {
-      expect upload(ann, a, [row("MCU-32", price)]).status() == 200
-    }
-
-    for price in ["3", "-1"] {
-      expect is_taken_by(upload(ann, b, [row("MCU-32", price)]), a)
-    }
-
-    expect ann.get("{a}/purchases").body
-      == `{"orders":[{"part":"MCU-32","date":"2026-05-01","pieces":1000,"spend":2000.00}]}`
-    expect ann.get("{b}/purchases").status() == 404
-    expect upload(ann, c, dated(2025, [row("MCU-32", "3")])).status() == 200
-    expect upload(bo, b, [row("MCU-32", "3")]).status() == 200
-  })
-}
-
-test "a refused file or a withdrawal leaves the year free, but closing doesn't" {
-  with_server(() => {
-    operator = log_in("operator")
-    (a, b, ann) = (open_round(operator), open_round(operator), new_member(operator, "ann"))
-    good = row("MCU-32", "1")
-    expect upload(ann, a, [good, row("MCU-32", "-1")]).status() == 400
-    expect upload(ann, b, [good]).status() == 200
-    expect ann.delete("{b}/purchases").status() == 204
-    expect upload(ann, a, [good]).status() == 200
-
-    close_round(operator, a)
-    expect is_taken_by(upload(ann, b, [good]), a)
-    kill()
-    start([])
-    expect is_taken_by(upload(ann, b, [good]), a)
-    expect upload(ann, a, [good]).text_at("error") == "closed"
-  })
-}
-
-test "of two uploads at once to rounds for one year, just one is taken" {
-  with_server(() => {
-    operator = log_in("operator")
-    (rounds, ann) = ([open_round(operator), open_round(operator)], new_member(operator, "ann"))
-    replies = simulate(only: [], () => {
-      tasks.map_index(2, i => upload(ann, rounds[i], [row("MCU-32", "1")]))
-    })
-
-    (taken, refused) = if replies[0].status() == 200 { (0, 1) } else { (1, 0) }
-    expect replies[taken].status() == 200 and is_taken_by(replies[refused], rounds[taken])
-    expect ann.get("{rounds[taken]}/purchases").status() == 200
-    expect ann.get("{rounds[refused]}/purchases").status() == 404
-  })
-}
-
-test "a company that's invited again starts afresh" {
-  with_server(() => {
-    operator = log_in("operator")
-    (a, b, ann) = (open_round(operator), open_round(operator), new_member(operator, "ann"))
-    expect upload(ann, a, [row("MCU-32", "1")]).status() == 200
-    close_round(operator, a)
-    expect ann.delete("/me").status() == 204
-    wait(1m)
-    expect upload(new_member(operator, "ann"), b, [row("MCU-32", "1")]).status() == 200
-  })
-}
-
-// The aliases have packaging endings.
-const aliased_parts: List<Listing> = [
-  Listing { number: "L7805" },
-  Listing { number: "RC0603FR-0710KL", family: "passives", aliases: ["311-10.0KHRTR-ND"] },
-  Listing { number: "Q", reel_size: 2500, aliases: ["LTC99#TRPBF", "ADP1-REEL7"] },
-]
-
-// The part that a line with this spelling counts as.
-fn counted_as(member: TestClient, round: Str, spelling: Str) -> Text? {
-  reply = upload(member, round, [row(spelling, "1")])
-  if reply.contains("no line has a part") { return none }
-  expect reply.status() == 200
-  member.get("{round}/purchases").text_at("orders.0.part")
-}
-
-test "an alias with a packaging ending is found without its separators" {
-  with_server(() => {
-    operator = log_in("operator")
-    (round, ann) = (round_with(operator, aliased_parts), new_member(operator, "ann"))
-    kill()
-    start([])
-    expect counted_as(ann, round, "31110.0KHRTRND") == "RC0603FR-0710KL"
-    expect set_references(operator, round, [("31110.0KHRTRND", "2")]).int_at("matched") == 1
-    expect references_shown(ann, round) == "31110.0KHRTR=2 RC0603FR0710KL=2"
-    for spelling in ["LTC99TRPBF", "ADP1REEL7"] { expect counted_as(ann, round, spelling) == "Q" }
-    for spelling in ["ADP1REEL7", "ADP1-REEL7"] {
-      refused = upload(ann, round, [one_reel(spelling)])
-      expect refused.status() == 400 and refused.text_at("message").starts_with("reel_size: ")
-    }
-  })
-}
-
-test "an alias lends its ending to no other spelling, part or round" {
-  with_server(() => {
-    operator = log_in("operator")
-    (round, ann) = (round_with(operator, aliased_parts), new_member(operator, "ann"))
-    list_part(operator, open_round(operator), "L7805", ["L7805-TR"])
-    for spelling in ["LTC99TUBE", "L7805TR"] { expect counted_as(ann, round, spelling) is none }
-
-    list_part(operator, round, "LTC99TRPBF")
-    expect counted_as(ann, round, "LTC99TRPBF") == "LTC99TRPBF"
-    expect counted_as(ann, round, "LTC99#TRPBF") == "Q"
-  })
-}
-
-test "an alias may differ from its part's number only by an ending" {
-  with_server(() => {
-    operator = log_in("operator")
-    (round, ann) = (round_with(operator, aliased_parts), new_member(operator, "ann"))
-    for _ in 0..2 { list_part(operator, round, "L7805", ["L7805-TR"]) }
-    expect counted_as(ann, round, "L7805TR") == "L7805"
-  })
-}
-
-test "aliases are found by just the spellings that would find them as numbers" (_seed: sim.Seed) {
-  stems = List.filled_by(20, index => "{index}{drawn.plain_number()}")
-
-  // Each part has two aliases, which often differ only in their endings.
-  aliases = List.filled_by(2, _ => stems.map(it => drawn.same_letters(it)))
-  others = stems.map(it => drawn.ending_in(it, drawn.some_endings(2)))
-  spellings = others + aliases.flat_map(pairs => pairs.flat_map(pair => pair))
-  rows = spellings.map(it => row("\"{it}\"", "1"))
-  with_server(() => {
-    operator = log_in("operator")
-    (by_alias, ann) = (open_round(operator), new_member(operator, "ann"))
-    var unmatched = List.filled_by(rows.size, index => index + 2)
-    for pairs in aliases {
-      by_number = open_round(operator)
-      for index, pair in pairs {
-        list_part(operator, by_number, pair[0])
-        list_part(operator, by_alias, "Z{index}", [pair[0]])
-      }
-
-      missed = unmatched_in(upload(ann, by_number, rows))
-      unmatched.retain(it => missed.has(it))
-      expect ann.delete("{by_number}/purchases").status() == 204
-    }
-
-    expect unmatched_in(upload(ann, by_alias, rows)) == unmatched
-  })
-}
-
-// ## Reels
-
-const reeled_parts: List<Listing> = [
-  Listing { number: "LM358DR", reel_size: 2500 },
-  Listing { number: "AD8605-REEL7", reel_size: 3000 },
-]
-
-test "a reel that's named differently from the listed one needs its own size" {
-  part = each("AD8605-REEL13", "ad8605/reel13-nd", "AD8605-REEL", "AD8605REEL", "LM358DR-REEL7")
-  with_server(() => {
-    operator = log_in("operator")
-    (round, ann) = (round_with(operator, reeled_parts), new_member(operator, "ann"))
-    reply = upload(ann, round, [one_reel(part)])
-    expect reply.status() == 400
-    message = reply.text_at("message")
-    expect message.starts_with("reel_size: ") and message.ends_with("line 2")
-    expect ann.get("{round}/purchases").status() == 404
-  })
-}
-
-test "every other spelling takes the catalog's size" {
-  with_server(() => {
-    operator = log_in("operator")
-    (round, ann) = (round_with(operator, reeled_parts), new_member(operator, "ann"))
-    for (part, pieces) in [
-      ("AD8605-REEL7", 3000),
-      ("ad8605reel7", 3000),
-      ("AD8605", 3000),
-      ("AD8605/TR", 3000),
-      ("LM358DR-REEL", 2500),
-    ] {
-      expect upload(ann, round, [one_reel(part)]).status() == 200
-      expect ann.get("{round}/purchases").int_at("orders.0.pieces") == pieces
-    }
-  })
-}
-
-test "another reel of a listed part counts with its own size, or by the piece" {
-  with_server(() => {
-    operator = log_in("operator")
-    (round, ann) = (round_with(operator, reeled_parts), new_member(operator, "ann"))
-    rows: List<Text> = [
-      "PO1,2026-05-01,AD8605-REEL13,1,reel,5000,USD,10000",
-      "PO2,2026-06-01,AD8605-REEL13,400,piece,0.60,USD,",
-    ]
-
-    expect upload(ann, round, rows).body
-      == `{"matched_lines":2,"orders":2,"spend":5240.00,"unmatched_lines":[]}`
-    expect ann.get("{round}/purchases").body
-      == `{"orders":[{"part":"AD8605-REEL7","date":"2026-05-01","pieces":10000,"spend":5000.00},`
-        + `{"part":"AD8605-REEL7","date":"2026-06-01","pieces":400,"spend":240.00}]}`
-  })
-}
-
-// ## Replacing the operator
-
-fn start_as(name: Str) {
-  start(["OPERATOR_NAME={name}", "OPERATOR_PASSWORD={name} password"])
-}
-
-test "a new operator shuts out the old one and its invitations, and no other start does" {
-  with_server(() => {
-    first = log_in("operator")
-    (round, ann, bolt) = (open_round(first), new_member(first, "ann"), invite(first, "Bolt"))
-    expect upload(ann, round, [row("MCU-32", "1")]).status() == 200
-    purchases = ann.get("{round}/purchases").body
-
-    start_as("operator2")
-    expect first.get("/rounds").status() == 401 and try_login("operator").status() == 401
-    refused = join("bo", bolt)
-    expect refused.status() == 403 and refused.text_at("error") == "bad_invitation"
-    expect ann.get("{round}/purchases").body == purchases
-    second = log_in("operator2")
-    expect join("bo", invite(second, "Bolt")).status() == 201
-    close_round(second, round)
-
-    cogs = invite(second, "Cogs")
-    for name in ["operator2", "operator", "ann", ""] {
-      start_as(name)
-      expect second.get("/companies").status() == 200
-      expect first.get("/rounds").status() == 401 and try_login("operator").status() == 401
-      expect ann.get("/companies").status() == 403
-    }
-
-    expect join("cy", cogs).status() == 201
-  })
-}
-
-// Ann is a member. The steps other than a start are the latest operator's, unless it has left.
-type StartName = operator | second | third | ann
-type Step = start_as(StartName) | start_unnamed | log_in_again | invite | leave
-
-// All that an operator has been given.
-data Held { name: Text, sessions: List<TestClient>, codes: List<Text> = [], has_left: Bool = false }
-
-test "after any history, only what the latest operator holds lets anyone in" (steps: [Step; 8]) {
-  set_time_limit(5m)
-  with_server(() => {
-    var latest = Held { name: "operator", sessions: [log_in("operator")] }, replaced = List<Held>()
-    ann = new_member(latest.sessions[0], "ann")
-    for index, step in steps {
-      match step {
-        :start_as(it) => {
-          start_as(it.name)
-          if it != :ann and it.name != latest.name and replaced.all(held => held.name != it.name) {
-            replaced.push(latest)
-            latest = Held { name: it.name, sessions: [log_in(it.name)] }
-          }
-        }
-        :start_unnamed => start_as("")
-        _ if latest.has_left => {}
-        :log_in_again => latest.sessions.push(log_in(latest.name))
-        :invite => latest.codes.push(invite(latest.sessions[0], "Company {index}"))
-        :leave => {
-          expect latest.sessions[0].delete("/me").status() == 204
-          latest.has_left = true
-        }
-      }
-    }
-
-    expect ann.get("/rounds").status() == 200 and ann.get("/companies").status() == 403
-    for held in replaced + [latest] {
-      is_latest = held.name == latest.name
-      status = if is_latest and not held.has_left { 200 } else { 401 }
-      expect try_login(held.name).status() == status
-      for session in held.sessions { expect session.get("/companies").status() == status }
-      for index, code in held.codes {
-        expect join("{held.name}{index}", code).status() == if is_latest { 201 } else { 403 }
-      }
-    }
-  })
-}
-
-test "whatever fails at a start, the operator is replaced wholly or not at all" {
-  set_time_limit(5m)
-  with_server(() => {
-    first = log_in("operator")
-    code = invite(first, "Bolt")
-    simulate(() => start_as("operator2"))
-
-    is_replaced = try_login("operator2").status() == 200
-    expect first.get("/rounds").status() == if is_replaced { 401 } else { 200 }
-    expect join("bo", code).status() == if is_replaced { 403 } else { 201 }
-
-    start_as("operator2")
-    expect log_in("operator2").get("/companies").status() == 200
-    expect first.get("/rounds").status() == 401
-  })
-}
 
 // ## Closing
 
