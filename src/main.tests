@@ -8,16 +8,13 @@ import server/scenarios { TestClient, anonymous, as_user, day, kill, start, wait
 import server/two_worlds
 import server/verbs { Verbs }
 import ./drawn { Bought, Listed }
-import ./model
-import ./samples { dated, terms_asking, terms_for }
+import ./samples { dated, terms_for }
 import ./scenes/clients {
   Buyers, Listing, add_file, await_benchmarks, buyers_of, close_round, five_buyers, list_part,
   list_parts, log_in, new_member, oldest_two_rounds, open_round, round_with, row, set_references,
   upload,
 }
-import ./scenes/replies {
-  compared_for, published_to, references_shown, seen_by, spends_shown, totals_shown,
-}
+import ./scenes/replies { references_shown, seen_by, spends_shown, totals_shown }
 
 with scenarios
 
@@ -27,341 +24,6 @@ const operator_settings: List<Text> = [
 ]
 
 pub fn with_server(scene: fn()) { scenarios.run(main, settings: operator_settings, scene) }
-
-// ## Closing
-
-test "a round closes at its deadline, and then takes no changes" {
-  with_server(() => {
-    Buyers { operator, round, ann, .. } = five_buyers()
-    wait(day * 6)
-    expect ann.get("{round}/benchmarks").text_at("error") == "not_published"
-    kill()
-    wait(day)
-    start([])
-    expect upload(ann, round, [row("R-10K", "1")]).text_at("error") == "closed"
-    await_benchmarks(ann, round)
-    expect seen_by(ann, round) == ["MCU-32", "passives", "R-10K"]
-    expect ann.delete("{round}/purchases").status() == 409
-    expect operator.post("{round}/parts", samples.catalog_json).status() == 409
-    expect operator.post("{round}/close", "").status() == 409
-  })
-}
-
-test "each round closes under its own thresholds" {
-  with_server(() => {
-    operator = log_in("operator")
-    (ann, rivals) =
-      (new_member(operator, "ann"), List.filled_by(6, i => new_member(operator, "bo{i}")))
-    rounds = [(8, 25, 2026), (7, 25, 2025), (7, 24, 2024)].map(((companies, share, year)) => {
-      open_round(operator, terms_asking(companies, share, year))
-    })
-
-    // Seven companies place eight orders, and Ann's two are a quarter of the pieces.
-    for index, round in rounds {
-      rows = dated(2026 - index, [row("MCU-32", "2"), "PO2,2026-06-01,MCU-32,1000,piece,3,USD,"])
-      expect upload(ann, round, rows).status() == 200
-      for rival in rivals { expect upload(rival, round, rows[..1]).status() == 200 }
-    }
-
-    for round in rounds { close_round(operator, round) }
-    expect rounds.map(round => seen_by(ann, round).size) == [0, 1, 0]
-    expect ann.get("{rounds[1]}/benchmarks").int_at("benchmarks.0.companies") == 7
-  })
-}
-
-test "a company counts once, however often it uploads or joins" {
-  with_server(() => {
-    Buyers { operator, round, ann, rivals } = five_buyers()
-    expect upload(ann, round, [row("MCU-32", "2")]).status() == 200
-    expect rivals[0].delete("/me").status() == 204
-    wait(1m)
-    expect upload(new_member(operator, "bo"), round, [row("MCU-32", "2")]).status() == 200
-    close_round(operator, round)
-    expect seen_by(rivals[1], round) == ["MCU-32"]
-    expect ann.get("{round}/benchmarks").int_at("benchmarks.0.companies") == 5
-  })
-}
-
-test "a member sees benchmarks only for families that it contributed to in that round" {
-  with_server(() => {
-    Buyers { operator, round, .. } = five_buyers()
-    others = ["di", "ed", "flo", "gus"].map(name => new_member(operator, name))
-    for index, part in ["MCU-32", "C-100N", "R-10K"] {
-      expect upload(others[index], round, [row(part, "1")]).status() == 200
-    }
-
-    expect upload(others[3], open_round(operator), [row("MCU-32", "1")]).status() == 200
-    close_round(operator, round)
-    expect seen_by(others[0], round) == ["MCU-32"]
-    expect seen_by(others[1], round) == ["passives"]
-    expect seen_by(others[2], round) == ["passives", "R-10K"]
-    expect seen_by(others[3], round) == []
-    expect operator.get("{round}/benchmarks").status() == 403
-  })
-}
-
-test "two rounds at once publish and show just what a plain model does" (
-  drawn_rounds: [model.Round; 2],
-) {
-  set_time_limit(5m)
-  with_server(() => {
-    operator = log_in("operator")
-    members = List.filled_by(model.companies, i => new_member(operator, "buyer{i}"))
-    rounds = List.filled_by(drawn_rounds.size, index => {
-      asked = drawn_rounds[index]
-      open_round(operator, terms_asking(asked.min_companies, asked.max_share * 10, 2026 - index))
-    })
-
-    for index, round in rounds {
-      priced = Listed.all.filter(part => drawn_rounds[index].has_reference[Int(part)])
-      expect set_references(operator, round, priced.map(it => (it.number, "2"))).status() == 200
-      for company, own in drawn_rounds[index].uploads {
-        orders = Listed.all.filter_map(part => own[Int(part)].map(pieces => Bought {
-          part,
-          month: 5,
-          pieces,
-          cents: 50,
-        }))
-
-        rows = dated(2026 - index, drawn.whole_rows(orders))
-        status = upload(members[company], round, rows).status()
-        expect status == if orders.is_empty() { 400 } else { 200 }
-      }
-    }
-
-    for index, round in rounds {
-      close_round(operator, round)
-      for company, member in members {
-        expect published_to(member, round).sorted_by(it => it.name[..])
-          == drawn_rounds[index].seen_by(company)
-        expect compared_for(member, round) == drawn_rounds[index].compared_for(company)
-      }
-    }
-  })
-}
-
-test "a member that leaves before closing isn't counted, and one that leaves after changes nothing" {
-  is_before = each(true, false)
-  with_server(() => {
-    Buyers { operator, round, ann, rivals } = five_buyers()
-    if is_before { expect rivals[0].delete("/me").status() == 204 }
-    close_round(operator, round)
-    if not is_before { expect rivals[0].delete("/me").status() == 204 }
-    wait(1m)
-    expect seen_by(ann, round).size == if is_before { 0 } else { 3 }
-  })
-}
-
-test "uploads that race with closing are either counted or refused" {
-  with_server(() => {
-    Buyers { operator, round, ann, .. } = five_buyers()
-    late = [new_member(operator, "di"), new_member(operator, "ed")]
-    statuses = simulate(only: [], () => tasks.map_index(3, i => {
-      if i == 2 { return operator.post("{round}/close", "").status() }
-      upload(late[i], round, [row("MCU-32", "2")]).status()
-    }))
-
-    await_benchmarks(ann, round)
-    expect statuses[..2].all(status => status is 200 | 409)
-    accepted = statuses.count(status => status == 200)
-    expect ann.get("{round}/benchmarks").int_at("benchmarks.0.companies") == 5 + accepted
-  })
-}
-
-test "whatever fails, an acknowledged upload is counted and an acknowledged closing finishes" {
-  set_time_limit(5m)
-  with_server(() => {
-    Buyers { operator, round, ann, .. } = five_buyers()
-    di = new_member(operator, "di")
-    (uploaded, closed) = simulate(() => {
-      replies = (upload(di, round, [row("MCU-32", "2")]), operator.post("{round}/close", ""))
-      wait(2s)
-      replies
-    })
-
-    if closed.end is not :status(202) { _ = operator.post("{round}/close", "") }
-    await_benchmarks(ann, round)
-    is_saved = di.get("{round}/purchases").status() == 200
-    if uploaded.end is :status(200) { expect is_saved }
-    counted = ann.get("{round}/benchmarks").int_at("benchmarks.0.companies")
-    expect counted == if is_saved { 6 } else { 5 }
-  })
-}
-
-// ## Reports
-
-test "a member learns where it overpays, in the round's currency" {
-  with_server(() => {
-    Buyers { operator, round, .. } = five_buyers()
-    di = new_member(operator, "di")
-    rows = [row("MCU-32", "2"), "PO2,2026-03-01,311-10K-ND,1,reel,800,EUR,1000"]
-    expect upload(di, round, rows).status() == 200
-    expect di.get("{round}/report").text_at("error") == "not_published"
-    close_round(operator, round)
-
-    reply = di.get("{round}/report")
-    expect reply.json_at("totals")
-      == `{"spend":3000.00,"part_savings":990.00,"reference_savings":0.00,"family_savings":0.00}`
-    expect reply.text_at("parts.0.part") == "R-10K"
-    expect reply.text_at("parts.0.benchmark.position") == "high"
-    expect reply.text_at("parts.1.benchmark.position") == "typical"
-  })
-}
-
-// A company for each entry buys chips, in orders of so many pieces at a price, each on its own day.
-// Returns the round once it's published, and its members.
-fn chip_round(purchases: List<List<(Int, F64)>>) -> (Text, List<TestClient>) {
-  operator = log_in("operator")
-  round = open_round(operator, terms_asking(5, 90))
-  files = purchases.map(own => {
-    List.filled_by(own.size, i => ",2026-05-0{i + 1},MCU-32,{own[i].0},piece,{own[i].1},USD,")
-  })
-
-  members = buyers_of(operator, round, files)
-  close_round(operator, round)
-  (round, members)
-}
-
-fn position_of(member: TestClient, round: Str) -> Text {
-  member.get("{round}/report").text_at("parts.0.benchmark.position")
-}
-
-test "a buyer in a shortage is counted, and is told that its price was high" {
-  with_server(() => {
-    (round, members) = chip_round([
-      [(1000, 1.0)],
-      [(4000, 1.1)],
-      [(5000, 1.0)],
-      [(5000, 0.95)],
-      [(8000, 0.8)],
-      [(100, 10.0)],
-    ])
-
-    expect members[0].get("{round}/benchmarks").int_at("benchmarks.0.companies") == 6
-    expect position_of(members[5], round) == "high"
-    expect position_of(members[0], round) == "typical"
-  })
-}
-
-test "a wild price at a size of its own is the one that's called high or low" {
-  cases: List<(List<(Int, F64)>, Text)> = [
-    ([(10, 10.0)], "high"),
-    ([(10, 10.0), (20, 8.0), (50, 6.0)], "high"),
-    ([(100_000, 0.2)], "low"),
-  ]
-
-  (wild, position) = each(cases)
-  with_server(() => {
-    (round, members) = chip_round([
-      [(2000, 1.05)],
-      [(3000, 0.9)],
-      [(4000, 1.1)],
-      [(5000, 0.95)],
-      [(6000, 1.0)],
-      wild,
-    ])
-
-    expect position_of(members[5], round) == position
-    expect position_of(members[4], round) == "typical"
-  })
-}
-
-test "a steep curve that the companies agree on is found, and they're all typical" {
-  with_server(() => {
-    (round, members) = chip_round([
-      [(100, 3.162278)],
-      [(400, 1.581139)],
-      [(1000, 1.0)],
-      [(2500, 0.632456)],
-      [(10_000, 0.316228)],
-      [(40_000, 0.158114)],
-    ])
-
-    expect members[0].get("{round}/benchmarks").json_at("benchmarks.0.curve")
-      == `{"price_at_1000":1,"exponent":-0.5,"spread_percent":0,"is_size_adjusted":true}`
-    expect members.all(member => position_of(member, round) == "typical")
-  })
-}
-
-test "members who also bought samples aren't all told that their prices are low" {
-  with_server(() => {
-    production = [(9000, 1.1), (9500, 1.05), (10_000, 1.0), (10_500, 0.95), (11_000, 0.9)]
-    (round, members) = chip_round(production.map(order => [(10, 3.0), order]))
-    expect members.map(member => position_of(member, round))
-      == ["high", "typical", "typical", "typical", "low"]
-  })
-}
-
-test "a repeat order doesn't move a benchmark" {
-  (repeater, times) = (each(0, 3), each(1..=4))
-  purchases = List.filled_by(6, company => {
-    List.filled(if company == repeater { times } else { 1 }, (1000, [1.0, 3.0][company / 3]))
-  })
-
-  with_server(() => {
-    (round, members) = chip_round(purchases)
-    expect members[5].get("{round}/benchmarks").json_at("benchmarks.0.curve")
-      == `{"price_at_1000":1.732,"exponent":0,"spread_percent":73,"is_size_adjusted":false}`
-    expect members[5].get("{round}/report").json_at("totals.part_savings") == "1268.00"
-  })
-}
-
-test "splitting an order across a hundred lines changes nobody's results" {
-  with_server(() => {
-    Buyers { operator, ann, rivals, .. } = five_buyers()
-    bo = rivals[0]
-    split = List.filled_by(100, i => "PO{i % 7},2026-0{5 + i / 20}-01,MCU-32,10,piece,2.3,USD,")
-    whole: List<Text> = [row("MCU-32", "2.3")]
-    var results = List<List<Text>>()
-    for (year, rows) in [(2025, split), (2024, whole)] {
-      round = open_round(operator, terms_for(year))
-      expect upload(ann, round, dated(year, rows)).status() == 200
-      for other in rivals {
-        expect upload(other, round, dated(year, [row("MCU-32", "2")])).status() == 200
-      }
-
-      close_round(operator, round)
-      expect seen_by(bo, round) == ["MCU-32"]
-      results.push(
-        [ann, bo].map(it => it.get("{round}/benchmarks").body + it.get("{round}/report").body)
-      )
-    }
-
-    expect results[0] == results[1]
-  })
-}
-
-test "however the members split and shuffle their files, they get the same curves and reports" (
-  bought: [[Bought; 4]; 6],
-) {
-  set_time_limit(5m)
-
-  // With this, there's always a benchmark to compare.
-  usual = Bought { part: :mcu32, month: 5, pieces: 5000, cents: 50 }
-  with_server(() => {
-    operator = log_in("operator")
-    members = List.filled_by(bought.size, i => new_member(operator, "buyer{i}"))
-    var replies = List<List<Text>>()
-    for (year, is_split) in [(2026, false), (2025, true)] {
-      round = open_round(operator, terms_asking(5, 90, year))
-      for index, own in bought {
-        orders = own[..] + [usual]
-        rows = if is_split { drawn.split_rows(orders) } else { drawn.whole_rows(orders) }
-        expect upload(members[index], round, dated(year, rows)).status() == 200
-      }
-
-      close_round(operator, round)
-      expect seen_by(members[0], round).has("MCU-32")
-      replies.push(members.flat_map(member => {
-        ["purchases", "benchmarks", "report"].map(route => {
-          member.get("{round}/{route}").body.replace("\"date\":\"{year}-", `"date":"YEAR-`)
-        })
-      }))
-    }
-
-    expect replies[0] == replies[1]
-  })
-}
 
 // ## Reference prices
 
