@@ -4,7 +4,6 @@ import server/scenarios { day, kill, start, wait }
 import ../drawn { Bought, Listed }
 import ../main { with_server }
 import ../model
-import ../orders
 import ../samples { dated, terms_asking }
 import ./clients {
   Buyers, await_benchmarks, close_round, five_buyers, log_in, new_member, open_round, row,
