@@ -51,6 +51,15 @@ test "a line with a listed number's letters finds it, wherever either has separa
   })
 }
 
+test "case is ignored only for A to Z, and T/R isn't a packaging ending" {
+  with_server(() => {
+    operator = log_in("operator")
+    round = round_with(operator, ["P", "КР1533"].map(number => Listing { number }))
+    rows = ["p-t&r", "P-T/R", "КР-1533", "кр1533"].map(it => row(it, "1"))
+    expect unmatched_in(upload(new_member(operator, "ann"), round, rows)) == [3, 5]
+  })
+}
+
 // ## Aliases
 
 test "a catalog can gain aliases, but a contradiction saves nothing" {

@@ -9,6 +9,10 @@ pub fn try_login(name: Str) -> Reply {
 
 pub fn log_in(name: Str) -> TestClient { as_user(name).with_login(try_login(name)) }
 
+pub fn with_key(client: TestClient, key: Str) -> TestClient {
+  client.with_header("idempotency-key", key)
+}
+
 // Returns the invitation's code.
 pub fn invite(operator: TestClient, company: Str) -> Text {
   operator.post("/invitations", json.object().put("company", company).finish()).text_at("code")

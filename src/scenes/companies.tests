@@ -64,3 +64,14 @@ test "a new password ends the old sessions" {
     expect anonymous().with_login(reply).get("/rounds").status() == 200
   })
 }
+
+test "leaving needs no password within ten minutes of a login" {
+  with_server(() => {
+    operator = log_in("operator")
+    (ann, bo) = (new_member(operator, "ann"), new_member(operator, "bo"))
+    wait(9m)
+    expect ann.delete("/me").status() == 204
+    wait(2m)
+    expect bo.delete("/me").status() == 403
+  })
+}

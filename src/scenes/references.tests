@@ -4,7 +4,7 @@ import server/scenarios { TestClient, kill, start }
 import ../main { with_server }
 import ./clients {
   Listing, await_benchmarks, buyers_of, close_round, list_part, log_in, round_with, row,
-  set_references,
+  set_references, with_key,
 }
 import ./replies { references_shown, seen_by }
 
@@ -152,6 +152,17 @@ test "a refused request changes no reference" {
     expect late.status() == 409 and late.text_at("error") == "closed"
     expect references_shown(ann, round) == "M1=1 M2=2 M3=5 M4=10 M5=20 X2=2"
     expect_fair_answers(ann, round)
+  })
+}
+
+test "a request that's repeated under its key changes nothing" {
+  with_server(() => {
+    operator = log_in("operator")
+    round = round_with(operator, mcu_parts())
+    for (key, price, shown) in [("k1", "1", 1), ("k2", "2", 2), ("k1", "1", 2), ("k3", "1", 1)] {
+      expect set_references(with_key(operator, key), round, [("P", price)]).status() == 200
+      expect references_shown(operator, round) == "P={shown}"
+    }
   })
 }
 

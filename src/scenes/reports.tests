@@ -46,6 +46,16 @@ fn position_of(member: TestClient, round: Str) -> Text {
   member.get("{round}/report").text_at("parts.0.benchmark.position")
 }
 
+// The position, the premium and the savings of the member's first part.
+fn verdict_for(member: TestClient, round: Str) -> (Text, Text, Text) {
+  (report, found) = (member.get("{round}/report"), "parts.0.benchmark")
+  (
+    report.text_at("{found}.position"),
+    report.json_at("{found}.premium_percent"),
+    report.json_at("{found}.savings"),
+  )
+}
+
 test "a buyer in a shortage is counted, and is told that its price was high" {
   with_server(() => {
     (round, members) = chip_round([
@@ -109,6 +119,26 @@ test "members who also bought samples aren't all told that their prices are low"
     (round, members) = chip_round(production.map(order => [(10, 3.0), order]))
     expect members.map(member => position_of(member, round))
       == ["high", "typical", "typical", "typical", "low"]
+  })
+}
+
+test "a curve's rounding can show as savings" {
+  with_server(() => {
+    (round, members) = chip_round(List.filled(5, [(1_000_000, 10.004)]))
+    expect members[0].get("{round}/benchmarks").json_at("benchmarks.0.curve.price_at_1000") == "10"
+    expect verdict_for(members[0], round) == ("typical", "0", "4000.00")
+  })
+}
+
+test "a flat curve still gives a position and savings" {
+  var purchases: List<List<(Int, F64)>> = List.filled(5, [(10_000, 0.5)])
+  purchases[0].extend([(10, 4.0), (100, 2.0), (1000, 1.0)])
+  with_server(() => {
+    (round, members) = chip_round(purchases)
+    listed = members[0].get("{round}/benchmarks")
+    expect listed.json_at("benchmarks.0.curve.price_at_1000") == "0.5004"
+    expect listed.json_at("benchmarks.0.curve.is_size_adjusted") == "false"
+    expect verdict_for(members[0], round) == ("high", "12.2", "680.56")
   })
 }
 

@@ -5,17 +5,15 @@ import server/scenarios { TestClient, day, kill, start, wait }
 import ../main { with_either_version, with_server }
 import ../samples { dated, terms_for }
 import ./added_files { first_file, first_receipt, freight, p_and_q, pieces_of_p }
-import ./clients { add_file, list_part, log_in, new_member, open_round, round_with, row, upload }
+import ./clients {
+  add_file, list_part, log_in, new_member, open_round, round_with, row, upload, with_key,
+}
 import ./replies { spends_shown, totals_shown }
 
 with scenarios
 
 const second_file: List<Text> = ["PO2,2026-05-04,P,1000,piece,2.00,USD,"]
 const second_receipt = `{"matched_lines":1,"orders":2,"spend":4000.00,"unmatched_lines":[]}`
-
-fn with_key(member: TestClient, key: Str) -> TestClient {
-  member.with_header("idempotency-key", key)
-}
 
 test "a file that was thrown out counts again under its old key" {
   with_server(() => {

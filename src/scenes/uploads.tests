@@ -1,6 +1,7 @@
 // Uploading a file, and how its lines are counted.
 import server/scenarios
 import ../main { with_server }
+import ../samples { csv_of, terms_json }
 import ./clients {
   Listing, list_part, log_in, new_member, one_reel, open_round, round_with, row, upload,
 }
@@ -62,6 +63,28 @@ test "freight, rebates and tooling are left out, but a wrong line for a part ref
   })
 }
 
+test "a rate is what one unit of its currency is worth in the round's" {
+  with_server(() => {
+    operator = log_in("operator")
+    round = open_round(operator, terms_json.replace(`"EUR":[1.25]`, `"JPY":[0.0065]`))
+    reply =
+      upload(new_member(operator, "ann"), round, ["PO1,2026-05-01,MCU-32,1000,piece,150,JPY,"])
+    expect reply.json_at("spend") == "975.00"
+  })
+}
+
+test "a placeholder is an order number, and an empty cell isn't" {
+  monthly = List.filled_by(12, i => ",2026-{(i + 1).zero_pad(2)}-03,MCU-32,100,piece,2.00,USD,")
+  with_server(() => {
+    operator = log_in("operator")
+    (round, ann) = (open_round(operator), new_member(operator, "ann"))
+    expect upload(ann, round, monthly).int_at("orders") == 12
+    expect upload(ann, round, monthly.map(rest => "N/A{rest}")).status() == 200
+    expect ann.get("{round}/purchases").body
+      == `{"orders":[{"part":"MCU-32","date":"2026-01-03","pieces":1200,"spend":2400.00}]}`
+  })
+}
+
 // ## Reels
 
 const reeled_parts: List<Listing> = [
@@ -113,5 +136,16 @@ test "another reel of a listed part counts with its own size, or by the piece" {
     expect ann.get("{round}/purchases").body
       == `{"orders":[{"part":"AD8605-REEL7","date":"2026-05-01","pieces":10000,"spend":5000.00},`
         + `{"part":"AD8605-REEL7","date":"2026-06-01","pieces":400,"spend":240.00}]}`
+  })
+}
+
+test "the column for a reel's size is read only if a space or an underscore parts its words" {
+  (column, pieces) = each(("Reel Size", 10_000), ("ReelSize", 2500), ("reel-size", 2500))
+  file = csv_of(["PO1,2026-05-01,LM358DR,1,reel,5000,USD,10000"]).replace("reel_size", column)
+  with_server(() => {
+    operator = log_in("operator")
+    (round, ann) = (round_with(operator, reeled_parts), new_member(operator, "ann"))
+    expect ann.put("{round}/purchases", file, :text).status() == 200
+    expect ann.get("{round}/purchases").int_at("orders.0.pieces") == pieces
   })
 }
