@@ -3,19 +3,16 @@ import ./drawn { Bought, Cents, Listed }
 import ./parts { Family, Reference }
 import ./pools { References }
 import ./report
-import ./samples { order_of }
+import ./samples { families, five_and_half, market_of, order_of }
+
+const five_and_most = Thresholds { min_companies: 5, max_share_percent: 90 }
 
 fn benchmarks_of(bought: [[Bought; 5]], references: References) -> List<Benchmark> {
-  var market = Market(references)
-  for own in bought {
-    market.add_company(
-      own.map(
-        it => order_of(Family(it.part.family), it.part.number, it.pieces, F64(it.cents) / 100.0)
-      )
-    )
-  }
+  uploads = bought.map(own => own[..].map(it => {
+    order_of(Family(it.part.family), it.part.number, it.pieces, F64(it.cents) / 100.0)
+  }))
 
-  all_for(market, Thresholds { min_companies: 5, max_share_percent: 90 })
+  all_for(market_of(uploads, references), five_and_most)
 }
 
 test "one price can move one curve, in a family that its part is under, and nothing else" (
@@ -63,9 +60,7 @@ test "like for like, making a part dearer changes no curve and no premium" (fact
   ratios = List.filled_by(24, _ => sim.one_of([80, 80, 160, 40, 81, 800]))
   outcomes = [1, Int(factor)].map(times => {
     (uploads, references) = drawn_market(sizes, ratios, times)
-    var market = Market(references)
-    for own in uploads { market.add_company(own) }
-    benchmarks = all_for(market, Thresholds { min_companies: 5, max_share_percent: 90 })
+    benchmarks = all_for(market_of(uploads, references), five_and_most)
     expect benchmarks.map(it => it.scope) == [Scope { family: "a", part: none, basis: :reference }]
     rows = uploads.flat_map(own => {
       report
@@ -79,8 +74,6 @@ test "like for like, making a part dearer changes no curve and no premium" (fact
   expect outcomes[0] == outcomes[1]
 }
 
-const families: List<Family> = ["a", "a/b", "a/b/c", "a/d"]
-
 test "no benchmark of any kind depends on the order in which companies joined" (_seed: sim.Seed) {
   uploads = List.filled_by(6, _ => List.filled_by(8, _ => {
     part = Sim.below(1 + Sim.below(20))
@@ -92,12 +85,8 @@ test "no benchmark of any kind depends on the order in which companies joined" (
   for own in uploads { shuffled.insert(Sim.below(shuffled.size + 1), own) }
   var references = References()
   for part in 0..20 by 3 { references["P{part}"] = 3 }
-  outcomes = [uploads, shuffled].map(joined => {
-    var market = Market(references)
-    for own in joined { market.add_company(own) }
-    all_for(market, Thresholds { min_companies: 5, max_share_percent: 50 })
-  })
-
+  outcomes =
+    [uploads, shuffled].map(joined => all_for(market_of(joined, references), five_and_half))
   expect outcomes[0] == outcomes[1]
 }
 
@@ -113,10 +102,9 @@ test "a report compares each part with the benchmark that its orders went into" 
     if Sim.below(2) == 1 { references["P{part}"] = 3 }
   }
 
-  var market = Market(references)
-  for own in uploads { market.add_company(own) }
-  thresholds = Thresholds { min_companies: 5, max_share_percent: 50 }
-  (published, benchmarks) = (market.publishable_pools(thresholds), all_for(market, thresholds))
+  market = market_of(uploads, references)
+  (published, benchmarks) =
+    (market.publishable_pools(five_and_half), all_for(market, five_and_half))
   for own in uploads {
     for row in report.compare(own, benchmarks, part => references.get(part)).parts {
       went_into = published.filter(pool => pool.purchases.any(it => "P{it.cost - 1}" == row.part))

@@ -1,9 +1,9 @@
 import random
 import ./parts { Reference }
-import ./samples { cost_of }
+import ./samples { cost_at_price }
 
 fn bought(company: Int, pieces: Pieces, price: F64) -> Purchase {
-  Purchase { company, pieces, cost: cost_of(pieces, price) }
+  Purchase { company, pieces, cost: cost_at_price(pieces, price) }
 }
 
 fn fair_price(pieces: Pieces) -> F64 { 2.0 * (F64(pieces) / 1000.0).pow(-0.17) }

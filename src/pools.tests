@@ -1,18 +1,15 @@
-import ./samples { order_of }
-
-const five_and_half = Thresholds { min_companies: 5, max_share_percent: 50 }
+import ./samples { families, five_and_half, market_of, order_of }
 
 // Each company's orders are given as a family, a part and a number of pieces.
 fn pools_of(
   companies: [List<(Family, Text, Pieces)>],
   references: References = Map(),
 ) -> List<Pool> {
-  var market = Market(references)
-  for bought in companies {
-    market.add_company(bought.map(((family, part, pieces)) => order_of(family, part, pieces, 1.0)))
-  }
+  uploads = companies.map(bought => {
+    bought.map(((family, part, pieces)) => order_of(family, part, pieces, 1.0))
+  })
 
-  market.publishable_pools(five_and_half)
+  market_of(uploads, references).publishable_pools(five_and_half)
 }
 
 // Summarizes the pools when four companies each order 5 of part X in family a/b, and a fifth
@@ -56,7 +53,6 @@ test "a published part doesn't give cover to one company's thin part" {
 
 type PartIndex = Int where 0 <= it < 8
 type FewPieces = Int where 1 <= it <= 9
-const families: List<Family> = ["a", "a/b", "a/b/c", "a/d"]
 
 test "each order is in the narrowest pool that covers it, and in no other" (
   companies: [List<(PartIndex, FewPieces)>; 8],

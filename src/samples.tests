@@ -3,7 +3,8 @@ import json
 import time
 import ./orders { Order, Pieces }
 import ./parts { Family }
-import ./terms { Terms }
+import ./pools { Market, References }
+import ./terms { Terms, Thresholds }
 
 // A scene starts on 2027-03-01, so this round closes within a week.
 pub const terms_json = `{"year":2026,"closes_at":"2027-03-08T00:00:00Z","currency":"USD",`
@@ -19,6 +20,8 @@ pub fn terms_asking(min_companies: Int, max_share_percent: Int, year: Int = 2026
     .replace(`"min_companies":5`, "\"min_companies\":{min_companies}")
     .replace(`"max_share_percent":50`, "\"max_share_percent\":{max_share_percent}")
 }
+
+pub const five_and_half = Thresholds { min_companies: 5, max_share_percent: 50 }
 
 pub fn sample_terms() -> Terms {
   json.try_decode<Terms>(terms_json) else panic("they are valid")
@@ -41,11 +44,27 @@ pub fn dated(year: Int, rows: [Text]) -> List<Text> {
 }
 
 // What `pieces` cost at `price` each, which is rounded to six places.
-pub fn cost_of(pieces: Pieces, price: F64) -> orders.Cost {
+pub fn cost_at_price(pieces: Pieces, price: F64) -> orders.Cost {
   millionths = (price * 1e6).round().to_int() else panic("tests use everyday prices")
   i128(pieces) * millionths * (orders.cost_steps_per_unit / 1_000_000)
 }
 
 pub fn order_of(family: Family, part: Str, pieces: Pieces, price: F64) -> Order {
-  Order { part, family, date: time.date(Moment.epoch()), pieces, cost: cost_of(pieces, price) }
+  Order {
+    part,
+    family,
+    date: time.date(Moment.epoch()),
+    pieces,
+    cost: cost_at_price(pieces, price),
+  }
+}
+
+// One family at each of three depths, and a sibling.
+pub const families: List<Family> = ["a", "a/b", "a/b/c", "a/d"]
+
+// Each upload is one company's.
+pub fn market_of(uploads: [List<Order>], references: References) -> Market {
+  var market = Market(references)
+  for own in uploads { market.add_company(own) }
+  market
 }
