@@ -6,26 +6,54 @@ fn bought(company: Int, pieces: Pieces, price: F64) -> Purchase {
   Purchase { company, pieces, cost: cost_at_price(pieces, price) }
 }
 
+fn price_paid(purchase: Purchase) -> F64 { F64(purchase.cost) / 1e14 / F64(purchase.pieces) }
+
 fn fair_price(pieces: Pieces) -> F64 { 2.0 * (F64(pieces) / 1000.0).pow(-0.17) }
 
-fn fair_market() -> List<Purchase> {
-  List.filled_by(5, company => {
-    pieces = 100 * 5.pow(company)
-    bought(company, pieces, fair_price(pieces))
-  })
+// Each order is a different company's.
+fn one_order_each(purchases: [(Pieces, F64)]) -> List<Purchase> {
+  List.filled_by(purchases.size, i => bought(i, purchases[i].0, purchases[i].1))
 }
+
+fn at_fair_prices(sizes: [Pieces]) -> List<Purchase> {
+  one_order_each(sizes.map(pieces => (pieces, fair_price(pieces))))
+}
+
+const fair_market = at_fair_prices([100, 500, 2500, 12_500, 62_500])
+
+// Every price is within 10% of 1.00, whatever the size.
+const flat_market =
+  one_order_each([(2000, 1.05), (3000, 0.9), (4000, 1.1), (5000, 0.95), (6000, 1.0)])
+
+// It's nearly flat, but its four larger orders happen to lie on a steep curve.
+const tilted_market =
+  one_order_each([(1000, 1.0), (4000, 1.1), (5000, 1.0), (5000, 0.95), (8000, 0.8)])
+
+// Without the limit, its curve would be far over every price at the smallest size.
+const overshooting_market =
+  one_order_each([(500, 1.0), (2000, 1.1), (2500, 1.0), (3000, 0.9), (4000, 0.8)])
+
+// The price halves from 1,000 pieces to 4,000, so no price is over twice another.
+const halving_market = one_order_each([
+  (1000, 2.0),
+  (1000, 2.0),
+  (1600, 1.581139),
+  (4000, 1.0),
+  (4000, 1.0),
+  (4000, 1.0),
+])
 
 fn is_within(percent: F64, found: F64, expected: F64) -> Bool {
   (found / expected - 1.0).abs() * 100.0 <= percent
 }
 
-expect fit(fair_market())
+expect fit(fair_market)
   == Curve { price_at_1000: 2.0, exponent: -0.17, spread_percent: 0.0, is_size_adjusted: true }
 
 test "one company's wild prices barely move the curve, at any size and in any number" {
   (pieces, factor) = (each(1, 100, 3000, 1_000_000), each(0.001, 0.1, 10.0, 1000.0))
   wild = List.filled(each(1, 200), bought(9, pieces, fair_price(pieces) * factor))
-  curve = fit(fair_market() + wild)
+  curve = fit(fair_market + wild)
   for size in [100, 2500, 62_500] {
     expect is_within(1.0, curve.price_at(size), fair_price(size))
   }
@@ -38,11 +66,6 @@ test "a company at the edge of the sizes can't tilt the curve to its own price" 
   expect curve.exponent == 0.0 and is_within(1.0, curve.price_at_1000, 1.0)
 }
 
-// Each order is a different company's.
-fn market_of(purchases: [(Pieces, F64)]) -> List<Purchase> {
-  List.filled_by(purchases.size, i => bought(i, purchases[i].0, purchases[i].1))
-}
-
 // Whether one more company's orders leave the curve where it was, at each size that the market
 // bought.
 fn stays_within(percent: F64, market: List<Purchase>, added: List<Purchase>) -> Bool {
@@ -51,38 +74,42 @@ fn stays_within(percent: F64, market: List<Purchase>, added: List<Purchase>) -> 
 }
 
 test "a wild small order doesn't prevail, though the larger orders happen to point at it" {
-  market = market_of([(1000, 1.0), (4000, 1.1), (5000, 1.0), (5000, 0.95), (8000, 0.8)])
-  curve = fit(market)
+  curve = fit(tilted_market)
   expect is_within(1.0, curve.price_at_1000, 1.05)
-  expect market.all(it => 0.75 <= curve.price_at(it.pieces) <= 1.25)
-  expect stays_within(10.0, market, [bought(9, 100, 10.0)])
+  expect tilted_market.all(it => 0.75 <= curve.price_at(it.pieces) <= 1.25)
+  expect stays_within(10.0, tilted_market, [bought(9, 100, 10.0)])
 }
 
 test "wild orders far smaller or larger than the rest leave the curve where it was" {
-  market = market_of([(2000, 1.05), (3000, 0.9), (4000, 1.1), (5000, 0.95), (6000, 1.0)])
-  expect stays_within(10.0, market, [bought(9, 10, 10.0)])
-  expect stays_within(10.0, market, [bought(9, 10, 10.0), bought(9, 20, 8.0), bought(9, 50, 6.0)])
-  expect stays_within(10.0, market, [bought(9, 100_000, 0.2)])
+  expect stays_within(10.0, flat_market, [bought(9, 10, 10.0)])
+  expect stays_within(10.0, flat_market, [
+    bought(9, 10, 10.0),
+    bought(9, 20, 8.0),
+    bought(9, 50, 6.0),
+  ])
+  expect stays_within(10.0, flat_market, [bought(9, 100_000, 0.2)])
 }
 
-test "a company can't hide a wild order behind an ordinary one" {
-  market = market_of([(2000, 1.05), (3000, 0.9), (4000, 1.1), (5000, 0.95), (6000, 1.0)])
+// This isn't so of every market. In `tilted_market`, such a pair of orders can double the curve.
+test "a flat market's curve withstands a wild order whose buyer also has an ordinary one" {
   (pieces, price) = each((10, 10.0), (100, 3.0), (100, 10.0), (100_000, 0.2))
   ordinary = bought(9, each(10, 100, 300, 1000, 5000, 100_000), 1.0)
-  expect stays_within(10.0, market, [bought(9, pieces, price), ordinary])
+  expect stays_within(10.0, flat_market, [bought(9, pieces, price), ordinary])
 }
 
 test "a wild price isn't blamed on the company with the smallest order" {
-  sizes = [10, 4000, 5000, 6000, 9000]
-  market = List.filled_by(5, i => bought(i, sizes[i], fair_price(sizes[i])))
+  market = at_fair_prices([10, 4000, 5000, 6000, 9000])
   (pieces, factor) = (each(100, 1000, 5000), each(0.1, 3.0, 10.0, 1000.0))
   expect stays_within(10.0, market, [bought(9, pieces, fair_price(pieces) * factor)])
 }
 
 test "a premium for small orders is believed if two companies pay it, but not if one does" {
-  market = market_of([(2000, 1.05), (3000, 0.9), (4000, 1.1), (5000, 0.95), (6000, 1.0)])
-  expect fit(market + [bought(8, 10, 10.0)]).price_at(10) < 1.5
-  expect is_within(10.0, fit(market + [bought(8, 10, 10.0), bought(9, 20, 8.0)]).price_at(10), 10.0)
+  expect fit(flat_market + [bought(8, 10, 10.0)]).price_at(10) < 1.5
+  expect is_within(
+    10.0,
+    fit(flat_market + [bought(8, 10, 10.0), bought(9, 20, 8.0)]).price_at(10),
+    10.0,
+  )
 }
 
 test "a steep curve is found, though all but two of its orders are of one size" {
@@ -92,30 +119,22 @@ test "a steep curve is found, though all but two of its orders are of one size" 
 }
 
 test "a fair price isn't far over anything that was paid" {
-  cases: List<(List<(Pieces, F64)>, F64)> = [
-    ([(500, 1.0), (2000, 1.1), (2500, 1.0), (3000, 0.9), (4000, 0.8)], 1.375),
-    ([(1000, 1.0), (4000, 1.1), (5000, 1.0), (5000, 0.95), (8000, 0.8), (2500, 1.5)], 1.875),
-  ]
-
-  (purchases, most) = each(cases)
-  curve = fit(market_of(purchases))
-  for (pieces, _) in purchases { expect 0.64 <= curve.price_at(pieces) <= most }
+  (market, most) =
+    each((overshooting_market, 1.375), (tilted_market + [bought(5, 2500, 1.5)], 1.875))
+  curve = fit(market)
+  for it in market { expect 0.64 <= curve.price_at(it.pieces) <= most }
 }
 
 test "a wild price doesn't free the other companies' curve from the limit" {
-  market = market_of([(500, 1.0), (2000, 1.1), (2500, 1.0), (3000, 0.9), (4000, 0.8)])
-  expect stays_within(1.0, market, [bought(9, each(1000, 3000), each(0.1, 10.0))])
+  expect stays_within(1.0, overshooting_market, [bought(9, each(1000, 3000), each(0.1, 10.0))])
 }
 
 test "a real discount stays, even beside one piece at a wild price" {
-  market = market_of([(100, 4.0), (400, 2.0), (1600, 1.0), (2500, 0.8), (6400, 0.5), (10_000, 0.4)])
+  market =
+    one_order_each([(100, 4.0), (400, 2.0), (1600, 1.0), (2500, 0.8), (6400, 0.5), (10_000, 0.4)])
   curve = fit(market + List.filled(each(0, 1), bought(6, 1, 0.01)))
   expect curve.price_at_1000 == 1.265 and curve.exponent == -0.5
 }
-
-// The price halves from 1,000 pieces to 4,000, so no price is over twice another.
-const halving_market =
-  market_of([(1000, 2.0), (1000, 2.0), (1600, 1.581139), (4000, 1.0), (4000, 1.0), (4000, 1.0)])
 
 test "a real discount stays, even if a large buyer gets one piece at its usual price" {
   curve = fit(halving_market + List.filled(each(0, 1), bought(5, 1, 1.0)))
@@ -141,12 +160,12 @@ test "all 120 orders of joining give five companies one curve" {
         choices /= earlier + 1
       }
 
-      expect fit(market_of(joined)) == fit(market_of(purchases))
+      expect fit(one_order_each(joined)) == fit(one_order_each(purchases))
     }
   }
 
   // A steep curve suits the first market just as well, but nobody paid over 1.20.
-  curve = fit(market_of(cases[0]))
+  curve = fit(one_order_each(cases[0]))
   expect curve.price_at_1000 == 1.083 and curve.exponent == 0.0
 }
 
@@ -274,7 +293,7 @@ fn round_market(edit rng: random.Rng, prices: [F64]) -> List<Purchase> {
 // The curve's prices at each company's largest order, as shares of the lowest and the highest price
 // that was paid. Returns the least of the first, and the greatest of the second.
 fn reach_of(curve: Curve, market: [Purchase]) -> (F64, F64) {
-  paid = market.map(it => F64(it.cost) / 1e14 / F64(it.pieces)).sorted_by(it => it)
+  paid = market.map(it => price_paid(it)).sorted_by(it => it)
   fair = market
     .filter(it => market.all(other => other.company != it.company or other.pieces <= it.pieces))
     .map(it => curve.price_at(it.pieces))
@@ -304,19 +323,16 @@ test "where no price is over twice another, every curve keeps to the limit" {
 
 test "a curve that's brought within the limit gives away no price" {
   for cents in 108..=112 {
-    paid: List<(Pieces, F64)> = [
-      (500, 1.0),
-      (2000, F64(cents) / 100.0),
-      (2500, 1.0),
-      (3000, 0.9),
-      (4000, 0.8),
-    ]
-    curve = fit(market_of(paid))
+    var market = copy overshooting_market
+    market[1] = bought(1, 2000, F64(cents) / 100.0)
+    curve = fit(market)
 
     // A curve that stopped at the limit would be a known multiple of the highest or lowest price.
-    (least, most) = reach_of(curve, market_of(paid))
+    (least, most) = reach_of(curve, market)
     expect least > 0.801 and most < 1.249
-    for (pieces, price) in paid { expect not is_within(0.1, curve.price_at(pieces), price) }
+    for it in market {
+      expect not is_within(0.1, curve.price_at(it.pieces), price_paid(it))
+    }
   }
 }
 
@@ -416,13 +432,12 @@ test "any sizes and costs give a usable curve" (drawn: List<(Company, Magnitude,
 
 test "like for like, each price is divided by its reference, and otherwise none is" {
   references: [Reference; 5] = [1, 2, 5, 10, 2000]
-  market = fair_market()
-  dearer = market.map(it => {
+  dearer = fair_market.map(it => {
     reference = references[it.company]
     Purchase { ..it, cost: it.cost * reference.to_int(:down), reference }
   })
 
-  expect fit(dearer, :reference) == fit(market)
+  expect fit(dearer, :reference) == fit(fair_market)
   expect fit(dearer) == fit(dearer.map(it => Purchase { ..it, reference: none }))
 }
 
