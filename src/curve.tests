@@ -455,5 +455,3 @@ test "any sizes, costs and references give a usable curve" (
     expect 0.0 < curve.price_at(purchase.pieces) < F64.infinity()
   }
 }
-
-expect round_price(0.00123456) == 0.001235 and round_price(123_456.0) == 123_500.0

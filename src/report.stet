@@ -5,6 +5,7 @@ import ./curve
 import ./orders { Money, Order }
 import ./parts { Reference, price_of }
 import ./pools { Scope }
+import ./rounding
 
 pub type Position = low | typical | high
 
@@ -102,9 +103,9 @@ fn report_on(
     fair = fair_total / F64(pieces)
     Comparison {
       scope: found.scope,
-      price: curve.round_price(fair * unit),
+      price: rounding.round_price(fair * unit),
       is_size_adjusted: found.curve.is_size_adjusted,
-      premium_percent: curve.round_to((paid / fair - 1.0) * 100.0, 1),
+      premium_percent: rounding.round_to((paid / fair - 1.0) * 100.0, 1),
       position: position_of(paid / fair, found.curve.spread_percent),
       savings: savings_of(spend, fair_total * unit),
     }
@@ -114,7 +115,7 @@ fn report_on(
     part,
     pieces,
     spend,
-    price: curve.round_price(price),
+    price: rounding.round_price(price),
     reference_price: reference.map(it => price_of(it)),
     benchmark: comparison,
   }
