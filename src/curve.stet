@@ -5,7 +5,7 @@ part curve/points, curve/lines, curve/wild, curve/price_breaks, curve/limit
 import ./moments { Moments }
 import ./orders { Pieces }
 import ./pools { Basis, Purchase }
-import ./rounding
+import ./rounding { round_price, round_to }
 
 // An order of n pieces costs `price_at_1000 * (n / 1000) ^ exponent` a piece. `spread_percent` is
 // how far prices typically are from that. If the orders' sizes were too alike to fit a slope, the
@@ -21,9 +21,8 @@ fn log_size(pieces: Pieces) -> F64 { (F64(pieces) / 1000.0).ln() }
 pub fn fit(purchases: [Purchase], basis: Basis? = none) -> Curve {
   require not purchases.is_empty()
 
-  points = points_of(purchases, basis)
-  wild = wild_company(points)
-  trusted = points.filter(point => point.company != wild)
+  companies = companies_of(purchases, basis)
+  trusted = without(companies, wild_company(companies))
   is_sloped = sizes_vary(trusted)
   (start, deviation) = starting_line(trusted, is_sloped)
   var line = start
@@ -31,19 +30,20 @@ pub fn fit(purchases: [Purchase], basis: Basis? = none) -> Curve {
     line = refined(line, trusted, deviation, may_tilt: true)
     supported = supported_slope(line, trusted, deviation)
     slope = slope_from_breaks(supported, trusted, deviation) else supported
-    line = line_through_median(trusted, rounding.round_to(slope, 3))
+    line = line_through_median(trusted, round_to(slope, 3))
   }
 
   // Every company counts toward the level and the spread, where a wild price just fades.
-  line = refined(line, points, deviation, may_tilt: false)
+  line = refined(line, companies, deviation, may_tilt: false)
 
   // A wild price that lifted the limit for the other companies would drag their curve.
-  line = within_limit(line, points, deviation) else within_limit(line, trusted, deviation) else line
-  spread = discounted(points, line, deviation).scatter(line.slope)
+  line =
+    within_limit(line, companies, deviation) else within_limit(line, trusted, deviation) else line
+  spread = discounted(companies, line, deviation).scatter(line.slope)
   Curve {
-    price_at_1000: rounding.round_price(line.level.exp()),
+    price_at_1000: round_price(line.level.exp()),
     exponent: line.slope + 0.0,  // This turns -0 into 0.
-    spread_percent: rounding.round_to((spread.exp() - 1.0) * 100.0, 0),
+    spread_percent: round_to((spread.exp() - 1.0) * 100.0, 0),
     is_size_adjusted: is_sloped,
   }
 }

@@ -415,10 +415,10 @@ test "an order that's disguised as a hundred pulls no harder" {
   expect fit(others + List.filled(100, bought(9, 10, 1.2))) == fit(others + [bought(9, 1000, 1.2)])
 }
 
-type Company = Int where 0 <= it < 5
+type Buyer = Int where 0 <= it < 5
 type Magnitude = Int where 0 <= it <= 15
 
-test "any sizes and costs give a usable curve" (drawn: List<(Company, Magnitude, Magnitude)>) {
+test "any sizes and costs give a usable curve" (drawn: List<(Buyer, Magnitude, Magnitude)>) {
   purchases = drawn.map(((company, size, cost)) => {
     Purchase { company, pieces: 10.pow(size), cost: i128(10.pow(cost)) * 10.pow(cost) }
   })
@@ -442,7 +442,7 @@ test "like for like, each price is divided by its reference, and otherwise none 
 }
 
 test "any sizes, costs and references give a usable curve" (
-  drawn: List<(Company, Magnitude, Magnitude, Reference)>,
+  drawn: List<(Buyer, Magnitude, Magnitude, Reference)>,
 ) {
   purchases = drawn.map(((company, size, cost, reference)) => {
     Purchase { company, pieces: 10.pow(size), cost: i128(10.pow(cost)) * 10.pow(cost), reference }

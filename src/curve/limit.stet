@@ -10,7 +10,8 @@ const max_overshoot = 1.25
 // coarse, and the level is fitted afresh, since a line that stopped right at the limit would give
 // away the highest or the lowest price. Returns none if the prices are too far apart to have a
 // limit.
-fn within_limit(take line: Line, points: [Point], deviation: F64) -> Line? {
+fn within_limit(take line: Line, companies: [Company], deviation: F64) -> Line? {
+  points = companies.flat_map(it => it.points)
   lowest = points.min_by(it => it.log_price)?.log_price else panic("a fit has points")
   highest = points.max_by(it => it.log_price)?.log_price else panic("a fit has points")
 
@@ -18,14 +19,12 @@ fn within_limit(take line: Line, points: [Point], deviation: F64) -> Line? {
   if highest - lowest > close_factor.ln() + 1e-9 { return none }
 
   (least, most) = (lowest - max_overshoot.ln(), highest + max_overshoot.ln())
-  sizes = points
-    .group_by(point => point.company)
-    .filter_map((_, own) => own.max_by(point => point.pieces)?.log_size)
+  sizes = companies.map(it => it.largest().log_size)
 
   // This ends, because a line that's nearly flat is close to an average of the prices.
   while sizes.any(size => not (least <= line.level + line.slope * size <= most)) {
-    flatter = line_through_median(points, rounding.round_to(0.75 * line.slope, 3))
-    line = refined(flatter, points, deviation, may_tilt: false)
+    flatter = line_through_median(companies, round_to(0.75 * line.slope, 3))
+    line = refined(flatter, companies, deviation, may_tilt: false)
   }
 
   line

@@ -1,7 +1,14 @@
 // Turns purchases into the weighted points that a curve is fitted to.
 part of curve
 
-data Point { company: Int, pieces: Pieces, log_size: F64, log_price: F64, weight: Int }
+data Point { pieces: Pieces, log_size: F64, log_price: F64, weight: Int }
+
+// A company has at least one point. They're sorted by size, and then by price.
+data Company { points: List<Point> }
+
+// Of several points at that size, these take the first, which is the cheapest.
+fn Company.smallest(self) -> Point { @points[0] }
+fn Company.largest(self) -> Point { @points.max_by(it => it.pieces) else panic("it has a point") }
 
 fn price_on(basis: Basis?, purchase: Purchase) -> F64 {
   if basis is none {
@@ -14,22 +21,24 @@ fn price_on(basis: Basis?, purchase: Purchase) -> F64 {
 
 // The order of the points can settle a tie, if only by how a sum is rounded. So the companies are
 // sorted by what they bought, and never by who they are or who came first.
-fn points_of(purchases: [Purchase], basis: Basis?) -> List<Point> {
-  var by_company = purchases.group_by(it => it.company).map((_, own) => company_points(own, basis))
-  by_company.sort_by(own => own.map(it => (it.pieces, it.log_price, it.weight)))
-  by_company.flat_map(own => own)
+fn companies_of(purchases: [Purchase], basis: Basis?) -> List<Company> {
+  var companies = purchases.group_by(it => it.company).map((_, own) => Company(own, basis))
+  companies.sort_by(company => company.points.map(it => (it.pieces, it.log_price, it.weight)))
+  companies
 }
 
 // Orders of the same size and price make one point, so repeating them all changes not even the
-// rounding of a weight. The points are sorted by size, and then by price.
-fn company_points(own: [Purchase], basis: Basis?) -> List<Point> {
+// rounding of a weight.
+fn Company.new(own: [Purchase], basis: Basis?) -> Company {
   volume = own.sum(it => i128(it.pieces))
   ranked = own.map(it => (it.pieces, price_on(basis, it).ln())).sorted_by(it => it)
-  ranked.chunks_by(it => it).map(repeats => {
+  points = ranked.chunks_by(it => it).map(repeats => {
     (pieces, log_price) = repeats[0]
     weight = order_weight(pieces * repeats.size, volume)
-    Point { company: own[0].company, pieces, log_size: log_size(pieces), log_price, weight }
+    Point { pieces, log_size: log_size(pieces), log_price, weight }
   })
+
+  Company { points }
 }
 
 // The weight that each company has in a fit, however much it buys.
@@ -55,11 +64,41 @@ pub proof fn splitting_adds_no_weight(shares: [Pieces], company_volume: Int) {
 
 // Whether one order is at least twice another, whichever company is left out. Otherwise a slope
 // would be noise, or would just trace one company's prices.
-fn sizes_vary(points: [Point]) -> Bool {
-  smallest = points.min_by(point => point.pieces) else return false
-  largest = points.max_by(point => point.pieces) else return false
-  [smallest.company, largest.company].all(left_out => {
-    sizes = points.filter(it => it.company != left_out).map(it => it.pieces)
-    sizes.min() is some(least) and sizes.max() is some(most) and most / 2 >= least
+fn sizes_vary(companies: [Company]) -> Bool {
+  smallest = companies.map(it => it.smallest().pieces)
+  largest = companies.map(it => it.largest().pieces)
+
+  // Leaving out any other company changes neither end.
+  [smallest.find_min_by(it => it), largest.find_max_by(it => it)].all(left_out => {
+    without(smallest, left_out).min() is some(least)
+      and without(largest, left_out).max() is some(most)
+      and most / 2 >= least
+  })
+}
+
+// Returns all of the items if there's no position to leave out.
+fn without<T: Copy>(items: [T], left_out: Size?) -> List<T> {
+  var rest = copy items
+  if left_out is some(at) { _ = rest.remove(at) }
+  rest
+}
+
+fn moments_of(companies: [Company], weight_of: fn(Point) -> F64) -> Moments {
+  var sums = Moments()
+  for company in companies {
+    for point in company.points { sums.add(point.log_size, point.log_price, weight_of(point)) }
+  }
+
+  sums
+}
+
+// The sums over the points of the company at this position, and over all the others'.
+data LeftOut { at: Size, own: Moments, rest: Moments }
+
+fn leave_each_out(companies: [Company], weight_of: fn(Point) -> F64) -> List<LeftOut> {
+  everyone = moments_of(companies, weight_of)
+  List.filled_by(companies.size, at => {
+    own = moments_of(companies[at..at + 1], weight_of)
+    LeftOut { at, own, rest: everyone.without(own) }
   })
 }
