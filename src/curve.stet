@@ -36,9 +36,14 @@ pub fn fit(purchases: [Purchase], basis: Basis? = none) -> Curve {
   // Every company counts toward the level and the spread, where a wild price just fades.
   line = refined(line, companies, deviation, may_tilt: false)
 
-  // A wild price that lifted the limit for the other companies would drag their curve.
-  line =
-    within_limit(line, companies, deviation) else within_limit(line, trusted, deviation) else line
+  // The limit covers a wild company too. If its price lifts the limit, the others still have
+  // theirs.
+  if limit_for(companies) is some(limit) {
+    line = flattened(line, limit, companies, deviation)
+  } else if limit_for(trusted) is some(limit) {
+    line = flattened(line, limit, trusted, deviation)
+  }
+
   spread = discounted(companies, line, deviation).scatter(line.slope)
   Curve {
     price_at_1000: round_price(line.level.exp()),

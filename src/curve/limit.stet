@@ -6,24 +6,44 @@ part of curve
 const close_factor = 2.0
 const max_overshoot = 1.25
 
-// Flattens the line until it keeps to `max_overshoot`, even at a wild company's size. The steps are
-// coarse, and the level is fitted afresh, since a line that stopped right at the limit would give
-// away the highest or the lowest price. Returns none if the prices are too far apart to have a
-// limit.
-fn within_limit(take line: Line, companies: [Company], deviation: F64) -> Line? {
-  points = companies.flat_map(it => it.points)
-  lowest = points.min_by(it => it.log_price)?.log_price else panic("a fit has points")
-  highest = points.max_by(it => it.log_price)?.log_price else panic("a fit has points")
+// Rounding can take a price that's exactly twice another just over that.
+const rounding_slack = 1e-9
 
-  // Rounding can take a price that's exactly twice another just over that.
-  if highest - lowest > close_factor.ln() + 1e-9 { return none }
+// The share of its slope that a line keeps at each step of flattening.
+const slope_kept = 0.75
 
-  (least, most) = (lowest - max_overshoot.ln(), highest + max_overshoot.ln())
-  sizes = companies.map(it => it.largest().log_size)
+// The least and the most log price that a line may give at each of these sizes.
+data Limit { least: F64, most: F64, log_sizes: List<F64> }
 
+// Returns none if the prices are too far apart to have a limit.
+fn limit_for(companies: [Company]) -> Limit? {
+  var lowest = F64.infinity(), highest = -F64.infinity()
+  for company in companies {
+    for point in company.points {
+      lowest = min(lowest, point.log_price)
+      highest = max(highest, point.log_price)
+    }
+  }
+
+  if highest - lowest > close_factor.ln() + rounding_slack { return none }
+  Limit {
+    least: lowest - max_overshoot.ln(),
+    most: highest + max_overshoot.ln(),
+    log_sizes: companies.map(it => it.largest().log_size),
+  }
+}
+
+fn Limit.allows(self, line: Line) -> Bool {
+  @log_sizes.all(size => @least <= line.level + line.slope * size <= @most)
+}
+
+// Flattens the line until the limit allows it. The steps are coarse, and the level is fitted
+// afresh, since a line that stopped right at the limit would give away the highest or the lowest
+// price.
+fn flattened(take line: Line, limit: Limit, companies: [Company], deviation: F64) -> Line {
   // This ends, because a line that's nearly flat is close to an average of the prices.
-  while sizes.any(size => not (least <= line.level + line.slope * size <= most)) {
-    flatter = line_through_median(companies, round_to(0.75 * line.slope, 3))
+  while not limit.allows(line) {
+    flatter = line_through_median(companies, round_to(slope_kept * line.slope, 3))
     line = refined(flatter, companies, deviation, may_tilt: false)
   }
 
