@@ -8,9 +8,16 @@ import ./terms { Thresholds }
 // What each price is divided by, so that unlike parts can be compared.
 pub type Basis = | reference
 
-// What a benchmark is for: one part, or with no `part`, a family's thinly reported parts. With a
-// `basis`, it compares those like for like.
+// What a benchmark is for, as it's saved and shown. `kind` says what the optional fields mean.
 pub data Scope { family: Family, part: Text?, basis: Basis? = none }
+
+// A benchmark is one part's own, or is for a family's thinly reported parts. Those are compared by
+// the share of their references that was paid, or else by their raw prices.
+pub type Kind = own | like_for_like | raw_price
+
+pub fn Scope.kind(self) -> Kind {
+  if @part is not none { :own } else if @basis == :reference { :like_for_like } else { :raw_price }
+}
 
 // One whole order. `company` only tells buyers apart, and doesn't say who they are.
 // `reference` is its part's, whichever kind of benchmark it goes into.
@@ -135,6 +142,11 @@ pub fn Market.add_company(edit self, its_orders: [Order]) {
   @companies += 1
 }
 
+// The first family scope that a part's orders try, if they're too thinly reported.
+pub fn Scope.own_family(self, basis: Basis?) -> Scope {
+  Scope { family: @family, part: none, basis }
+}
+
 // Where a scope's orders go if it's too thinly reported. It's none for a family at the top.
 pub fn Scope.broader(self) -> Scope? {
   claim if result is some(wider) {
@@ -214,8 +226,7 @@ fn take_like_for_like(
     has_reference = by_part[scope].all(it => it.reference is not none)
     if not has_reference or is_publishable(by_part[scope], thresholds) { continue }
     thin = Pool { scope, purchases: replace(edit by_part[scope], []) }
-    waiting.get_or_insert(Scope { family: scope.family, part: none, basis: :reference }, [])
-      .push(thin)
+    waiting.get_or_insert(scope.own_family(:reference), []).push(thin)
   }
 
   deepest = waiting.map((scope, _) => scope.depth()).max() else return []

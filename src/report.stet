@@ -64,12 +64,10 @@ pub fn compare(
 
   for part in parts {
     comparison = part.benchmark else continue
-    if comparison.scope.part is not none {
-      totals.part_savings += comparison.savings
-    } else if comparison.scope.basis == :reference {
-      totals.reference_savings += comparison.savings
-    } else {
-      totals.family_savings += comparison.savings
+    match comparison.scope.kind() {
+      :own => totals.part_savings += comparison.savings
+      :like_for_like => totals.reference_savings += comparison.savings
+      :raw_price => totals.family_savings += comparison.savings
     }
   }
 
@@ -79,7 +77,7 @@ pub fn compare(
 fn PartReport.savings(self) -> Money { @benchmark?.savings else 0 }
 
 fn PartReport.is_compared_fairly(self) -> Bool {
-  @benchmark is some(it) and (it.scope.part is not none or it.scope.basis == :reference)
+  @benchmark is some(it) and it.scope.kind() is :own | :like_for_like
 }
 
 // `its_orders` are all for one part.
@@ -93,7 +91,7 @@ fn report_on(
   (spend, price) = (orders.to_money(cost), orders.price_per_piece(cost, pieces))
   comparison = pooled_into(Scope { family, part }, reference, by_scope).map(found => {
     // `paid` and `fair` are in the curve's unit, which like for like is the part's reference.
-    (paid, unit) = if found.scope.basis == :reference and reference is some(listed) {
+    (paid, unit) = if found.scope.kind() == :like_for_like and reference is some(listed) {
       (orders.ratio_per_piece(cost, pieces, listed), price_of(listed))
     } else {
       (price, 1.0)
@@ -125,8 +123,7 @@ fn report_on(
 // gets them before its own family's ordinary one does.
 fn pooled_into(own: Scope, reference: Reference?, by_scope: Map<Scope, Benchmark>) -> Benchmark? {
   if reference is none or by_scope.has(own) { return narrowest(own, by_scope) }
-  like_for_like = Scope { family: own.family, part: none, basis: :reference }
-  narrowest(like_for_like, by_scope) else narrowest(own, by_scope)
+  narrowest(own.own_family(:reference), by_scope) else narrowest(own, by_scope)
 }
 
 // Returns the first benchmark that this scope's orders reach as they move up.

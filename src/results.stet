@@ -50,7 +50,7 @@ pub data BenchmarksReply is Json { currency: Text, benchmarks: List<BenchmarkRep
 
 fn reply_for(benchmark: Benchmark) -> BenchmarkReply {
   Benchmark { scope, companies, curve } = benchmark
-  is_ratio = scope.basis == :reference
+  is_ratio = scope.kind() == :like_for_like
   BenchmarkReply {
     scope,
     companies,
