@@ -34,7 +34,7 @@ pub fn all_for(take market: Market, thresholds: Thresholds) -> List<Benchmark> {
 
   var benchmarks = market.publishable_pools(thresholds).map(pool => Benchmark {
     scope: pool.scope,
-    companies: pools.volumes_by_company(pool.purchases).size,
+    companies: pools.Tally(pool.purchases).companies(),
     curve: curve.fit(pool.purchases, pool.scope.basis),
   })
 

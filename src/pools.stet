@@ -181,52 +181,66 @@ pub fn Market.publishable_pools(take self, thresholds: Thresholds) -> List<Pool>
       <= times_uploaded(purchase, old @uploads, old @references)
   }
 
-  spec uploads = @uploads
-  spec references = @references
-  var waiting = take @by_part
-  var pools = take_like_for_like(edit waiting, thresholds, proof_only(uploads))
-  deepest = waiting.map((scope, _) => scope.depth()).max() else return pools
-  for depth in reverse 0..=deepest {
-    for scope in waiting.keys().filter(scope => scope.depth() == depth) {
-      invariant only_moved(waiting, pools, uploads, references)
+  uploads = @uploads
+  var by_part = take @by_part
+  var pools = take_own_pools(edit by_part, thresholds, uploads)
+  pools.append(take_family_pools(edit by_part, :reference, thresholds, uploads))
+  pools.append(take_family_pools(edit by_part, none, thresholds, uploads))
+  prove every purchase: Purchase {
+    times_pooled(purchase, pools) <= times_held(purchase, old @by_part, [])
+  }
 
-      purchases = waiting.swap_remove(scope) else panic("each key comes once")
-      if is_publishable(purchases, thresholds) {
-        pools.push(Pool { scope, purchases })
-      } else if scope.broader() is some(broader) {
-        waiting.get_or_insert(broader, []).append(purchases)
-      }
+  pools
+}
+
+// Takes out of `by_part` the purchases of each part that meets the thresholds by itself.
+fn take_own_pools(
+  edit by_part: Map<Scope, List<Purchase>>,
+  thresholds: Thresholds,
+  uploads: ProofOnly<List<List<Order>>>,
+) -> List<Pool> {
+  proved require are_in_scope(by_part, [], uploads)
+  claim every pool in result { meets(pool.purchases, thresholds) }
+  claim only_moved(old by_part, by_part, result, uploads)
+
+  var pools = List<Pool>()
+  for scope, edit purchases in by_part {
+    invariant only_moved(old by_part, by_part, pools, uploads)
+
+    if Tally(purchases).is_enough(thresholds) {
+      pools.push(Pool { scope, purchases: replace(edit purchases, []) })
     }
   }
 
   pools
 }
 
-// Takes out of `by_part` the thinly reported parts that can be compared like for like, and returns
-// their pools. The other parts keep their places, so references change nothing else.
-fn take_like_for_like(
+// The thin parts that have reached a family. Each keeps its own purchases, since it may have to go
+// back. `tried` of them failed together in a narrower family, so only more are worth trying.
+data Group { parts: List<Pool> = [], tried: Size = 0 }
+
+// Moves the parts that can be compared on this basis up through their families, until they meet the
+// thresholds together. Those that never do are left in `by_part`, in the places that they had.
+fn take_family_pools(
   edit by_part: Map<Scope, List<Purchase>>,
+  basis: Basis?,
   thresholds: Thresholds,
   uploads: ProofOnly<List<List<Order>>>,
 ) -> List<Pool> {
-  proved require every scope, purchases in by_part { are_from(purchases, scope, uploads) }
+  proved require are_in_scope(by_part, [], uploads)
   claim every pool in result { meets(pool.purchases, thresholds) }
-  claim are_in_scope(by_part, result, uploads)
-  claim every purchase: Purchase {
-    times_held(purchase, by_part, result) <= times_held(purchase, old by_part, [])
-  }
+  claim only_moved(old by_part, by_part, result, uploads)
 
   spec before = by_part
 
-  // Each part's purchases stay together, since they may have to go back.
-  var waiting = Map<Scope, List<Pool>>(), pools = List<Pool>()
-  for scope in by_part.keys() {
+  var waiting = Map<Scope, Group>(), pools = List<Pool>()
+  for scope, edit purchases in by_part {
     invariant only_set_aside(by_part, waiting, pools, before, uploads)
 
-    has_reference = by_part[scope].all(it => it.reference is not none)
-    if not has_reference or is_publishable(by_part[scope], thresholds) { continue }
-    thin = Pool { scope, purchases: replace(edit by_part[scope], []) }
-    waiting.get_or_insert(scope.own_family(:reference), []).push(thin)
+    if purchases.is_empty() { continue }  // They're already in a pool.
+    if basis is not none and purchases.any(it => it.reference is none) { continue }
+    thin = Pool { scope, purchases: replace(edit purchases, []) }
+    waiting.get_or_insert(scope.own_family(basis), Group {}).parts.push(thin)
   }
 
   deepest = waiting.map((scope, _) => scope.depth()).max() else return []
@@ -234,20 +248,22 @@ fn take_like_for_like(
     invariant only_set_aside(by_part, waiting, pools, before, uploads)
     invariant every pool in pools { meets(pool.purchases, thresholds) }
 
-    for scope in waiting.keys().filter(scope => scope.depth() == depth) {
+    for scope in waiting.filter_map((it, _) => if it.depth() == depth { it } else { none }) {
       invariant only_set_aside(by_part, waiting, pools, before, uploads)
       invariant every pool in pools { meets(pool.purchases, thresholds) }
 
-      thin_parts = waiting.swap_remove(scope) else panic("each key comes once")
-      purchases = purchases_in(thin_parts)
-      if is_publishable(purchases, thresholds) {
+      group = waiting.swap_remove(scope) else panic("each key comes once")
+      if group.parts.size > group.tried and are_enough_together(group.parts, thresholds) {
+        purchases = purchases_in(group.parts)
         prove are_from(purchases, scope, uploads)
         pools.push(Pool { scope, purchases })
       } else if scope.broader() is some(broader) {
-        prove every thin in thin_parts { are_from(thin.purchases, broader, uploads) }
-        waiting.get_or_insert(broader, []).append(thin_parts)
+        prove every thin in group.parts { are_from(thin.purchases, broader, uploads) }
+        edit joined = waiting.get_or_insert(broader, Group {})
+        joined.tried = group.parts.size
+        joined.parts.append(take group.parts)
       } else {
-        put_back(edit by_part, thin_parts, uploads)
+        put_back(edit by_part, group.parts, uploads)
       }
     }
   }
@@ -256,7 +272,6 @@ fn take_like_for_like(
     times_held(purchase, by_part, pools) <= times_held(purchase, before, [])
   }
 
-  by_part.retain((_, purchases) => not purchases.is_empty())
   pools
 }
 
@@ -283,30 +298,56 @@ fn put_back(
   for thin in thin_parts { by_part.get_or_insert(thin.scope, []).extend(thin.purchases) }
 }
 
-fn is_publishable(purchases: [Purchase], thresholds: Thresholds) -> Bool {
-  claim result == meets(purchases, thresholds)
+// This doesn't join the purchases, which would copy them at every level of their families.
+fn are_enough_together(thin_parts: [Pool], thresholds: Thresholds) -> Bool {
+  claim result == meets(thin_parts.flat_map(it => it.purchases), thresholds)
 
-  volumes = volumes_by_company(purchases)
-  total = purchases.sum(purchase => i128(purchase.pieces))
-  volumes.size >= thresholds.min_companies
-    and volumes.all((_, volume) => volume * 100 <= total * thresholds.max_share_percent)
+  var tally = Tally([])
+  for done, thin in thin_parts {
+    invariant tally.counted == thin_parts[..done].flat_map(it => it.purchases)
+
+    tally.add_all(thin.purchases)
+  }
+
+  tally.is_enough(thresholds)
 }
 
-pub fn volumes_by_company(purchases: [Purchase]) -> Map<Int, i128> {
-  claim result.size == company_count(purchases)
+// The pieces that were bought by each company, and in all.
+pub type Tally { volumes: Map<Int, i128>, total: i128, counted: ProofOnly<List<Purchase>> }
+  claim @volumes.size == company_count(@counted)
   claim every company: Int {
-    (result.get(company) else 0) == volume_of(purchases, company)
+    (@volumes.get(company) else 0) == volume_of(@counted, company)
   }
+  claim every company: Int {
+    @volumes.has(company) == @counted.any(it => it.company == company)
+  }
+  claim @total == @counted.sum(it => it.pieces)
 
-  var volumes = Map<Int, i128>()
+pub fn Tally.new(purchases: [Purchase]) -> Tally {
+  claim result.counted == purchases
+
+  var tally = Tally { volumes: Map(), total: 0, counted: proof_only([]) }
+  tally.add_all(purchases)
+  tally
+}
+
+fn Tally.add_all(edit self, purchases: [Purchase]) {
+  claim @counted == old @counted + purchases
+
   for done, purchase in purchases {
-    invariant volumes.size == company_count(purchases[..done])
-    invariant every company: Int {
-      volumes.has(company) == purchases[..done].any(it => it.company == company)
-    }
+    invariant @counted == old @counted + purchases[..done]
 
-    volumes.get_or_insert(purchase.company, 0) += purchase.pieces
+    @volumes.get_or_insert(purchase.company, 0) += purchase.pieces
+    @total += purchase.pieces
+    @counted = proof_only(@counted + [purchase])
   }
+}
 
-  volumes
+pub fn Tally.companies(self) -> Int { @volumes.size }
+
+fn Tally.is_enough(self, thresholds: Thresholds) -> Bool {
+  claim result == meets(@counted, thresholds)
+
+  @companies() >= thresholds.min_companies
+    and @volumes.all((_, volume) => volume * 100 <= @total * thresholds.max_share_percent)
 }

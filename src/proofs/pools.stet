@@ -1,35 +1,36 @@
 // What only the proofs in pools.stet need.
 part of pools
 
-// Rolling up has invented no purchase, repeated none, and put none in a scope that isn't its own.
+// Pooling the parts in `before` has invented no purchase, repeated none, and put none in a scope
+// that isn't its own.
 spec fn only_moved(
-  waiting: Map<Scope, List<Purchase>>,
+  before: Map<Scope, List<Purchase>>,
+  by_part: Map<Scope, List<Purchase>>,
   pools: [Pool],
   uploads: [List<Order>],
-  references: References,
 ) -> Bool {
-  are_in_scope(waiting, pools, uploads) and every purchase: Purchase {
-    times_held(purchase, waiting, pools) <= times_uploaded(purchase, uploads, references)
+  are_in_scope(by_part, pools, uploads) and every purchase: Purchase {
+    times_held(purchase, by_part, pools) <= times_held(purchase, before, [])
   }
 }
 
-// The same, while some of the parts that were in `before` wait for a like-for-like pool.
+// The same, while some of the parts wait for a family's pool.
 spec fn only_set_aside(
   by_part: Map<Scope, List<Purchase>>,
-  waiting: Map<Scope, List<Pool>>,
+  waiting: Map<Scope, Group>,
   pools: [Pool],
   before: Map<Scope, List<Purchase>>,
   uploads: [List<Order>],
 ) -> Bool {
   are_in_scope(by_part, pools, uploads)
-    and (every scope, thin_parts in waiting {
-      every thin in thin_parts {
+    and (every scope, group in waiting {
+      every thin in group.parts {
         are_from(thin.purchases, thin.scope, uploads) and are_from(thin.purchases, scope, uploads)
       }
     })
     and every purchase: Purchase {
       times_held(purchase, by_part, pools)
-          + waiting.values().sum(thin_parts => times_pooled(purchase, thin_parts))
+          + waiting.values().sum(group => times_pooled(purchase, group.parts))
         <= times_held(purchase, before, [])
     }
 }
