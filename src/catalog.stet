@@ -4,8 +4,8 @@ import error
 import json { Json }
 import server/http { Request, Response, SignedIn, Staff }
 import server/verbs { Verbs }
-import ./parts { Family, Part, PartNumber, ReelSize }
-import ./state { database }
+import ./parts { Family, Part, PartNumber, ReelSize, Spelling }
+import ./state { State, database }
 
 // Other writers wait while a request's spellings are saved.
 const max_spellings_per_request = 10_000
@@ -37,22 +37,8 @@ fn add(caller: Staff<Text>, request: Request, id: Str, new: NewParts) -> Respons
   database.write(request, caller, (state, tx) => {
     _ = state.open_round(id, tx.now)
     for index, listing in new.parts {
-      part = Part { number: listing.number, family: listing.family, reel_size: listing.reel_size }
-      for spelling in listing.aliases + [listing.number] {
-        key = parts.spelling_key(spelling)
-        match state.parts.get((id, key)) {
-          none => state.parts.insert((id, key), part)
-          some(listed) => if listed != part {
-            fail error.conflict("parts[{index}] contradicts a listed part", code: "part_conflict")
-          }
-        }
-      }
-
-      for alias in listing.aliases {
-        (key, letters) = (parts.spelling_key(alias), parts.letters_of(alias))
-        if letters != key and not state.aliases.has((id, key, letters)) {
-          state.aliases.insert((id, key, letters), ())
-        }
+      add_listing(edit state, id, listing) catch Contradiction {} {
+        fail error.conflict("parts[{index}] contradicts a listed part", code: "part_conflict")
       }
     }
 
@@ -67,16 +53,46 @@ fn add(caller: Staff<Text>, request: Request, id: Str, new: NewParts) -> Respons
   })
 }
 
+data Contradiction {}
+
+fn add_listing(edit state: State, id: Str, listing: Listing) {
+  part = Part { number: listing.number, family: listing.family, reel_size: listing.reel_size }
+  add_key(edit state, id, parts.spelling_key(part.number), part)
+  for written in listing.aliases {
+    alias = Spelling(written)
+    add_key(edit state, id, alias.key, part)
+    if alias.has_ending() and not state.alias_endings.has((id, alias.key, alias.letters)) {
+      state.alias_endings.insert((id, alias.key, alias.letters), ())
+    }
+  }
+}
+
+// Fails if the key already means something else.
+fn add_key(edit state: State, id: Str, key: Str, part: Part) {
+  match state.parts.get((id, key)) {
+    none => state.parts.insert((id, key), part)
+    some(listed) => if listed != part { fail Contradiction {} }
+  }
+}
+
 type PageSize = Int where 1 <= it <= 1000
 data Wanted is http.Query { from: Text = "", limit: PageSize = 100 }
-data Spelling { spelling: Text, number: Text, family: Text, reel_size: Int?, reference_price: F64? }
-data CatalogReply is Json { parts: List<Spelling>, next: Text? }
+
+data EntryReply {
+  spelling: Text,
+  number: Text,
+  family: Text,
+  reel_size: Int?,
+  reference_price: F64?,
+}
+
+data CatalogReply is Json { parts: List<EntryReply>, next: Text? }
 
 fn list(_: SignedIn<Text>, request: Request, id: Str, wanted: Wanted) -> CatalogReply {
   database.read(request, state => {
     _ = state.round(id)
     page = state.parts.all().under(id).page(wanted.from, wanted.limit, ((_, spelling), part) => {
-      Spelling {
+      EntryReply {
         spelling,
         number: part.number,
         family: part.family,

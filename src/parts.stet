@@ -63,14 +63,32 @@ fn words_of(spelling: Str) -> List<Text> {
 }
 
 // The spelling in upper case, with its packaging codes but no separators.
-pub fn letters_of(spelling: Str) -> Text { words_of(spelling).join("") }
+fn letters_of(spelling: Str) -> Text { words_of(spelling).join("") }
 
 // Spellings have the same key if they differ only in case, separators, or packaging codes that come
 // after a separator.
-pub fn spelling_key(spelling: Str) -> Text {
-  var words = words_of(spelling)
+pub fn spelling_key(spelling: Str) -> Text { key_of(words_of(spelling)) }
+
+fn key_of(take words: List<Text>) -> Text {
   while words.size > 1 and packaging_codes.has(words[words.size - 1]) { _ = words.pop() }
   words.join("")
+}
+
+// A listed number or alias, by its `spelling_key` and its `letters_of`. AD-TR has the key AD, and
+// the letters ADTR.
+pub data Spelling { key: Text, letters: Text }
+
+pub fn Spelling.new(listed: Str) -> Spelling {
+  words = words_of(listed)
+  letters = words.join("")
+  Spelling { key: key_of(words), letters }
+}
+
+pub fn Spelling.has_ending(self) -> Bool { @letters != @key }
+
+// Whether they have the same key, and this one's ending starts with the other's.
+fn Spelling.starts_with(self, other: Spelling) -> Bool {
+  @key == other.key and @letters.starts_with(other.letters)
 }
 
 // These bound the memory and the lookups that one cell can cost. No real spelling is near either.
@@ -78,8 +96,13 @@ const max_spelling_size = 1000
 const max_endings_tried = 8
 
 // Returns the part that a member's spelling means. `look_up` finds one by its `spelling_key`, and
-// `has_alias` says whether an alias has that key, and letters that start with its second argument.
-pub fn find(spelling: Str, look_up: fn(Str) -> Part?, has_alias: fn(Str, Str) -> Bool) -> Part? {
+// `first_alias_from` returns the first alias that's sorted at or after a Spelling. It needs only
+// those that have an ending.
+pub fn find(
+  spelling: Str,
+  look_up: fn(Str) -> Part?,
+  first_alias_from: fn(Spelling) -> Spelling?,
+) -> Part? {
   if unicode.trim(spelling).size > max_spelling_size { return none }
   key = spelling_key(spelling)
   if look_up(key) is some(part) { return part }
@@ -93,8 +116,9 @@ pub fn find(spelling: Str, look_up: fn(Str) -> Part?, has_alias: fn(Str, Str) ->
       if stem.size > key.size { return part }
 
       // ADTR isn't AD, unless a number or an alias shows that its TR is packaging, as AD-TR does.
-      has_number = spelling_key(part.number) == stem and letters_of(part.number).starts_with(key)
-      if has_number or has_alias(stem, key) { return part }
+      as_packaging = Spelling { key: stem, letters: key }
+      listed: [Spelling?; 2] = [Spelling(part.number), first_alias_from(as_packaging)]
+      if listed.any(it => it is some(found) and found.starts_with(as_packaging)) { return part }
     }
 
     code = try packaging_codes.first_where(it => stem.ends_with(it))

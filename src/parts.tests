@@ -31,17 +31,14 @@ fn found_in(catalog: [(Str, PartNumber)], spelling: Str) -> Text? {
     (spelling_key(listed), Part { number, family: "chips", reel_size: none })
   })
 
-  find(
-    spelling,
-    key => by_key.get(key),
-    (key, start) => {
-      catalog.any(
-        ((listed, number)) => listed != number
-          and spelling_key(listed) == key
-          and letters_of(listed).starts_with(start)
-      )
-    },
-  )?.number
+  aliases = catalog.filter(((listed, number)) => listed != number).map(it => Spelling(it.0))
+  find(spelling, key => by_key.get(key), start => first_from(start, aliases))?.number
+}
+
+fn first_from(start: Spelling, aliases: [Spelling]) -> Spelling? {
+  aliases
+    .filter(it => (it.key, it.letters) >= (start.key, start.letters))
+    .min_by(it => (it.key, it.letters))
 }
 
 test "letters that only look like packaging don't lead to another part" {

@@ -14,7 +14,7 @@ spec fn look_alike(one: State, other: State, caller: Str, id: Str) -> Bool {
   is_company == other.companies.has(caller)
     and identical(one.rounds.row(id), other.rounds.row(id))
     and identical(one.parts, other.parts)
-    and identical(one.aliases, other.aliases)
+    and identical(one.alias_endings, other.alias_endings)
     and identical(one.references, other.references)
     and identical(one.contributions.row((caller, id)), other.contributions.row((caller, id)))
     and match (one.publication(id), other.publication(id)) {

@@ -11,7 +11,7 @@ fn sample_part(key: Str) -> Part? {
   }
 }
 
-fn find_sample_part(spelling: Str) -> Part? { parts.find(spelling, sample_part, (_, _) => false) }
+fn find_sample_part(spelling: Str) -> Part? { parts.find(spelling, sample_part, _ => none) }
 
 fn parse_text(text: Str) -> PurchaseFile { parse(text, sample_terms(), find_sample_part) }
 

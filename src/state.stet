@@ -6,7 +6,7 @@ import server/saved_state { Tx }
 import server/store
 import ./benchmark { Benchmark }
 import ./orders { Line, Order }
-import ./parts { Part, Reference }
+import ./parts { Part, Reference, Spelling }
 import ./retries { KeyedFile }
 import ./terms { Terms }
 
@@ -71,10 +71,11 @@ pub type State {
   // By the `unicode.name_key` of the company's name.
   pub invitations: store.Table<Text, Invitation, store.InMemory, InvitationIndexes> = store.Table(),
   pub rounds: store.Table<Text, Round, store.InMemory, RoundIndexes> = store.Table(),
-  // By round and `parts.spelling_key`. A part has a row for its number, and one for each alias.
+  // By round and `Spelling.key`. A part has a row for its number's key, and one for each alias's.
   pub parts: store.Table<(Text, Text), Part> = store.Table(),
-  // The aliases that have a packaging ending, by round, key and `parts.letters_of`.
-  pub aliases: store.Table<(Text, Text, Text), ()> = store.Table(),
+  // What those keys leave out of aliases, by round, `Spelling.key` and `Spelling.letters`. A number
+  // needs no row here, since its Part has it whole.
+  pub alias_endings: store.Table<(Text, Text, Text), ()> = store.Table(),
   // By round and part number.
   pub references: store.Table<(Text, Text), Reference> = store.Table(),
   // By company and round.
@@ -83,7 +84,7 @@ pub type State {
   publications: store.Table<Text, Publication> = store.Table(),
 }
 
-pub State is store.Tables
+pub State is store.Tables { alias_endings as "aliases" }
 
 pub const database = saved_state.Database<State>.new()
 
@@ -108,7 +109,10 @@ pub inline fn State.find_part(self, round_id: Str, spelling: Str) -> Part? {
   parts.find(
     spelling,
     key => @parts.get((round_id, key)),
-    (key, start) => @aliases.count_prefix((round_id, key, start)) > 0,
+    start => {
+      rows = @alias_endings.all().under(round_id).from((round_id, start.key, start.letters))
+      rows.limit(1).keys().first().map(((_, key, letters)) => Spelling { key, letters })
+    },
   )
 }
 
@@ -151,7 +155,7 @@ pub fn State.remove_member(edit self, edit tx: Tx, _member_id: Str) {
     invitations: _,
     rounds: _,
     parts: _,
-    aliases: _,
+    alias_endings: _,
     references: _,
     contributions: _,
     publications: _,
@@ -174,7 +178,7 @@ pub State is saved_state.Stored {
       invitations: _,
       rounds,
       parts: catalog,
-      aliases,
+      alias_endings,
       references,
       contributions,
       publications,
@@ -207,7 +211,7 @@ pub State is saved_state.Stored {
     proved require kept_published_once
 
     parts_stay = catalog.all_old_rows(before.parts, _ => false)
-      and aliases.all_old_rows(before.aliases, _ => false)
+      and alias_endings.all_old_rows(before.alias_endings, _ => false)
     kept_parts_stay = tx.keeps_rule("a part number never changes its meaning", parts_stay)
     proved require kept_parts_stay
 

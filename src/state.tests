@@ -17,7 +17,7 @@ fn is_allowed(
   var before = State {}
   before.rounds.put("r", Round { terms: sample_terms(), status })
   before.parts.put(("r", "R1"), Part { number: "R1", family: "resistors", reel_size: none })
-  before.aliases.put(("r", "R1", "R1TR"), ())
+  before.alias_endings.put(("r", "R1", "R1TR"), ())
   before.references.put(("r", "R1"), 1)
   for name in ["ann", "bo"] { before.companies.put(name, Company { name }) }
   contribute(edit before, "ann", "ann")
@@ -51,8 +51,8 @@ test "a part number never changes its meaning" {
   other = Part { number: "C1", family: "capacitors", reel_size: none }
   expect is_allowed(:open, "", state => state.parts.put(("r", "C1"), other))
   expect not is_allowed(:open, "", state => state.parts.put(("r", "R1"), other))
-  expect is_allowed(:open, "", state => state.aliases.put(("r", "R1", "R1ND"), ()))
-  expect not is_allowed(:open, "", state => state.aliases.remove(("r", "R1", "R1TR")))
+  expect is_allowed(:open, "", state => state.alias_endings.put(("r", "R1", "R1ND"), ()))
+  expect not is_allowed(:open, "", state => state.alias_endings.remove(("r", "R1", "R1TR")))
 }
 
 test "references are added, changed or removed only while the round is open" {
