@@ -3,9 +3,10 @@ import error
 import server/http
 import server/private_rows { Reader }
 import ./benchmark { Benchmark }
+import ./contribution { Contribution }
 import ./orders { Order }
 import ./parts
-import ./state { Contribution, State }
+import ./state { State }
 
 // A signed-in company. The field is private, so that a handler can't read a row by itself.
 pub check Viewer { reader: Reader }

@@ -6,6 +6,7 @@ import server/request_search
 import server/scenarios { TestClient, anonymous, as_user }
 import server/two_worlds
 import server/verbs { Verbs }
+import ./contribution
 import ./samples { dated, terms_for }
 import ./scenes/clients {
   Buyers, add_file, close_round, five_buyers, list_part, log_in, new_member, oldest_two_rounds,
@@ -34,7 +35,7 @@ fn add_as_before(
   database.write(request, caller, (saved, tx) => {
     file = purchases.read_file(saved, caller, id, tx.now, body.bytes)
     (added, receipt) = purchases.added_to_own(saved, caller, id, file)
-    as_before = state.Contribution { orders: added.orders, lines: added.lines }
+    as_before = contribution.from_earlier_version(added.orders, added.lines.value)
     saved.contributions.put((caller.id, id), private_rows.Private(caller.id, as_before))
     http.json_of(200, receipt)
   })

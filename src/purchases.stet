@@ -8,10 +8,12 @@ import server/rules
 import server/saved_state { Tx }
 import server/verbs { Verbs }
 import ./access
-import ./orders { Line, Money, Order, bought_in, cost_of, pieces_of }
-import ./purchase_file { PurchaseFile, fewest_lines, max_lines }
-import ./retries { FileKey, KeyedFile, Receipt }
-import ./state { Contribution, State, database }
+import ./contribution { Contribution, has_lines_in_step, is_sum }
+import ./orders { Money, bought_in }
+import ./purchase_file { PurchaseFile }
+import ./receipt { Receipt }
+import ./retries { FileKey, KeyedFile }
+import ./state { State, database }
 import ./terms { Terms }
 
 pub fn add_routes(edit router: http.Router<Text>) {
@@ -70,7 +72,7 @@ fn has_lines_of(contribution: Contribution, file: PurchaseFile, first_reply: Res
   body = first_reply.bytes()?.utf8() else panic("it's JSON")
   first = json.try_decode<Receipt>(body) else panic("it's a receipt")
   saved = Set.of(contribution.lines.value)
-  file.lines.count(line => saved.has(line)) >= first.matched_lines
+  file.lines.count(line => saved.has(line)) >= first.matched_count
 }
 
 // A retry of a file that still counts gets its first receipt, and adds nothing.
@@ -134,20 +136,6 @@ fn save_added(
   receipt
 }
 
-// Of each part, `total` has just what the other two have, in pieces and in money.
-spec fn is_sum(total: [Order], earlier: [Order], added: [Order]) -> Bool {
-  every part: Text {
-    pieces_of(total, part) == pieces_of(earlier, part) + pieces_of(added, part)
-      and cost_of(total, part) == cost_of(earlier, part) + cost_of(added, part)
-  }
-}
-
-// The orders come to what the lines do, if those were saved.
-spec fn has_lines_in_step(contribution: Contribution) -> Bool {
-  contribution.lines.is_empty()
-    or is_sum(contribution.orders, [], bought_in(contribution.lines.value))
-}
-
 // `save` keeps this true.
 spec fn is_in_step(state: State, company: Str, id: Str) -> Bool {
   own = state.contributions.row((company, id))?.read(private_rows.read_as(company)) else return true
@@ -187,7 +175,10 @@ pub fn read_upload(
   now: Moment,
   sent: [u8],
 ) -> (Contribution, Receipt) {
-  with_file(Contribution(), read_file(state, caller, id, now, sent))
+  file = read_file(state, caller, id, now, sent)
+  uploaded = Contribution().merged_with(file)
+  receipt = Receipt(file, uploaded.orders)
+  (uploaded, receipt)
 }
 
 pub fn read_file(
@@ -210,48 +201,13 @@ pub fn added_to_own(
   id: Str,
   file: PurchaseFile,
 ) -> (Contribution, Receipt) {
-  with_file(own_purchases(state, caller, id), file)
+  merged = own_purchases(state, caller, id).merged_with(file)
+  receipt = Receipt(file, merged.orders)
+  (merged, receipt)
 }
 
 fn own_purchases(state: State, caller: SignedIn<Text>, id: Str) -> Contribution {
   access.viewer_for(state, caller).contribution(state, id) else Contribution()
-}
-
-// All the lines are merged afresh, so it can't matter how an order was split between files.
-fn with_file(earlier: Contribution, file: PurchaseFile) -> (Contribution, Receipt) {
-  claim if succeeds { has_lines_in_step(result.0) }
-  claim if succeeds and has_lines_in_step(earlier) {
-    is_sum(result.0.orders, earlier.orders, bought_in(file.lines))
-  }
-
-  // The orders are those of one file with all the lines, so what's proved of splitting applies.
-  claim if succeeds {
-    result.0.lines.value == lines_of(earlier) + file.lines
-      and result.0.orders == orders.merge(result.0.lines.value)
-  }
-
-  lines = lines_of(earlier) + file.lines
-
-  // Only an order that an earlier version saved can count as more than one.
-  if lines.sum(line => fewest_lines(line.bought)) > max_lines {
-    fail error.new(413, "your files in a round may have {max_lines} matched lines in all")
-  }
-
-  merged = orders.merge(lines)
-  receipt = Receipt {
-    matched_lines: file.lines.size,
-    orders: merged.size,
-    spend: orders.to_money(merged.sum(order => order.cost)),
-    unmatched_lines: file.unmatched_lines,
-  }
-
-  (Contribution { ..earlier, orders: merged, lines: Frozen.of(lines) }, receipt)
-}
-
-// An earlier version saved only orders, so each of those stands as a line with no number.
-fn lines_of(contribution: Contribution) -> List<Line> {
-  if not contribution.lines.is_empty() { return contribution.lines.value }
-  contribution.orders.map(order => Line { order_number: "", bought: order })
 }
 
 pub data OrderReply { part: Text, date: Date, pieces: Int, spend: Money }

@@ -1,19 +1,11 @@
 // Tells a retry of an added file from a new one. The library's idempotency keys can't do that,
 // since they outlast a file that's replaced or withdrawn.
 import error
-import json { Json }
 import sha256
 import server/http { Request }
 import ./orders { Money }
 import ./purchase_file { PurchaseFile }
-
-// The lines are those of the file that was just sent. `orders` and `spend` cover every file.
-pub data Receipt is Json {
-  matched_lines: Int,
-  orders: Int,
-  spend: Money,
-  unmatched_lines: List<Int>,
-}
+import ./receipt { Receipt }
 
 // An `Idempotency-Key`, and the file that it came with.
 pub data FileKey { key_hash: [u8; 32], file_hash: [u8; 32] }
@@ -58,7 +50,7 @@ pub fn KeyedFile.first_receipt(self, again: PurchaseFile) -> Receipt {
   added = Set.of(@matched_lines)
   every_line = (again.matched_lines + again.unmatched_lines).sorted()
   Receipt {
-    matched_lines: added.size,
+    matched_count: added.size,
     orders: @orders,
     spend: @spend,
     unmatched_lines: every_line.filter(it => not added.has(it)),

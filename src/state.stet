@@ -5,9 +5,9 @@ import server/private_rows { Private }
 import server/saved_state { Tx }
 import server/store
 import ./benchmark { Benchmark }
-import ./orders { Line, Order }
+import ./contribution { Contribution }
+import ./orders { Order }
 import ./parts { Part, Reference, Spelling }
-import ./retries { KeyedFile }
 import ./terms { Terms }
 
 pub const operator_role = 1
@@ -46,20 +46,6 @@ pub RoundIndexes is store.Indexes<Text, Round> {
     if round.status == :open { @deadline.add(round.terms.closes_at) }
   }
 }
-
-// One member's purchases in one round. The files themselves aren't kept.
-pub data Contribution {
-  orders: List<Order>,
-  // What `orders` was merged from, or nothing in data from before this field. It's frozen so that
-  // reading the orders doesn't copy it.
-  lines: Frozen<List<Line>> = Frozen.of([]),
-  // They're kept here so that whatever throws a file out frees its key too.
-  keyed_files: Frozen<List<KeyedFile>> = Frozen.of([]),
-  // It's true in data from before `keyed_files`, when only the library kept a file's key.
-  uses_library_keys: Bool = true,
-}
-
-pub fn Contribution.new() -> Contribution { Contribution { orders: [], uses_library_keys: false } }
 
 pub data Publication { benchmarks: List<Benchmark> }
 

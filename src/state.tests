@@ -35,7 +35,7 @@ fn is_allowed(
 }
 
 fn contribute(edit state: State, company: Str, owner: Str, round_id: Str = "r") {
-  state.contributions.put((company, round_id), Private(owner, Contribution { orders: [] }))
+  state.contributions.put((company, round_id), Private(owner, Contribution()))
 }
 
 test "a round's terms never change" {
