@@ -38,6 +38,11 @@ pub fn Viewer.contribution(self, state: State, round_id: Str) -> Contribution? {
   stored.read(@reader)
 }
 
+// They're empty if the caller has uploaded nothing to this round.
+pub fn own_purchases(state: State, caller: http.SignedIn<Text>, round_id: Str) -> Contribution {
+  viewer_for(state, caller).contribution(state, round_id) else Contribution()
+}
+
 // All that one member may know of a round.
 pub data Results { own_orders: List<Order>, benchmarks: List<Benchmark> }
 

@@ -34,7 +34,7 @@ fn add_as_before(
 ) -> http.Response {
   database.write(request, caller, (saved, tx) => {
     file = purchases.read_file(saved, caller, id, tx.now, body.bytes)
-    (added, receipt) = purchases.added_to_own(saved, caller, id, file)
+    (added, receipt) = purchases.prepare_addition(saved, caller, id, file)
     as_before = contribution.from_earlier_version(added.orders, added.lines.value)
     saved.contributions.put((caller.id, id), private_rows.Private(caller.id, as_before))
     http.json_of(200, receipt)

@@ -83,8 +83,8 @@ pub fn upload_keeps_secrets(
 ) -> ProofOnly<Bool> fails nothing {
   claim result
 
-  first = outcome(() => purchases.read_upload(one, caller, id, now, sent))
-  second = outcome(() => purchases.read_upload(other, caller, id, now, sent))
+  first = outcome(() => purchases.prepare_upload(one, caller, id, now, sent))
+  second = outcome(() => purchases.prepare_upload(other, caller, id, now, sent))
 
   // A caller also knows the other rounds, and which of those have its own purchases.
   same_own_keys =
@@ -103,7 +103,7 @@ pub fn adding_keeps_secrets(
 ) -> ProofOnly<Bool> fails nothing {
   claim result
 
-  first = outcome(() => purchases.added_to_own(one, caller, id, file))
-  second = outcome(() => purchases.added_to_own(other, caller, id, file))
+  first = outcome(() => purchases.prepare_addition(one, caller, id, file))
+  second = outcome(() => purchases.prepare_addition(other, caller, id, file))
   proof_only(not look_alike(one, other, caller.id, id) or identical(first, second))
 }

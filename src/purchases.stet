@@ -4,7 +4,6 @@ import json { Json }
 import time { Date }
 import server/http { Request, Response, SignedIn }
 import server/private_rows { Private }
-import server/rules
 import server/saved_state { Tx }
 import server/verbs { Verbs }
 import ./access
@@ -12,7 +11,7 @@ import ./contribution { Contribution, has_lines_in_step, is_sum }
 import ./orders { Money, bought_in }
 import ./purchase_file { PurchaseFile }
 import ./receipt { Receipt }
-import ./retries { FileKey, KeyedFile }
+import ./retries { FileKey, ignoring_key }
 import ./state { State, database }
 import ./terms { Terms }
 
@@ -32,7 +31,7 @@ fn upload(caller: SignedIn<Text>, request: Request, id: Str, body: http.Body) ->
   // This is done before the change, so that other writers needn't wait for it. That's safe because
   // terms and listed parts never change.
   (contribution, receipt) =
-    database.read(request, state => read_upload(state, caller, id, now, body.bytes))
+    database.read(request, state => prepare_upload(state, caller, id, now, body.bytes))
   database.write(request, ignoring_key(caller), (state, tx) => {
     save(edit state, tx, id, contribution)
     http.json_of(200, receipt)
@@ -42,41 +41,19 @@ fn upload(caller: SignedIn<Text>, request: Request, id: Str, body: http.Body) ->
 fn add_file(caller: SignedIn<Text>, request: Request, id: Str, body: http.Body) -> Response {
   now = Clock.now()
   (file, earlier) = database.read(request, state => {
-    (read_file(state, caller, id, now, body.bytes), own_purchases(state, caller, id))
+    (read_file(state, caller, id, now, body.bytes), access.own_purchases(state, caller, id))
   })
 
   key = retries.key_of(request, body.bytes)
-  author = if earlier.uses_library_keys { rules.caller(caller) } else { ignoring_key(caller) }
 
   // This merges inside the change, or of two files that are sent at once, one could be lost.
-  response =
-    database.write(request, author, (state, tx) => add_once(edit state, tx, caller, id, file, key))
-
-  // The library takes a file for a repeat even if it has since been thrown out.
-  if earlier.uses_library_keys
-      and response.is_repeat
-      and not has_lines_of(earlier, file, response) {
-    return database.change(caller, (state, tx) => add_once(edit state, tx, caller, id, file, key))
-  }
-
-  response
-}
-
-fn ignoring_key(caller: SignedIn<Text>) -> rules.Actor<Text> {
-  rules.caller(caller).ignore_idempotency_key()
-}
-
-// Whether it still has as many of the file's lines as the first reply matched. More may match by
-// now.
-fn has_lines_of(contribution: Contribution, file: PurchaseFile, first_reply: Response) -> Bool {
-  body = first_reply.bytes()?.utf8() else panic("it's JSON")
-  first = json.try_decode<Receipt>(body) else panic("it's a receipt")
-  saved = Set.of(contribution.lines.value)
-  file.lines.count(line => saved.has(line)) >= first.matched_count
+  retries.write(request, caller, earlier, file, (state, tx) => {
+    save_unless_retry(edit state, tx, caller, id, file, key)
+  })
 }
 
 // A retry of a file that still counts gets its first receipt, and adds nothing.
-fn add_once(
+fn save_unless_retry(
   edit state: State,
   tx: Tx,
   caller: SignedIn<Text>,
@@ -87,23 +64,13 @@ fn add_once(
   require tx.user_id == caller.id
   claim if fails { identical(state, old state) }
 
-  if key is some(sent) {
-    if own_purchases(state, caller, id).keyed_files.first_where(it => it.key == sent)
-        is some(first) {
-      return http.json_of(200, first.first_receipt(file)).as_repeat()
-    }
-
-    for (_, round_id) in state.contributions.keys_in(:under(caller.id)) {
-      for other in own_purchases(state, caller, round_id).keyed_files.value {
-        other.check_not_reused(sent, tx.now)
-      }
-    }
+  match retries.first_receipt(state, caller, id, file, key, tx.now) {
+    some(first) => http.json_of(200, first).as_repeat()
+    none => http.json_of(200, save_addition(edit state, tx, caller, id, file, key))
   }
-
-  http.json_of(200, save_added(edit state, tx, caller, id, file, key))
 }
 
-fn save_added(
+fn save_addition(
   edit state: State,
   tx: Tx,
   caller: SignedIn<Text>,
@@ -121,17 +88,8 @@ fn save_added(
     )
   }
 
-  var (contribution, receipt) = added_to_own(state, caller, id, file)
-  if key is some(sent) {
-    contribution.keyed_files.edit_value(files => files.push(KeyedFile {
-      key: sent,
-      added_at: tx.now,
-      matched_lines: file.matched_lines,
-      orders: receipt.orders,
-      spend: receipt.spend,
-    }))
-  }
-
+  var (contribution, receipt) = prepare_addition(state, caller, id, file)
+  retries.remember(edit contribution, file, key, receipt, tx.now)
   save(edit state, tx, id, contribution)
   receipt
 }
@@ -167,8 +125,9 @@ fn terms_for_upload(state: State, company: Str, id: Str, now: Moment) -> Terms {
   terms
 }
 
-// Returns what to save, and what to tell the member.
-pub fn read_upload(
+// Returns the purchases that this file replaces the caller's with, and its receipt. It saves
+// nothing.
+pub fn prepare_upload(
   state: State,
   caller: SignedIn<Text>,
   id: Str,
@@ -194,20 +153,16 @@ pub fn read_file(
   file
 }
 
-// Returns what to save, and what to tell the member.
-pub fn added_to_own(
+// Returns the caller's purchases with this file added, and its receipt. It saves nothing.
+pub fn prepare_addition(
   state: State,
   caller: SignedIn<Text>,
   id: Str,
   file: PurchaseFile,
 ) -> (Contribution, Receipt) {
-  merged = own_purchases(state, caller, id).merged_with(file)
+  merged = access.own_purchases(state, caller, id).merged_with(file)
   receipt = Receipt(file, merged.orders)
   (merged, receipt)
-}
-
-fn own_purchases(state: State, caller: SignedIn<Text>, id: Str) -> Contribution {
-  access.viewer_for(state, caller).contribution(state, id) else Contribution()
 }
 
 pub data OrderReply { part: Text, date: Date, pieces: Int, spend: Money }
