@@ -69,9 +69,10 @@ fn letters_of(spelling: Str) -> Text { words_of(spelling).join("") }
 // after a separator.
 pub fn spelling_key(spelling: Str) -> Text { key_of(words_of(spelling)) }
 
-fn key_of(take words: List<Text>) -> Text {
-  while words.size > 1 and packaging_codes.has(words[words.size - 1]) { _ = words.pop() }
-  words.join("")
+fn key_of(words: [Text]) -> Text {
+  var kept = words.size
+  while kept > 1 and packaging_codes.has(words[kept - 1]) { kept -= 1 }
+  words[..kept].join("")
 }
 
 // A listed number or alias, by its `spelling_key` and its `letters_of`. AD-TR has the key AD, and
@@ -80,15 +81,14 @@ pub data Spelling { key: Text, letters: Text }
 
 pub fn Spelling.new(listed: Str) -> Spelling {
   words = words_of(listed)
-  letters = words.join("")
-  Spelling { key: key_of(words), letters }
+  Spelling { key: key_of(words), letters: words.join("") }
 }
 
 pub fn Spelling.has_ending(self) -> Bool { @letters != @key }
 
-// Whether they have the same key, and this one's ending starts with the other's.
-fn Spelling.starts_with(self, other: Spelling) -> Bool {
-  @key == other.key and @letters.starts_with(other.letters)
+// Whether `listed` has the same key, and an ending that starts with this one's.
+fn Spelling.is_start_of(self, listed: Spelling?) -> Bool {
+  listed is some(it) and it.key == @key and it.letters.starts_with(@letters)
 }
 
 // These bound the memory and the lookups that one cell can cost. No real spelling is near either.
@@ -104,21 +104,24 @@ pub fn find(
   first_alias_from: fn(Spelling) -> Spelling?,
 ) -> Part? {
   if unicode.trim(spelling).size > max_spelling_size { return none }
-  key = spelling_key(spelling)
+  words = words_of(spelling)
+  key = key_of(words)
   if look_up(key) is some(part) { return part }
 
   // The catalog may have the same letters under another key, if just one of the two spellings has a
   // separator before a packaging code.
-  letters = letters_of(spelling)
+  letters = words.join("")
   var stem = letters[..]
   for _ in 0..=max_endings_tried {
     if look_up(stem) is some(part) {
       if stem.size > key.size { return part }
 
       // ADTR isn't AD, unless a number or an alias shows that its TR is packaging, as AD-TR does.
-      as_packaging = Spelling { key: stem, letters: key }
-      listed: [Spelling?; 2] = [Spelling(part.number), first_alias_from(as_packaging)]
-      if listed.any(it => it is some(found) and found.starts_with(as_packaging)) { return part }
+      packaged = Spelling { key: stem, letters: key }
+      if packaged.is_start_of(Spelling(part.number))
+          or packaged.is_start_of(first_alias_from(packaged)) {
+        return part
+      }
     }
 
     code = try packaging_codes.first_where(it => stem.ends_with(it))
